@@ -1,0 +1,164 @@
+// The shared record of promises, and the rules for making one. Nothing here touches the system.
+import json { Json }
+
+pub type JobId = Int where it >= 1
+
+// `pool` names the supply of free space, which several mounts may share.
+pub data Volume { pool: Text, mount_point: Text }
+
+pub type State = running | dead(since: Moment)
+
+pub data Job {
+  id: JobId,
+  name: Text,
+  folder: Text,  // absolute, with links resolved
+  volume: Volume,
+  peak: Size,
+  started: Moment,
+  state: State,
+}
+
+pub data Request { name: Text, folder: Text, volume: Volume, peak: Size }
+
+// A disk's bytes. `free` is what an ordinary user may take. These aren't Sizes, because some
+// network disks report 8 EiB.
+pub data Space { total: Int, used: Int, free: Int }
+
+// One look at a disk, and at how much each job has written there. It's never saved: a job's files
+// can shrink as well as grow, so an old figure could hide a promise.
+pub data Survey { space: Space, written: Map<Int, Size> }
+
+// A job that couldn't be measured has spent none of its promise.
+pub fn Survey.written_by(self, id: JobId) -> Size { @written.get(id) else 0 }
+
+pub type Refusal =
+  | no_room(available: Int)
+  | folder_in_use(by: JobId)
+  | larger_than_disk
+  | not_running
+
+// The part of the job's promise that its files don't occupy yet.
+pub fn Job.unspent(self, written: Size) -> Size {
+  claim if @state is :dead(_) { result == 0 }
+
+  // Each byte up to the peak is either written or promised, and never both.
+  claim if @state is :running { result + written == max(@peak, written) }
+
+  if @state is :running and written < @peak { @peak - written } else { 0 }
+}
+
+pub fn Job.promised_on(self, pool: Str, survey: Survey) -> Size {
+  claim result
+    == if @volume.pool == pool and @state is :running {
+      max(@peak - (survey.written.get(@id) else 0), 0)
+    } else {
+      0
+    }
+
+  if @volume.pool == pool { @unspent(survey.written_by(@id)) } else { 0 }
+}
+
+fn is_within(inner: Str, outer: Str) -> Bool {
+  outer == "/" or inner == outer or inner.starts_with("{outer}/")
+}
+
+// Files don't say who wrote them, so two jobs that saw the same files would spend each other's
+// promises. A measurement stays on one mount.
+fn Job.shares_files_with(self, request: Request) -> Bool {
+  @state is :running
+    and @volume.pool == request.volume.pool
+    and (is_within(@folder, request.folder) or is_within(request.folder, @folder))
+}
+
+const default_margin = 1 << 30
+
+pub type Ledger {
+  pub margin: Size,  // the bytes to keep free on each disk
+  pub readonly jobs: List<Job>,
+  next_id: JobId,
+}
+  claim every job in @jobs { job.id < @next_id }
+
+pub Ledger is Json { is_saved = true }
+
+pub fn Ledger.new() -> Ledger { Ledger { margin: default_margin, jobs: [], next_id: 1 } }
+
+pub fn Ledger.job(self, id: JobId) -> read Job? { @jobs.first_where(job => job.id == id) }
+
+pub fn Ledger.promised(self, pool: Str, survey: Survey) -> Int {
+  @jobs.sum(job => job.promised_on(pool, survey))
+}
+
+// What can still be promised. It's negative if something has taken space that was spoken for.
+pub fn Ledger.available(self, pool: Str, survey: Survey) -> Int {
+  survey.space.free - @promised(pool, survey) - @margin
+}
+
+// Whether every unspent promise, the margin and `extra` bytes all fit in the free space.
+pub spec fn Ledger.fits(self, pool: Str, survey: Survey, extra: Int) -> Bool {
+  @jobs.sum(job => job.promised_on(pool, survey)) + @margin + extra <= survey.space.free
+}
+
+fn Ledger.lack_of_room(self, pool: Str, survey: Survey, extra: Size) -> Refusal? {
+  claim (result is none) == @fits(pool, survey, extra)
+
+  available = @available(pool, survey)
+  if extra <= available { return none }
+  if extra + @margin > survey.space.total { :larger_than_disk } else { :no_room(available) }
+}
+
+// `survey` has to be of the request's disk.
+pub fn Ledger.admit(edit self, request: Request, survey: Survey, now: Moment) -> Job {
+  claim succeeds
+    == ((old self).fits(request.volume.pool, survey, request.peak)
+      and not (old @jobs).any(job => job.shares_files_with(request)))
+
+  // The disk isn't overbooked, and nobody else's promise has paid for this one.
+  claim if succeeds {
+    @fits(request.volume.pool, survey, 0) and @jobs == old @jobs + [result]
+  }
+
+  claim if succeeds {
+    result.peak == request.peak and result.volume == request.volume and result.state is :running
+  }
+
+  claim if succeeds {
+    every job in old @jobs { job.id != result.id }
+  }
+
+  claim @margin == old @margin
+  claim if fails { self == old self }
+
+  if @lack_of_room(request.volume.pool, survey, request.peak) is some(refusal) { fail refusal }
+  if @jobs.first_where(job => job.shares_files_with(request)) is some(other) {
+    fail Refusal.folder_in_use(other.id)
+  }
+
+  Request { name, folder, volume, peak } = request
+  admitted = Job { id: @next_id, name, folder, volume, peak, started: now, state: :running }
+  @next_id += 1
+  @jobs.push(admitted)
+  admitted
+}
+
+// The job loses its promise, and stays in the record to account for its files.
+pub fn Ledger.mark_dead(edit self, id: JobId, now: Moment) {
+  claim every job in @jobs {
+    if job.id == id { job.state is :dead(_) }
+  }
+
+  claim @jobs.size == old @jobs.size
+  claim every at, job in old @jobs {
+    if job.id != id { @jobs[at] == job }
+  }
+
+  for edit job in @jobs {
+    if job.id == id and job.state is :running { job.state = :dead(now) }
+  }
+}
+
+pub fn Ledger.remove(edit self, id: JobId) {
+  claim @jobs == (old @jobs).filter(job => job.id != id)
+
+  @jobs.retain(job => job.id != id)
+}
