@@ -1,0 +1,80 @@
+// Decides how many of a folder's bytes a job has written. Where that can't be told, it counts too
+// few, which leaves too much promised and never too little.
+import bytes { Bytes }
+
+pub data FileId { device: Int, inode: Int }
+
+// A file, folder or link, as a scan found it.
+pub data File {
+  id: FileId,
+  allocated: Size,   // in bytes, so a sparse file's holes aren't included
+  created: Moment?,  // not every file system says
+  modified: Moment,
+  changed: Moment,
+}
+
+// Anyone can set `modified` to a date in the future, but only the kernel sets `changed`.
+pub fn File.last_written(self) -> Moment { min(@modified, @changed) }
+
+pub data Earlier { allocated: Size, changed: Moment }
+
+// The files that a job found in its folder. They're kept by inode alone, since a device's number
+// may change at a restart.
+pub data Baseline { files: Map<Int, Earlier> = Map() }
+
+pub Baseline is Bytes { is_saved = true }
+
+pub fn Baseline.add(edit self, file: File) {
+  @files[file.id.inode] = Earlier { allocated: file.allocated, changed: file.changed }
+}
+
+// An inode's number doesn't settle this. A removed file's number is soon used again, and an old
+// file may be moved or linked in from elsewhere, which takes no space.
+fn Baseline.is_new(self, file: File, started: Moment) -> Bool {
+  match @files.get(file.id.inode) {
+    some(earlier) => file.created is some(created) and created > max(started, earlier.changed)
+    none => (file.created else file.last_written()) > started
+  }
+}
+
+// How much of this file was written by a job that began at `started` with this baseline.
+pub fn Baseline.written(self, file: File, started: Moment) -> Size {
+  claim result <= file.allocated
+
+  // All of a new file counts.
+  claim if file.created is some(created) and created > started and not @files.has(file.id.inode) {
+    result == file.allocated
+  }
+
+  // Bytes that were on the disk before the job began spend none of its promise.
+  claim if file.created is some(created) and created <= started {
+    result == max(file.allocated - (@files.get(file.id.inode)?.allocated else file.allocated), 0)
+  }
+
+  if @is_new(file, started) { return file.allocated }
+  earlier = @files.get(file.id.inode) else return 0
+  max(file.allocated - earlier.allocated, 0)
+}
+
+// The files that have been counted already, for any job.
+pub type Tally { counted: Set<FileId> }
+
+pub fn Tally.new() -> Tally { Tally { counted: Set() } }
+
+// Returns `written`, or 0 if the file has been counted under another name.
+pub fn Tally.count(edit self, id: FileId, written: Size) -> Size {
+  claim result == if (old @counted).has(id) { 0 } else { written }
+  claim if result > 0 { @counted.has(id) }
+  claim every other: FileId {
+    if (old @counted).has(other) { @counted.has(other) }
+  }
+
+  claim every other: FileId {
+    if other != id and @counted.has(other) { (old @counted).has(other) }
+  }
+
+  // A job that merely has a link to the file leaves it for the job that wrote it.
+  if written == 0 or @counted.has(id) { return 0 }
+  @counted.add(id)
+  written
+}
