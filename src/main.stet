@@ -19,7 +19,7 @@ fn main() -> u8 {
   perform(Store.open(), command) catch failure {
     match failure {
       io.Error(e) => report(own_failure, e.unquoted())
-      Damaged(e) => report(own_failure, "{e.path} is damaged, or is from a newer version")
+      Damaged(e) => report(own_failure, "{e}")
       settings.Invalid(e) => report(2, "{e}")
     }
   }

@@ -1,12 +1,22 @@
 // Keeps the ledger in a folder that all the jobs share. A lock on that folder guards it.
+//
+// Each job also has a lock of its own, which the kernel releases when the job ends, however it
+// ends. So losing a promise takes no write to a disk that may be full, and no process ID is kept.
+import bytes
 import io
 import json
 import settings
-import ./ledger { Ledger }
+import ./growth { Baseline }
+import ./ledger { JobId, Ledger }
+import ./messages { say }
 
 pub type Store { pub readonly folder: Path }
 
 pub data Damaged { path: Text }
+
+pub Damaged is Shown {
+  fn text(self) -> Text { "{@path} is damaged, or is from a newer version" }
+}
 
 // XDG_STATE_HOME is ignored on purpose. Cron and a login shell often disagree about it, and their
 // jobs would then not see each other's promises.
@@ -31,6 +41,10 @@ pub fn Store.change<T: Owned, E>(self, f: fn(edit Ledger) -> T fails E) -> T {
   var after = copy before
   answer = f(edit after)
   io.save(@ledger_path(), json.encode(after))
+  for job in before.jobs {
+    if after.job(job.id) is none { @remove_files_about(job.id) }
+  }
+
   answer
 }
 
@@ -38,5 +52,49 @@ fn Store.ledger_path(self) -> Path { "{@folder}/ledger.json" }
 
 fn Store.load(self) -> Ledger {
   saved = io.read(@ledger_path()) catch io.Error { reason: :missing, .. } { return Ledger.new() }
-  json.decode_saved<Ledger>(saved) catch _ { fail Damaged { path: @ledger_path().display() } }
+  var book = json.decode_saved<Ledger>(saved) catch _ {
+    fail Damaged { path: @ledger_path().display() }
+  }
+
+  for job in copy book.jobs {
+    if job.state is :running and not @is_alive(job.id) { book.mark_dead(job.id, Clock.now()) }
+  }
+
+  book
+}
+
+fn Store.lock_path(self, id: JobId) -> Path { "{@folder}/job-{id}.lock" }
+
+// The job counts as alive until every copy of the result is closed, in every process.
+pub fn Store.keep_alive(self, id: JobId) -> io.File {
+  file = io.open_to_write(@lock_path(id), durable: false)
+  file.lock(wait: 0s)
+  file
+}
+
+fn Store.is_alive(self, id: JobId) -> Bool {
+  file = io.open_to_write(@lock_path(id), create: false) catch io.Error { reason: :missing, .. } {
+    return false
+  }
+
+  file.lock(wait: 0s) catch io.Error { reason: :busy, .. } { return true }
+  false
+}
+
+fn Store.baseline_path(self, id: JobId) -> Path { "{@folder}/job-{id}.baseline" }
+
+pub fn Store.save_baseline(self, id: JobId, baseline: Baseline) {
+  io.save(@baseline_path(id), bytes.encode(baseline))
+}
+
+pub fn Store.baseline(self, id: JobId) -> Baseline {
+  path = @baseline_path(id)
+  bytes.try_decode<Baseline>(io.read(path)) else fail Damaged { path: path.display() }
+}
+
+// The change has been saved by now, so a failure here mustn't be reported as its failure.
+fn Store.remove_files_about(self, id: JobId) {
+  for path in [@baseline_path(id), @lock_path(id)] {
+    io.remove(path, durable: false) catch e { say("couldn't remove {e.unquoted()}") }
+  }
 }

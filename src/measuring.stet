@@ -1,0 +1,50 @@
+// Finds out what jobs have written, by looking at their folders.
+import ./disks
+import ./growth { Baseline, Tally }
+import ./ledger { Job, Ledger, Space, Survey, Volume }
+import ./store { Store }
+
+// If there's a problem, `written` covers only what could be read.
+pub data Measurement { written: Size = 0, problem: Text? = none }
+
+// Files in `tally` are left out, and this job's are added to it.
+pub fn measure(records: Store, job: Job, edit tally: Tally) -> Measurement {
+  baseline = records.baseline(job.id) catch e { return Measurement { problem: "{e}" } }
+  measure_against(baseline, job, edit tally)
+}
+
+fn measure_against(baseline: Baseline, job: Job, edit tally: Tally) -> Measurement {
+  var written: Size = 0
+  problem =
+    scan_folder(job, file => written += tally.count(file.id, baseline.written(file, job.started)))
+  Measurement { written, problem }
+}
+
+// Returns what kept it from visiting all of the job's files, if anything did.
+fn scan_folder(job: Job, visit: fn(growth.File)) -> Text? {
+  {
+    if disks.volume_of(job.folder).mount_point != job.volume.mount_point {
+      return "{job.folder} is on another disk now"
+    }
+
+    disks.scan(job.folder, job.started, visit).map(skipped => skipped.unquoted())
+  } catch e {
+    if e.reason is :missing { none } else { e.unquoted() }
+  }
+}
+
+// Measures the free space on a disk, and each job that's running there.
+pub fn survey(records: Store, book: Ledger, volume: Volume) -> Survey {
+  first = disks.space(volume)
+  var written = Map<Int, Size>(), tally = Tally.new()
+  for job in book.jobs {
+    if job.state is :running and job.volume.pool == volume.pool {
+      written[job.id] = measure(records, job, edit tally).written
+    }
+  }
+
+  // The jobs don't stop meanwhile. Bytes that were counted as written were still free at first if
+  // the file grew, and are free again now if it was removed, so only the lower figure is safe.
+  last = disks.space(volume)
+  Survey { space: Space { ..last, free: min(first.free, last.free) }, written }
+}
