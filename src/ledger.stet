@@ -1,5 +1,6 @@
 // The shared record of promises, and the rules for making one. Nothing here touches the system.
 import json { Json }
+import ./sizes
 
 pub type JobId = Int where it >= 1
 
@@ -36,6 +37,20 @@ pub type Refusal =
   | folder_in_use(by: JobId)
   | larger_than_disk
   | not_running
+
+pub Refusal is Shown {
+  fn text(self) -> Text {
+    match self {
+      :no_room(available) if available < 0 => "the disk is {sizes.show(-available)} short already"
+      :no_room(available) => "only {sizes.show(available)} is available"
+      :folder_in_use(other) => "its folder overlaps that of job {other}"
+      :larger_than_disk => "with the safety margin, that's more than the whole disk"
+      :not_running => "that job isn't running"
+    }
+  }
+}
+
+pub fn Refusal.is_worth_waiting_out(self) -> Bool { self is :no_room(_) | :folder_in_use(_) }
 
 // The part of the job's promise that its files don't occupy yet.
 pub fn Job.unspent(self, written: Size) -> Size {

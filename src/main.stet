@@ -1,23 +1,49 @@
 import cli
+import exec
 import io
 import settings
+import ./disks
+import ./ledger { Refusal, Request }
 import ./messages { say }
+import ./processes { NotStarted }
+import ./promises
 import ./sizes { Amount }
 import ./store { Damaged, Store }
+import ./wrapper
 
 // Keeps jobs that run at the same time from all counting on the same free disk space.
 type Command =
+  // wait until a promise fits, and then run a command
+  | run(command: Text, arguments: cli.Rest, Run)
   | margin(size: Amount?)  // show or set the space to keep free on each disk
+
+data Run {
+  out: cli.File,    // the folder that the job writes in, which is made if it's missing
+  size: Amount,     // the most that the job's files will occupy there, such as 10G
+  wait: Duration?,  // give up if it still doesn't fit after this long
+  name: Text?,      // what to call the job, if not by its command
+}
 
 Command is cli.Cli
 
+Run is cli.Cli {
+  out as "-o --out FOLDER", size as "-s --size SIZE", name as "--name NAME"
+}
+
 // This follows env and timeout, whose own exit codes are ones that commands seldom use.
 const own_failure: u8 = 125
+const try_again_later: u8 = 75  // EX_TEMPFAIL
+
+// No command is started unless the ledger has admitted a job.
+claim before exec.start(_, _) { ledger.Ledger.admit returned _ }
 
 fn main() -> u8 {
   command = cli.read<Command>("diskpromise") catch e { return cli.report(e) }
   perform(Store.open(), command) catch failure {
     match failure {
+      Refusal(e) =>
+        report(if e.is_worth_waiting_out() { try_again_later } else { own_failure }, "refused: {e}")
+      NotStarted(e) => report(e.exit_code, e.message)
       io.Error(e) => report(own_failure, e.unquoted())
       Damaged(e) => report(own_failure, "{e}")
       settings.Invalid(e) => report(2, "{e}")
@@ -27,11 +53,27 @@ fn main() -> u8 {
 
 fn perform(records: Store, command: Command) -> u8 {
   match command {
+    :run(program, arguments, options) =>
+      return run_job(records, options, program, arguments.texts())
     :margin(some(size)) => records.change((edit book) => book.margin = size.bytes)
     :margin(none) => Console.print(sizes.show(records.read().margin))
   }
 
   0
+}
+
+fn run_job(records: Store, options: Run, program: Str, arguments: [Text]) -> u8 {
+  io.make_folders(options.out.path())
+  folder = disks.real_path(options.out.path())
+  request = Request {
+    name: options.name else program,
+    folder,
+    volume: disks.volume_of(folder),
+    peak: options.size.bytes,
+  }
+
+  ticket = promises.keep_trying(options.wait else forever, () => promises.admit(records, request))
+  wrapper.run(records, ticket, program, arguments)
 }
 
 fn report(exit_code: u8, message: Str) -> u8 {

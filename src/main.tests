@@ -1,14 +1,92 @@
 // These tests run the real main on a simulated machine. The scripts in test/ cover what only a real
 // kernel shows.
+import exec { Script }
 import server/scenarios {
-  CommandResult, check_all_or_nothing, check_concurrent, read_file, run_command, write_file,
+  CommandResult, HostProcess, check_all_or_nothing, check_concurrent, main_host, read_file,
+  run_command, start_command, wait, write_file,
 }
+
+const kib = 1024
+
+with scenarios
 
 fn with_tool(scene: fn()) {
   scenarios.run(main, autostart: false, settings: ["DISKPROMISE_DIR=/tmp/record"], scene)
 }
 
-test "the margin is 1 GiB until it's set" with scenarios {
+// The disk has about 1000K free, and the margin is 100K. The command `export` takes a minute.
+fn with_small_disk(scene: fn()) {
+  with_tool(() => {
+    Exec.register("export", Script { steps: [:sleep(1m)] })
+    Exec.register("quick", Script {})
+    Exec.register("broken", Script { steps: [:sleep(10s)], code: 3 })
+    Exec.only_scripts = true
+    expect run_command("margin 100K") == CommandResult {}
+    main_host().edit_disk((edit disk) => disk.free_bytes = 1000 * kib)
+    scene()
+  })
+}
+
+// Gives the wrapper time to be admitted, or to begin waiting.
+fn start_job(arguments: Str) -> HostProcess {
+  job = start_command("run {arguments}")
+  wait(1s)
+  job
+}
+
+test "of three exports that start together, the one that doesn't fit waits" {
+  with_small_disk(() => {
+    jobs = ["a", "b", "c"].map(folder => start_command("run -o /{folder} -s 400K export"))
+    wait(30s)
+    expect Exec.calls.size == 2
+    expect jobs.count(job => job.stderr().contains("waiting: only")) == 1
+    for job in jobs { expect job.wait_for_exit(3m) == 0 }
+    expect Exec.calls.size == 3
+  })
+}
+
+test "a job that runs out of patience, or can never fit, isn't started" {
+  with_small_disk(() => {
+    _ = start_job("-o /a -s 800K export")
+    expect run_command("run -o /b -s 200K --wait {each("0s", "5s")} quick").exit_code == 75
+    expect run_command("run -o /b -s 64P quick") == CommandResult {
+      exit_code: 125,
+      stderr: "diskpromise: refused: with the safety margin, that's more than the whole disk\n",
+    }
+
+    expect Exec.calls.size == 1
+  })
+}
+
+test "a waiting job starts when the one in its way is killed" {
+  with_small_disk(() => {
+    first = start_job("-o /a -s 800K export")
+    second = start_job(each("-o /b -s 800K quick", "-o /a/inside -s 1K quick"))
+    expect second.exit_code() is none
+    first.signal(:kill)
+    expect second.wait_for_exit(2s) == 0
+  })
+}
+
+test "no promise outlasts a power cut" {
+  with_small_disk(() => {
+    _ = start_job("-o /a -s 800K export")
+    main_host().power_loss()
+    main_host().start()
+    expect run_command("run -o /b -s 800K --wait 0s quick") == CommandResult {}
+  })
+}
+
+test "the command gets its arguments, and gives its exit code" {
+  with_small_disk(() => {
+    expect run_command("run -o /a -s 800K broken -s --wait") == CommandResult { exit_code: 3 }
+    expect Exec.calls == [["broken", "-s", "--wait"]]
+    expect run_command("run -o /a -s 800K absent")
+      == CommandResult { exit_code: 127, stderr: "diskpromise: absent: command not found\n" }
+  })
+}
+
+test "the margin is 1 GiB until it's set" {
   with_tool(() => {
     expect run_command("margin") == CommandResult { stdout: "1.0 GiB\n" }
     expect run_command("margin 10M") == CommandResult {}
@@ -17,7 +95,7 @@ test "the margin is 1 GiB until it's set" with scenarios {
   })
 }
 
-test "a damaged record is reported, and never taken for an empty one" with scenarios {
+test "a damaged record is reported, and never taken for an empty one" {
   with_tool(() => {
     write_file("/tmp/record/ledger.json", "oops")
     expect run_command("margin 1M") == CommandResult {
@@ -29,10 +107,22 @@ test "a damaged record is reported, and never taken for an empty one" with scena
   })
 }
 
-test "two changes at once act as if one came after the other" with scenarios {
+test "two changes at once act as if one came after the other" {
   with_tool(() => check_concurrent("margin 1M", "margin 2M", reads: ["margin"]))
 }
 
-test "whatever fails, the record is the old one or the new one" with scenarios {
+test "whatever fails, the record is the old one or the new one" {
   with_tool(() => check_all_or_nothing("margin 1M", reads: ["margin"]))
+}
+
+test "two jobs are never promised the same space, wherever one is paused" {
+  with_small_disk(() => {
+    Exec.register("endless", Script { steps: [:sleep(24h)] })
+    simulate(() => {
+      jobs =
+        ["a", "b", "c"].map(folder => start_command("run -o /{folder} -s 500K --wait 0s endless"))
+      wait(1m)
+      expect jobs.count(job => job.exit_code() is none) <= 1
+    })
+  })
 }

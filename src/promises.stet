@@ -3,12 +3,36 @@ import io
 import tasks
 import ./disks
 import ./growth { Baseline }
-import ./ledger { Job, Request }
+import ./ledger { Job, Refusal, Request }
 import ./measuring { survey }
+import ./messages { say }
 import ./store { Store }
 
 // An admitted job. Its promise lasts for as long as `lock` is open.
 pub type Ticket { pub readonly job: Job, pub readonly lock: io.File }
+
+const min_pause = 250ms
+
+// How long to rest after measuring for `worked`, so that a huge folder isn't scanned nonstop.
+pub fn pause_after(worked: Duration) -> Duration { max(min_pause, worked * 10) }
+
+// Repeats `attempt` while it's refused for a reason that may pass, for up to `patience`.
+pub fn keep_trying<T: Owned, E>(patience: Duration, attempt: fn() -> T fails E | Refusal) -> T {
+  began = Clock.monotonic()
+  var has_said_why = false
+  loop {
+    tried = Clock.monotonic()
+    return attempt() catch Refusal(refusal) {
+      now = Clock.monotonic()
+      time_left = patience - (now - began)
+      if time_left <= 0s or not refusal.is_worth_waiting_out() { fail refusal }
+      if not has_said_why { say("waiting: {refusal}") }
+      has_said_why = true
+      if tasks.sleep(min(pause_after(now - tried), time_left)) is not :woke { fail refusal }
+      continue
+    }
+  }
+}
 
 // File times come from a clock that may be a tick behind, which is at most 10 ms.
 const file_clock_lag = 20ms
