@@ -1,14 +1,44 @@
 // Runs a job's command. A job lasts until everything that its command started has ended.
+//
+// Usually the processes form a tree, which is killed whole if this program is. But a tree can't
+// read from a terminal, as for a password. So there they stay in this program's process group, and
+// it adopts the ones that outlive their parents.
 import exec
 import io
+import net
+import sockets { SignalQueue }
+import system
+import tasks
+import unix { SignalKind }
+import ./messages { say }
 
 // The command didn't start. The codes are the ones that a shell would give.
 pub data NotStarted { message: Text, exit_code: u8 }
 
-pub type Processes { command: exec.Child }
+pub type Processes { command: exec.Child, shares_terminal: Bool, was_told_to_stop: Bool = false }
 
-// Well above the descriptors that scripts choose for themselves, such as 9 and 200.
-const lock_descriptor = 231
+pub const forwarded_signals: List<SignalKind> = [:term, :int, :hup, :quit, :usr1, :usr2]
+
+const max_extra_descriptors = 64  // exec.Start's limit
+
+// A child's extra descriptors are numbered from 3, and replace any inherited ones there, such as
+// make's jobserver. So those go first, and the lock gets the first free number. If one of them
+// can't be passed this way, as a device can't, the lock is left out and the child just inherits.
+fn descriptors_ending_with(take lock: net.Conn) -> List<net.Conn> {
+  var descriptors = List<net.Conn>()
+  for number in 3..3 + max_extra_descriptors {
+    match Exec.inherited(system.any_setting("{number}")) {
+      :ok(inherited) => descriptors.push(inherited)
+      :failed(:closed) => {
+        descriptors.push(lock)
+        return descriptors
+      }
+      :failed(_) => break
+    }
+  }
+
+  descriptors
+}
 
 // The processes share `lock`, so it stays held for as long as they can write, even if this program
 // is killed.
@@ -23,31 +53,91 @@ pub fn Processes.start(
     :failed(reason) => fail NotStarted { message: "{lock.name}: {reason}", exit_code: 126 }
   }
 
+  shares_terminal = unix.Stream.all.any(stream => Terminal.is_terminal(stream))
+  if shares_terminal and Exec.adopt_orphans() is :failed(reason) {
+    fail NotStarted { message: "can't keep track of the job's processes: {reason}", exit_code: 126 }
+  }
+
+  descriptors = descriptors_ending_with(shared_lock)
   options = exec.Start {
     input: :inherit,
     output: :inherit,
     error: :inherit,
-    extra_fds: [shared_lock.id()],
-    first_extra_fd: lock_descriptor,
+    extra_fds: descriptors.map(descriptor => descriptor.id()),
     passes_inherited_fds: true,
     env: variables,
-    group: :tree(forever),
+    group: if shares_terminal { :inherit } else { :tree(forever) },
   }
 
   match exec.start(exec.any_program(program, arguments), options) {
-    :started(command) => Processes { command }
+    :started(command) => Processes { command, shares_terminal }
     :failed(:missing) => fail NotStarted { message: "{program}: command not found", exit_code: 127 }
     :failed(reason) => fail NotStarted { message: "{program}: {reason}", exit_code: 126 }
     :not_runnable => fail NotStarted { message: "{program}: it isn't a program", exit_code: 126 }
   }
 }
 
-// Returns the command's exit code as a shell would show it, or none if the wait was canceled.
-pub fn Processes.wait(self) -> u8? {
-  match exec.wait_for_end(@command) {
-    :exited(code) => u8(code)
-    :killed(signal) => u8(128 + signal)
-    :timed_out => none
-    :gone => panic("nothing waits for a command that has ended")
+// The time between a request to stop and SIGKILL for what the command leaves behind, as in a tree.
+const grace = 60s
+const reaping_interval = 200ms
+
+// Passes on signals until the job has ended. Returns the command's exit code as a shell shows it.
+pub fn Processes.wait(edit self, signals: SignalQueue) -> u8 {
+  exit_code = @wait_for_command(signals)
+  if @shares_terminal {
+    @wait_for_orphans(signals) catch e {
+      say("some of the job's processes may still be running: {e}")
+    }
   }
+
+  exit_code
+}
+
+fn Processes.wait_for_command(edit self, signals: SignalQueue) -> u8 {
+  loop {
+    pause = if @shares_terminal { reaping_interval } else { forever }
+    (ending, signal) = tasks.race(() => exec.wait_for_end(@command), () => signals.next(pause))
+    if signal is some(kind) { @forward(kind) }
+    match ending {
+      :exited(code) => return u8(code)
+      :killed(number) => return u8(128 + number)
+      :timed_out => if @shares_terminal { reap_orphans() }
+      :gone => panic("nothing waits for a command that has ended")
+    }
+  }
+}
+
+fn Processes.wait_for_orphans(edit self, signals: SignalQueue) {
+  while not @was_told_to_stop {
+    reap_orphans()
+    match Exec.adopted() {
+      :ok(orphans) => if orphans.is_empty() { return }
+      :failed(reason) => fail reason
+    }
+
+    if signals.next(reaping_interval) is some(kind) { @forward(kind) }
+  }
+
+  exec.stop_adopted(:term, grace)
+}
+
+fn reap_orphans() {
+  while Exec.reap() is :exited(..) | :killed(..) {}
+}
+
+fn Processes.forward(edit self, signal: SignalKind) {
+  asks_to_stop = signal is not :usr1 | :usr2
+  if asks_to_stop { @was_told_to_stop = true }
+
+  // The terminal has sent these to the command too, and a second Ctrl-C often skips its cleanup.
+  if @shares_terminal and signal is :int | :quit { return }
+
+  // This fails if the command has just ended, or has become another user. Either way, keep waiting.
+  _ = Exec.signal(@command, signal, group: asks_to_stop and not @shares_terminal)
+}
+
+// Ends this program by SIGINT if that's how the command ended. Only then does Ctrl-C also stop the
+// shell script that ran it.
+pub fn pass_on_interrupt(exit_code: u8) {
+  if exit_code == SignalKind.int.exit_code() { Signals.exit_with_signal(:int) }
 }

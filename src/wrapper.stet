@@ -1,4 +1,5 @@
 // Runs an admitted job to its end, and records how it ended.
+import sockets
 import ./ledger { JobId }
 import ./messages { say }
 import ./processes { Processes }
@@ -7,13 +8,16 @@ import ./store { Store }
 
 // Returns the command's exit code.
 pub fn run(records: Store, ticket: Ticket, program: Str, arguments: [Text]) -> u8 {
-  running = Processes.start(program, arguments, [], ticket.lock) catch e {
+  exit_code = sockets.receive_signals(processes.forwarded_signals, signals => {
+    var running = Processes.start(program, arguments, [], ticket.lock)
+    running.wait(signals)
+  }) catch not_started {
     record_end(records, ticket.job.id, died: false)
-    fail e
+    fail not_started
   }
 
-  exit_code = running.wait() else panic("nothing cancels this wait")
   record_end(records, ticket.job.id, died: exit_code != 0)
+  processes.pass_on_interrupt(exit_code)
   exit_code
 }
 

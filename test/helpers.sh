@@ -17,3 +17,16 @@ expect_exit() {
 expect_text() {
   grep -qF -- "$2" "$1" || fail "expected '$2' in $1, but got: $(cat "$1")"
 }
+
+# Retries a command for up to half a minute.
+eventually() {
+  for _ in $(seq 300); do
+    if "$@" > /dev/null 2>&1; then return; fi
+    sleep 0.1
+  done
+  fail "never became true: $*"
+}
+
+is_gone() { ! kill -0 "$1" 2> /dev/null; }
+
+trap 'kill $(jobs -p) 2> /dev/null || true' EXIT

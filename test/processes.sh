@@ -1,0 +1,40 @@
+#!/bin/bash
+# A job's promise lasts exactly as long as its processes do.
+set -eu
+. "$(dirname "$0")/helpers.sh"
+exec < /dev/null
+"$PROGRAM" margin 0
+run=("$PROGRAM" run --out job --size 1M)
+
+# Streams, other descriptors, odd arguments and the exit code all pass through.
+odd=$'a \xff b'
+echo hello | expect_exit 7 "${run[@]}" sh -c 'cat; printf %s "$1" >&3; exit 7' sh "$odd" 3> third
+expect_text out hello
+[ "$(cat third)" = "$odd" ] || fail "an argument was changed on its way"
+expect_exit 0 "${run[@]}" diff <(echo same) <(echo same)
+echo first > appended
+echo second | "${run[@]}" sh -c 'cat <&3 >&4' 3<&0 4>> appended
+[ "$(cat appended)" = $'first\nsecond' ] || fail "descriptors 3 and 4 didn't reach the command"
+expect_exit 0 "${run[@]}" readlink /proc/self/fd/3 3> /dev/null
+expect_text out /dev/null
+expect_exit 137 "${run[@]}" sh -c 'kill -9 $$'
+expect_exit 127 "${run[@]}" no-such-command
+expect_exit 126 "${run[@]}" ./third
+
+# The wrapper waits for a writer that its command leaves behind.
+expect_exit 0 "${run[@]}" sh -c 'setsid sh -c "sleep 0.5; echo late > job/late" &'
+expect_text job/late late
+
+# SIGTERM reaches the command, which gets to clean up.
+"${run[@]}" sh -c 'trap "exit 9" TERM; sleep 60 & touch ready; wait' > log 2>&1 &
+eventually test -e ready
+kill $!
+expect_exit 9 wait $!
+
+# SIGKILL leaves no process writing without a promise, and no promise without a process.
+"${run[@]}" sh -c 'setsid sleep 60 & echo $! > pid; wait' > log 2>&1 &
+eventually test -s pid
+expect_exit 75 "${run[@]}" --wait 0s true
+kill -9 $!
+expect_exit 0 "${run[@]}" --wait 30s true
+is_gone "$(cat pid)" || fail "a process outlived its promise"

@@ -1,0 +1,57 @@
+#!/usr/bin/env python3
+"""Runs jobs on a terminal, where they stay in the wrapper's process group."""
+import os
+import pty
+import signal
+import subprocess
+
+PROGRAM = os.environ["PROGRAM"]
+RUN = [PROGRAM, "run", "--out", "job", "--size", "1M"]
+os.environ["DISKPROMISE_DIR"] = "record"
+signal.alarm(60)
+subprocess.run([PROGRAM, "margin", "0"], check=True)
+
+
+def start(script):
+    """Returns the wrapper's process ID and its terminal, once the script has printed "ready"."""
+    pid, terminal = pty.fork()
+    if pid == 0:
+        signal.signal(signal.SIGINT, signal.SIG_DFL)
+        os.execv(PROGRAM, RUN + ["sh", "-c", script])
+    shown = b""
+    while b"ready" not in shown:
+        shown += os.read(terminal, 1024)
+    return pid, terminal
+
+
+def exit_code(pid):
+    return os.waitstatus_to_exitcode(os.waitpid(pid, 0)[1])
+
+
+def try_another_job(wait):
+    return subprocess.run(RUN + ["--wait", wait, "true"], capture_output=True).returncode
+
+
+# A job can ask for a password.
+pid, terminal = start('echo ready; read answer < /dev/tty; exit "$answer"')
+os.write(terminal, b"42\n")
+assert exit_code(pid) == 42
+
+# The wrapper waits for a writer that its command leaves behind.
+pid, terminal = start("(sleep 0.5; touch job/late) & echo ready")
+assert exit_code(pid) == 0 and os.path.exists("job/late")
+
+# Ctrl-C ends the whole job, though a shell's background process ignores it.
+pid, terminal = start("(echo ready; exec sleep 90) & exec sleep 90")
+os.write(terminal, b"\x03")
+assert exit_code(pid) == -signal.SIGINT
+assert try_another_job("0s") == 0
+
+# A process that survives the wrapper keeps the promise until it ends.
+pid, terminal = start("setsid sh -c 'echo $$ > survivor; echo ready; exec sleep 60' & wait")
+os.kill(pid, signal.SIGKILL)
+assert exit_code(pid) == -signal.SIGKILL
+assert try_another_job("0s") == 75
+with open("survivor") as survivor:
+    os.kill(int(survivor.read()), signal.SIGTERM)
+assert try_another_job("30s") == 0
