@@ -36,6 +36,7 @@ pub type Refusal =
   | no_room(available: Int)
   | folder_in_use(by: JobId)
   | larger_than_disk
+  | too_large
   | not_running
 
 pub Refusal is Shown {
@@ -45,6 +46,7 @@ pub Refusal is Shown {
       :no_room(available) => "only {sizes.show(available)} is available"
       :folder_in_use(other) => "its folder overlaps that of job {other}"
       :larger_than_disk => "with the safety margin, that's more than the whole disk"
+      :too_large => "a promise can't be over 64 PiB"
       :not_running => "that job isn't running"
     }
   }
@@ -154,6 +156,30 @@ pub fn Ledger.admit(edit self, request: Request, survey: Survey, now: Moment) ->
   @next_id += 1
   @jobs.push(admitted)
   admitted
+}
+
+// Adds `extra` to the unspent part of a job's promise, even if the job has outgrown its peak.
+// `survey` has to be of the disk `pool`.
+pub fn Ledger.extend(edit self, id: JobId, extra: Size, pool: Str, survey: Survey) {
+  claim if succeeds { @fits(pool, survey, 0) }
+  claim if succeeds {
+    @jobs.sum(job => job.promised_on(pool, survey))
+      == (old @jobs).sum(job => job.promised_on(pool, survey)) + extra
+  }
+
+  claim @jobs.size == old @jobs.size and @margin == old @margin
+  claim every at, job in old @jobs {
+    if job.id != id { @jobs[at] == job }
+  }
+
+  claim if fails { self == old self }
+
+  found =
+    @jobs.find_where(job => job.id == id and job.state is :running and job.volume.pool == pool)
+  index = found else fail Refusal.not_running
+  if @lack_of_room(pool, survey, extra) is some(refusal) { fail refusal }
+  peak = max(@jobs[index].peak, survey.written_by(id)) + extra
+  @jobs[index].peak = Size.of(peak) else fail Refusal.too_large
 }
 
 // The job loses its promise, and stays in the record to account for its files.

@@ -69,3 +69,36 @@ test "an id isn't used again" {
   expect ledger.job(1) is none
   expect ledger.admit(ask("/a", 1), seen(100), now).id == 2
 }
+
+test "more is granted up to what's available" {
+  var ledger = ledger_with_margin(10)
+  for folder in ["/a", "/b"] { _ = ledger.admit(ask(folder, 40), seen(100), now) }
+  expect ledger.extend(2, 11, "a", seen(100)) fails :no_room(10)
+  ledger.extend(2, 10, "a", seen(100))
+  expect ledger.jobs.map(job => job.peak) == [40, 50]
+}
+
+test "a job that has outgrown its peak still gets all that it asks for" {
+  var ledger = ledger_with_margin(0)
+  _ = ledger.admit(ask("/a", 40), seen(100), now)
+  ledger.extend(1, 20, "a", seen(30, [(1, 70)]))
+  expect ledger.promised("a", seen(30, [(1, 70)])) == 20
+}
+
+test "a dead or unknown job gets no more" {
+  var ledger = ledger_with_margin(0)
+  _ = ledger.admit(ask("/a", 40), seen(100), now)
+  ledger.mark_dead(1, now)
+  expect ledger.extend(each(1, 2), 1, "a", seen(100)) fails :not_running
+}
+
+test "the largest promise fits on a disk that claims to be endless, and can't grow" {
+  var ledger = ledger_with_margin(0)
+  endless = Survey {
+    space: Space { total: Int.max_value(), used: 0, free: Int.max_value() },
+    written: Map(),
+  }
+
+  _ = ledger.admit(ask("/a", 1 << 56), endless, now)
+  expect ledger.extend(1, 1, "a", endless) fails :too_large
+}

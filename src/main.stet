@@ -3,7 +3,7 @@ import exec
 import io
 import settings
 import ./disks
-import ./ledger { Refusal, Request }
+import ./ledger { JobId, Refusal, Request }
 import ./messages { say }
 import ./processes { NotStarted }
 import ./promises
@@ -15,6 +15,8 @@ import ./wrapper
 type Command =
   // wait until a promise fits, and then run a command
   | run(command: Text, arguments: cli.Rest, Run)
+  // add to a running job's promise
+  | more(size: Amount, More)
   | margin(size: Amount?)  // show or set the space to keep free on each disk
 
 data Run {
@@ -24,7 +26,13 @@ data Run {
   name: Text?,      // what to call the job, if not by its command
 }
 
+data More {
+  job: JobId?,          // the job to add to, if not the one that's asking
+  wait: Duration = 0s,  // how long to wait for it to fit
+}
+
 Command is cli.Cli
+More is cli.Cli { job as "--job ID" }
 
 Run is cli.Cli {
   out as "-o --out FOLDER", size as "-s --size SIZE", name as "--name NAME"
@@ -55,6 +63,7 @@ fn perform(records: Store, command: Command) -> u8 {
   match command {
     :run(program, arguments, options) =>
       return run_job(records, options, program, arguments.texts())
+    :more(size, options) => ask_for_more(records, size.bytes, options)
     :margin(some(size)) => records.change((edit book) => book.margin = size.bytes)
     :margin(none) => Console.print(sizes.show(records.read().margin))
   }
@@ -75,6 +84,15 @@ fn run_job(records: Store, options: Run, program: Str, arguments: [Text]) -> u8 
   ticket = promises.keep_trying(options.wait else forever, () => promises.admit(records, request))
   wrapper.run(records, ticket, program, arguments)
 }
+
+fn ask_for_more(records: Store, extra: Size, options: More) {
+  id = options.job
+    else enclosing_job()
+    else fail settings.invalid("DISKPROMISE_JOB", "it doesn't name a job, so --job is needed")
+  promises.keep_trying(options.wait, () => promises.extend(records, id, extra))
+}
+
+fn enclosing_job() -> JobId? { JobId.of(try (try Env.get("DISKPROMISE_JOB")).to_int()) }
 
 fn report(exit_code: u8, message: Str) -> u8 {
   say(message)

@@ -86,6 +86,26 @@ test "the command gets its arguments, and gives its exit code" {
   })
 }
 
+test "what a job is granted later is kept from others too" {
+  with_small_disk(() => {
+    _ = start_job("-o /a -s 100K export")
+    expect run_command("more 900K --job 1").exit_code == 75
+    expect run_command("more 700K --job 1") == CommandResult {}
+    expect run_command("run -o /b -s 200K --wait 0s quick").exit_code == 75
+  })
+}
+
+test "a request for more can wait for another job to end" {
+  with_small_disk(() => {
+    _ = start_job("-o /a -s 100K export")
+    _ = start_job("-o /b -s 700K broken")
+    expect run_command("more 700K --job 1 --wait 30s").exit_code == 0
+    expect run_command("more 1K --job 2")
+      == CommandResult { exit_code: 125, stderr: "diskpromise: refused: that job isn't running\n" }
+    expect run_command("more 1K").exit_code == 2
+  })
+}
+
 test "the margin is 1 GiB until it's set" {
   with_tool(() => {
     expect run_command("margin") == CommandResult { stdout: "1.0 GiB\n" }

@@ -3,7 +3,7 @@ import io
 import tasks
 import ./disks
 import ./growth { Baseline }
-import ./ledger { Job, Refusal, Request }
+import ./ledger { Job, JobId, Refusal, Request }
 import ./measuring { survey }
 import ./messages { say }
 import ./store { Store }
@@ -48,6 +48,14 @@ pub fn admit(records: Store, request: Request) -> Ticket {
   // Without this, the job's first files could look older than the job.
   _ = tasks.sleep(file_clock_lag)
   ticket
+}
+
+// Fails with a `Refusal` if the job can't have `extra` more bytes now.
+pub fn extend(records: Store, id: JobId, extra: Size) {
+  records.change((edit book) => {
+    volume = book.job(id)?.volume else fail Refusal.not_running
+    book.extend(id, extra, volume.pool, survey(records, book, volume))
+  })
 }
 
 fn baseline_of(folder: Str) -> Baseline {

@@ -1,5 +1,7 @@
 // Runs an admitted job to its end, and records how it ended.
+import exec
 import sockets
+import ./disks
 import ./ledger { JobId }
 import ./messages { say }
 import ./processes { Processes }
@@ -8,8 +10,14 @@ import ./store { Store }
 
 // Returns the command's exit code.
 pub fn run(records: Store, ticket: Ticket, program: Str, arguments: [Text]) -> u8 {
+  // With these, the job can ask for more from any working folder.
+  variables = [
+    exec.Variable { name: "DISKPROMISE_JOB", value: "{ticket.job.id}" },
+    exec.Variable { name: "DISKPROMISE_DIR", value: disks.real_path(records.folder) },
+  ]
+
   exit_code = sockets.receive_signals(processes.forwarded_signals, signals => {
-    var running = Processes.start(program, arguments, [], ticket.lock)
+    var running = Processes.start(program, arguments, variables, ticket.lock)
     running.wait(signals)
   }) catch not_started {
     record_end(records, ticket.job.id, died: false)
