@@ -56,6 +56,18 @@ pub fn Baseline.written(self, file: File, started: Moment) -> Size {
   max(file.allocated - earlier.allocated, 0)
 }
 
+// Notes an old file that has shrunk or been moved in, so that what's added to it from now on counts
+// as written. Returns whether the baseline changed.
+pub fn Baseline.follow(edit self, file: File, started: Moment) -> Bool {
+  if @is_new(file, started) { return false }
+  if @files.get(file.id.inode) is some(earlier) and earlier.allocated <= file.allocated {
+    return false
+  }
+
+  @add(file)
+  true
+}
+
 // The files that have been counted already, for any job.
 pub type Tally { counted: Set<FileId> }
 

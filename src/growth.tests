@@ -45,6 +45,20 @@ test "without a creation time, a file is new if it's unknown and was written sin
   expect written(file(1, 80, none)) == 30
 }
 
+test "an old file that's emptied or moved in counts from the size that it was seen at" {
+  var followed = baseline()
+  inode = each(1, 2)
+  expect followed.follow(file(inode, 10, before), started)
+  expect followed.written(file(inode, 10, before), started) == 0
+  expect not followed.follow(file(inode, 40, before), started)
+  expect followed.written(file(inode, 40, before), started) == 30
+}
+
+test "a new file never joins the baseline" {
+  var followed = baseline()
+  expect not followed.follow(file(each(1, 2), 10, after), started)
+}
+
 test "each file counts once, whatever names it's met under" (names: List<u8>) {
   var tally = Tally.new(), total = 0
   for name in names {

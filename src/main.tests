@@ -34,6 +34,12 @@ fn start_job(arguments: Str) -> HostProcess {
   job
 }
 
+// Plays the part of a job's command, and gives its wrapper time to notice.
+fn write_kib(path: Str, size: Size) {
+  write_file(path, List.filled(size * kib, u8(1)))
+  wait(1s)
+}
+
 test "of three exports that start together, the one that doesn't fit waits" {
   with_small_disk(() => {
     jobs = ["a", "b", "c"].map(folder => start_command("run -o /{folder} -s 400K export"))
@@ -103,6 +109,22 @@ test "a request for more can wait for another job to end" {
     expect run_command("more 1K --job 2")
       == CommandResult { exit_code: 125, stderr: "diskpromise: refused: that job isn't running\n" }
     expect run_command("more 1K").exit_code == 2
+  })
+}
+
+test "a job is warned once each time that it outgrows its promise" {
+  with_small_disk(() => {
+    job = start_job("-o /a -s 100K export")
+    write_kib("/a/part", 100)
+    expect job.stderr() == ""
+    for size in [120, 140] { write_kib("/a/part", size) }
+    expect run_command("more 60K --job 1") == CommandResult {}
+    for size in [200, 220] { write_kib("/a/part", size) }
+    expect job.wait_for_exit(1m) == 0
+    expect job.stderr().lines() == [
+      "diskpromise: job 1 has outgrown its promise of 100.0 KiB",
+      "diskpromise: job 1 has outgrown its promise of 200.0 KiB",
+    ]
   })
 }
 

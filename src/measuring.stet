@@ -10,13 +10,22 @@ pub data Measurement { written: Size = 0, problem: Text? = none }
 // Files in `tally` are left out, and this job's are added to it.
 pub fn measure(records: Store, job: Job, edit tally: Tally) -> Measurement {
   baseline = records.baseline(job.id) catch e { return Measurement { problem: "{e}" } }
-  measure_against(baseline, job, edit tally)
-}
-
-fn measure_against(baseline: Baseline, job: Job, edit tally: Tally) -> Measurement {
   var written: Size = 0
   problem =
     scan_folder(job, file => written += tally.count(file.id, baseline.written(file, job.started)))
+  Measurement { written, problem }
+}
+
+// Measures a job for its own wrapper, which also keeps the baseline up to date.
+pub fn follow(records: Store, job: Job) -> Measurement {
+  var baseline = records.baseline(job.id), tally = Tally.new(), has_changed = false
+  var written: Size = 0
+  problem = scan_folder(job, file => {
+    if baseline.follow(file, job.started) { has_changed = true }
+    written += tally.count(file.id, baseline.written(file, job.started))
+  })
+
+  if has_changed { records.save_baseline(job.id, baseline) }
   Measurement { written, problem }
 }
 

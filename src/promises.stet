@@ -12,9 +12,10 @@ import ./store { Store }
 pub type Ticket { pub readonly job: Job, pub readonly lock: io.File }
 
 const min_pause = 250ms
+const max_pause = 1m
 
 // How long to rest after measuring for `worked`, so that a huge folder isn't scanned nonstop.
-pub fn pause_after(worked: Duration) -> Duration { max(min_pause, worked * 10) }
+pub fn pause_after(worked: Duration) -> Duration { min(max(min_pause, worked * 10), max_pause) }
 
 // Repeats `attempt` while it's refused for a reason that may pass, for up to `patience`.
 pub fn keep_trying<T: Owned, E>(patience: Duration, attempt: fn() -> T fails E | Refusal) -> T {

@@ -1,11 +1,14 @@
 // Runs an admitted job to its end, and records how it ended.
 import exec
 import sockets
+import tasks
 import ./disks
-import ./ledger { JobId }
+import ./ledger { Job, JobId }
+import ./measuring
 import ./messages { say }
 import ./processes { Processes }
 import ./promises { Ticket }
+import ./sizes
 import ./store { Store }
 
 // Returns the command's exit code.
@@ -18,7 +21,7 @@ pub fn run(records: Store, ticket: Ticket, program: Str, arguments: [Text]) -> u
 
   exit_code = sockets.receive_signals(processes.forwarded_signals, signals => {
     var running = Processes.start(program, arguments, variables, ticket.lock)
-    running.wait(signals)
+    tasks.race(() => running.wait(signals), () => watch(records, ticket.job)).0
   }) catch not_started {
     record_end(records, ticket.job.id, died: false)
     fail not_started
@@ -27,6 +30,34 @@ pub fn run(records: Store, ticket: Ticket, program: Str, arguments: [Text]) -> u
   record_end(records, ticket.job.id, died: exit_code != 0)
   processes.pass_on_interrupt(exit_code)
   exit_code
+}
+
+// Measures the job's files until it's canceled. Each warning is given once.
+fn watch(records: Store, job: Job) {
+  var given = Set<Text>(), worked = 0s
+  while tasks.sleep(promises.pause_after(worked)) is :woke {
+    began = Clock.monotonic()
+    warning = check_growth(records, job) catch e { some("can't be measured: {e}") }
+    worked = Clock.monotonic() - began
+    if warning is some(text) and not given.has(text) and not tasks.is_canceled() {
+      say("job {job.id} {text}")
+      given.add(text)
+    }
+  }
+}
+
+fn check_growth(records: Store, job: Job) -> Text? {
+  measured = measuring.follow(records, job)
+
+  // A peak only rises, so the record isn't needed until the first one has been passed.
+  if measured.written > job.peak {
+    book = records.read()
+    if book.job(job.id) is some(latest) and measured.written > latest.peak {
+      return "has outgrown its promise of {sizes.show(latest.peak)}"
+    }
+  }
+
+  measured.problem.map(problem => "can't be measured in full: {problem}")
 }
 
 // The promise ends with its lock even if this fails, so the caller still gets the command's code.
