@@ -14,7 +14,11 @@ pub data File {
 }
 
 // Anyone can set `modified` to a date in the future, but only the kernel sets `changed`.
-pub fn File.last_written(self) -> Moment { min(@modified, @changed) }
+fn File.last_written(self) -> Moment { min(@modified, @changed) }
+
+pub fn File.was_written_after(self, time: Moment) -> Bool {
+  @last_written() > time or (@created is some(created) and created > time)
+}
 
 pub data Earlier { allocated: Size, changed: Moment }
 

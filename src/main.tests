@@ -40,6 +40,14 @@ fn write_kib(path: Str, size: Size) {
   wait(1s)
 }
 
+// The rows of the table of jobs, with one space between cells.
+fn job_rows(folder: Str = "") -> List<Text> {
+  shown = run_command("status {folder}")
+  expect shown.exit_code == 0 and shown.stderr == ""
+  rows = shown.stdout.cut_text("FOLDER\n").1 else ""
+  rows.lines().map(row => row.words().list().join(" "))
+}
+
 test "of three exports that start together, the one that doesn't fit waits" {
   with_small_disk(() => {
     jobs = ["a", "b", "c"].map(folder => start_command("run -o /{folder} -s 400K export"))
@@ -125,6 +133,40 @@ test "a job is warned once each time that it outgrows its promise" {
       "diskpromise: job 1 has outgrown its promise of 100.0 KiB",
       "diskpromise: job 1 has outgrown its promise of 200.0 KiB",
     ]
+  })
+}
+
+test "a killed job loses its promise, and its files are shown as left behind" {
+  with_small_disk(() => {
+    job = start_job("-o /a -s 400K export")
+    write_kib("/a/part", 100)
+    expect job_rows() == ["1 running 400.0 KiB 100.0 KiB 300.0 KiB export /a"]
+    job.signal(each(:kill, :term))
+    wait(1s)
+    expect job_rows() == ["1 dead 400.0 KiB 100.0 KiB 0 B export /a"]
+    expect read_file("/a/part")?.size == 100 * kib
+  })
+}
+
+test "a second try's files aren't put down to the dead job" {
+  with_small_disk(() => {
+    first = start_job("-o /a -s 400K broken")
+    write_kib("/a/first", 100)
+    expect first.wait_for_exit(1m) == 3
+    second = start_job("-o /a -s 400K --name again export")
+    write_kib("/a/second", 200)
+    dead = "1 dead 400.0 KiB 100.0 KiB 0 B broken /a"
+    expect job_rows() == [dead, "2 running 400.0 KiB 200.0 KiB 200.0 KiB again /a"]
+    expect second.wait_for_exit(2m) == 0
+    expect job_rows() == [dead]
+  })
+}
+
+test "status can be asked about one disk" {
+  with_small_disk(() => {
+    for folder in ["/a", "/tmp/b"] { _ = start_job("-o {folder} -s 800K export") }
+    expect job_rows().size == 2
+    expect job_rows("/tmp") == ["2 running 800.0 KiB 0 B 800.0 KiB export /tmp/b"]
   })
 }
 

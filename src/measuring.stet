@@ -1,4 +1,5 @@
 // Finds out what jobs have written, by looking at their folders.
+import io
 import ./disks
 import ./growth { Baseline, Tally }
 import ./ledger { Job, Ledger, Space, Survey, Volume }
@@ -11,8 +12,11 @@ pub data Measurement { written: Size = 0, problem: Text? = none }
 pub fn measure(records: Store, job: Job, edit tally: Tally) -> Measurement {
   baseline = records.baseline(job.id) catch e { return Measurement { problem: "{e}" } }
   var written: Size = 0
-  problem =
-    scan_folder(job, file => written += tally.count(file.id, baseline.written(file, job.started)))
+  problem = scan_folder(job, file => {
+    if job.state is :dead(since) and file.was_written_after(since) { return }
+    written += tally.count(file.id, baseline.written(file, job.started))
+  })
+
   Measurement { written, problem }
 }
 
@@ -44,16 +48,46 @@ fn scan_folder(job: Job, visit: fn(growth.File)) -> Text? {
 
 // Measures the free space on a disk, and each job that's running there.
 pub fn survey(records: Store, book: Ledger, volume: Volume) -> Survey {
+  running = book.jobs.filter(job => job.state is :running and job.volume.pool == volume.pool)
+
+  // What can't be measured stays promised, and the job's own wrapper reports it.
+  survey_jobs(records, running, volume, (_, _) => {})
+}
+
+// A file that several of the jobs have links to goes to a running one, if there is one.
+pub fn survey_jobs(
+  records: Store,
+  jobs: [Job],
+  volume: Volume,
+  on_problem: fn(Job, Str),
+) -> Survey {
   first = disks.space(volume)
   var written = Map<Int, Size>(), tally = Tally.new()
-  for job in book.jobs {
-    if job.state is :running and job.volume.pool == volume.pool {
-      written[job.id] = measure(records, job, edit tally).written
-    }
+  for job in jobs.sorted_by(job => job.state is :dead(_)) {
+    measured = measure(records, job, edit tally)
+    written[job.id] = measured.written
+    if measured.problem is some(problem) { on_problem(job, problem) }
   }
 
   // The jobs don't stop meanwhile. Bytes that were counted as written were still free at first if
   // the file grew, and are free again now if it was removed, so only the lower figure is safe.
   last = disks.space(volume)
   Survey { space: Space { ..last, free: min(first.free, last.free) }, written }
+}
+
+// A dead job may date from before a restart, which can renumber the disks. Returns none if its disk
+// has been taken away.
+pub fn current_volume(job: Job) -> Volume? {
+  if job.state is :running { return job.volume }
+  disks.volume_of(job.volume.mount_point) catch io.Error { reason: :missing, .. } { return none }
+}
+
+// Returns one volume for each pool that has jobs.
+pub fn volumes_in_use(book: Ledger) -> List<Volume> {
+  var by_pool = Map<Text, Volume>()
+  for job in book.jobs {
+    if current_volume(job) is some(volume) { by_pool[volume.pool] = volume }
+  }
+
+  by_pool.values()
 }
