@@ -38,6 +38,7 @@ pub type Refusal =
   | larger_than_disk
   | too_large
   | not_running
+  | not_dead
 
 pub Refusal is Shown {
   fn text(self) -> Text {
@@ -48,6 +49,7 @@ pub Refusal is Shown {
       :larger_than_disk => "with the safety margin, that's more than the whole disk"
       :too_large => "a promise can't be over 64 PiB"
       :not_running => "that job isn't running"
+      :not_dead => "there's no such dead job"
     }
   }
 }
@@ -202,4 +204,10 @@ pub fn Ledger.remove(edit self, id: JobId) {
   claim @jobs == (old @jobs).filter(job => job.id != id)
 
   @jobs.retain(job => job.id != id)
+}
+
+// Stops accounting for a dead job's files.
+pub fn Ledger.forget(edit self, id: JobId) {
+  if @job(id)?.state is not some(:dead(_)) { fail Refusal.not_dead }
+  @remove(id)
 }

@@ -4,12 +4,11 @@ import io
 import settings
 import ./disks
 import ./ledger { JobId, Refusal, Request }
-import ./measuring
 import ./messages { say }
 import ./processes { NotStarted }
 import ./promises
 import ./sizes { Amount }
-import ./status { DiskReport }
+import ./status
 import ./store { Damaged, Store }
 import ./wrapper
 
@@ -21,6 +20,8 @@ type Command =
   | more(size: Amount, More)
   // show where the space has gone, on the folder's disk or on each one that has jobs
   | status(folder: cli.File?, Status)
+  // take a dead job off the status table, and leave its files where they are
+  | forget(job: JobId)
   | margin(size: Amount?)  // show or set the space to keep free on each disk
 
 data Run {
@@ -73,7 +74,8 @@ fn perform(records: Store, command: Command) -> u8 {
       return run_job(records, options, program, arguments.texts())
     :more(size, options) => ask_for_more(records, size.bytes, options)
     :status(folder, options) =>
-      show_status(records, folder?.path(), if options.bytes { :bytes } else { :rounded })
+      status.show(records, folder?.path(), if options.bytes { :bytes } else { :rounded })
+    :forget(id) => records.change((edit book) => book.forget(id))
     :margin(some(size)) => records.change((edit book) => book.margin = size.bytes)
     :margin(none) => Console.print(sizes.show(records.read().margin))
   }
@@ -103,28 +105,6 @@ fn ask_for_more(records: Store, extra: Size, options: More) {
 }
 
 fn enclosing_job() -> JobId? { JobId.of(try (try Env.get("DISKPROMISE_JOB")).to_int()) }
-
-fn show_status(records: Store, folder: Path?, units: status.Units) {
-  book = records.read()
-  var volumes = measuring.volumes_in_use(book)
-  if folder is not none or volumes.is_empty() {
-    volumes = [disks.volume_of(disks.real_path(folder else "."))]
-  }
-
-  var reports = List<DiskReport>()
-  for volume in volumes {
-    jobs = book.jobs.filter(job => measuring.current_volume(job)?.pool == volume.pool)
-    survey = measuring.survey_jobs(
-      records,
-      jobs,
-      volume,
-      (job, problem) => say("job {job.id} can't be measured in full: {problem}"),
-    )
-    reports.push(DiskReport { volume, jobs, survey })
-  }
-
-  io.write_stdout(status.render(book, reports, units))
-}
 
 fn report(exit_code: u8, message: Str) -> u8 {
   say(message)

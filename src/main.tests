@@ -3,7 +3,7 @@
 import exec { Script }
 import server/scenarios {
   CommandResult, HostProcess, check_all_or_nothing, check_concurrent, main_host, read_file,
-  run_command, start_command, wait, write_file,
+  remove_file, run_command, start_command, wait, write_file,
 }
 
 const kib = 1024
@@ -167,6 +167,46 @@ test "status can be asked about one disk" {
     for folder in ["/a", "/tmp/b"] { _ = start_job("-o {folder} -s 800K export") }
     expect job_rows().size == 2
     expect job_rows("/tmp") == ["2 running 800.0 KiB 0 B 800.0 KiB export /tmp/b"]
+  })
+}
+
+test "only a dead job can be forgotten, and its files stay" {
+  with_small_disk(() => {
+    job = start_job("-o /a -s 400K broken")
+    write_kib("/a/part", 100)
+    expect run_command("forget 1").exit_code == 125
+    expect job.wait_for_exit(1m) == 3
+    expect run_command("forget 1") == CommandResult {}
+    expect job_rows().is_empty()
+    expect read_file("/a/part")?.size == 100 * kib
+  })
+}
+
+test "a dead job leaves the record once it has no files" {
+  with_small_disk(() => {
+    expect run_command("run -o /a -s 400K broken").exit_code == 3
+    expect read_file("/tmp/record/job-1.lock") is none
+
+    job = start_job("-o /a -s 400K broken")
+    write_kib("/a/part", 100)
+    expect job.wait_for_exit(1m) == 3
+    expect read_file("/tmp/record/job-2.lock") == ""
+    remove_file("/a/part")
+    expect job_rows().is_empty()
+    expect read_file("/tmp/record/job-2.lock") is none
+  })
+}
+
+test "on a full disk, a dead job still loses its promise and status still works" {
+  with_small_disk(() => {
+    job = start_job("-o /a -s 400K export")
+    write_kib("/a/part", 100)
+    main_host().edit_disk((edit disk) => disk.free_bytes = 0)
+    job.signal(:kill)
+    wait(1s)
+    shown = run_command("status --bytes")
+    expect shown.exit_code == 0 and shown.stderr.contains("couldn't update the record")
+    expect shown.stdout.lines()[1].words().list()[2..] == ["102400", "0", "102400", "-102400"]
   })
 }
 

@@ -8,6 +8,8 @@ import ./store { Store }
 // If there's a problem, `written` covers only what could be read.
 pub data Measurement { written: Size = 0, problem: Text? = none }
 
+pub fn Measurement.is_surely_empty(self) -> Bool { @written == 0 and @problem is none }
+
 // Files in `tally` are left out, and this job's are added to it.
 pub fn measure(records: Store, job: Job, edit tally: Tally) -> Measurement {
   baseline = records.baseline(job.id) catch e { return Measurement { problem: "{e}" } }
@@ -59,14 +61,14 @@ pub fn survey_jobs(
   records: Store,
   jobs: [Job],
   volume: Volume,
-  on_problem: fn(Job, Str),
+  on_measured: fn(Job, Measurement),
 ) -> Survey {
   first = disks.space(volume)
   var written = Map<Int, Size>(), tally = Tally.new()
   for job in jobs.sorted_by(job => job.state is :dead(_)) {
     measured = measure(records, job, edit tally)
     written[job.id] = measured.written
-    if measured.problem is some(problem) { on_problem(job, problem) }
+    on_measured(job, measured)
   }
 
   // The jobs don't stop meanwhile. Bytes that were counted as written were still free at first if

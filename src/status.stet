@@ -1,10 +1,15 @@
-// Lays out where each disk's space has gone, and then the jobs.
+// Shows where each disk's space has gone, and then the jobs.
+import io
 import unicode { Align }
-import ./ledger { Job, Ledger, Survey, Volume }
+import ./disks
+import ./ledger { Job, JobId, Ledger, Survey, Volume }
+import ./measuring
+import ./messages { say }
 import ./sizes
+import ./store { Store }
 
 // `survey` covers all of `jobs`, including the dead ones.
-pub data DiskReport { volume: Volume, jobs: List<Job>, survey: Survey }
+data DiskReport { volume: Volume, jobs: List<Job>, survey: Survey }
 
 pub type Units = rounded | bytes
 
@@ -38,18 +43,52 @@ fn shares_of(book: Ledger, disk: DiskReport) -> Shares {
   }
 }
 
-pub fn render(book: Ledger, disks: [DiskReport], units: Units) -> Text {
-  summary = disk_table(book, disks, units)
-  if disks.all(disk => disk.jobs.is_empty()) {
+// Prints the tables for the disk that `folder` is on, or else for each disk that has jobs.
+pub fn show(records: Store, folder: Path?, units: Units) {
+  book = records.read()
+  var reports = List<DiskReport>(), cleared = List<JobId>()
+  for volume in volumes_to_show(book, folder) {
+    var jobs = book.jobs.filter(job => measuring.current_volume(job)?.pool == volume.pool)
+    survey = measuring.survey_jobs(records, jobs, volume, (job, measured) => {
+      if measured.problem is some(problem) {
+        say("job {job.id} can't be measured in full: {problem}")
+      }
+
+      if job.state is :dead(_) and measured.is_surely_empty() { cleared.push(job.id) }
+    })
+
+    jobs.retain(job => not cleared.has(job.id))
+    reports.push(DiskReport { volume, jobs, survey })
+  }
+
+  // This also saves when each death was noticed. The table matters most on a full disk, so it's
+  // shown even if nothing can be saved.
+  if book.jobs.any(job => job.state is :dead(_)) {
+    records.change((edit latest) => for id in cleared { latest.remove(id) }) catch e {
+      say("couldn't update the record: {e}")
+    }
+  }
+
+  io.with_stdout(add => add(render(book, reports, units)))
+}
+
+fn volumes_to_show(book: Ledger, folder: Path?) -> List<Volume> {
+  in_use = if folder is none { measuring.volumes_in_use(book) } else { [] }
+  if in_use.is_empty() { [disks.volume_of(disks.real_path(folder else "."))] } else { in_use }
+}
+
+fn render(book: Ledger, reports: [DiskReport], units: Units) -> Text {
+  summary = disk_table(book, reports, units)
+  if reports.all(disk => disk.jobs.is_empty()) {
     summary
   } else {
-    "{summary}\n{job_table(disks, units)}"
+    "{summary}\n{job_table(reports, units)}"
   }
 }
 
-fn disk_table(book: Ledger, disks: [DiskReport], units: Units) -> Text {
+fn disk_table(book: Ledger, reports: [DiskReport], units: Units) -> Text {
   var rows: List<List<Text>> = [["DISK", "USED", "LEFT BY DEAD", "PROMISED", "MARGIN", "AVAILABLE"]]
-  for disk in disks {
+  for disk in reports {
     Shares { used, left_by_dead, promised, margin, available } = shares_of(book, disk)
     amounts = [used, left_by_dead, promised, margin, available].map(amount => units.show(amount))
     rows.push([disk.volume.mount_point] + amounts)
@@ -58,9 +97,9 @@ fn disk_table(book: Ledger, disks: [DiskReport], units: Units) -> Text {
   unicode.format_table(rows, [:left, :right, :right, :right, :right, :right])
 }
 
-fn job_table(disks: [DiskReport], units: Units) -> Text {
+fn job_table(reports: [DiskReport], units: Units) -> Text {
   var rows: List<List<Text>> = [["JOB", "STATE", "PEAK", "WRITTEN", "PROMISED", "NAME", "FOLDER"]]
-  for disk in disks {
+  for disk in reports {
     for job in disk.jobs {
       written = disk.survey.written_by(job.id)
       rows.push([

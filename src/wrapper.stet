@@ -3,6 +3,7 @@ import exec
 import sockets
 import tasks
 import ./disks
+import ./growth { Tally }
 import ./ledger { Job, JobId }
 import ./measuring
 import ./messages { say }
@@ -28,6 +29,12 @@ pub fn run(records: Store, ticket: Ticket, program: Str, arguments: [Text]) -> u
   }
 
   record_end(records, ticket.job.id, died: exit_code != 0)
+  if exit_code != 0 {
+    forget_cleared_jobs(records, ticket.job.folder) catch e {
+      say("couldn't update the record: {e}")
+    }
+  }
+
   processes.pass_on_interrupt(exit_code)
   exit_code
 }
@@ -68,5 +75,18 @@ fn record_end(records: Store, id: JobId, died: Bool) {
     book.remove(id)
   }) catch e {
     say("job {id} will be listed as dead, because its end couldn't be recorded: {e}")
+  }
+}
+
+// Drops the folder's dead jobs that have no files left, so that a job that's tried again and again
+// doesn't fill the record.
+fn forget_cleared_jobs(records: Store, folder: Str) {
+  book = records.read()
+  var tally = Tally.new()
+  for job in book.jobs {
+    if job.state is :running or job.folder != folder { continue }
+    if measuring.measure(records, job, edit tally).is_surely_empty() {
+      records.change((edit latest) => latest.remove(job.id))
+    }
   }
 }
