@@ -35,6 +35,7 @@ pub fn Survey.written_by(self, id: JobId) -> Size { @written.get(id) else 0 }
 pub type Refusal =
   | no_room(available: Int)
   | folder_in_use(by: JobId)
+  | inside_own_job
   | larger_than_disk
   | too_large
   | not_running
@@ -46,6 +47,8 @@ pub Refusal is Shown {
       :no_room(available) if available < 0 => "the disk is {sizes.show(-available)} short already"
       :no_room(available) => "only {sizes.show(available)} is available"
       :folder_in_use(other) => "its folder overlaps that of job {other}"
+      :inside_own_job =>
+        "its folder overlaps that of the job that's running it, so ask for more instead"
       :larger_than_disk => "with the safety margin, that's more than the whole disk"
       :too_large => "a promise can't be over 64 PiB"
       :not_running => "that job isn't running"

@@ -93,7 +93,14 @@ fn run_job(records: Store, options: Run, program: Str, arguments: [Text]) -> u8 
     peak: options.size.bytes,
   }
 
-  ticket = promises.keep_trying(options.wait else forever, () => promises.admit(records, request))
+  ticket = promises.keep_trying(options.wait else forever, () => {
+    promises.admit(records, request) catch Refusal(refusal) {
+      // The enclosing job can't end until this one has, so waiting for its folder would never end.
+      is_stuck = refusal is :folder_in_use(other) and enclosing_job() == other
+      fail if is_stuck { Refusal.inside_own_job } else { refusal }
+    }
+  })
+
   wrapper.run(records, ticket, program, arguments)
 }
 

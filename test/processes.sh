@@ -38,3 +38,8 @@ expect_exit 75 "${run[@]}" --wait 0s true
 kill -9 $!
 expect_exit 0 "${run[@]}" --wait 30s true
 is_gone "$(cat pid)" || fail "a process outlived its promise"
+
+# A job may run another, but not in its own folder, where each would wait for the other.
+expect_exit 0 "${run[@]}" "$PROGRAM" run --out other --size 1M true
+expect_exit 125 "${run[@]}" "$PROGRAM" run --out job/inner --size 1M true
+expect_text err 'ask for more instead'
