@@ -30,3 +30,22 @@ eventually() {
 is_gone() { ! kill -0 "$1" 2> /dev/null; }
 
 trap 'kill $(jobs -p) 2> /dev/null || true' EXIT
+
+# Prints a column of the status table for the job with this name, in whole MiB.
+job_mib() {
+  "$PROGRAM" status --bytes | awk -v name="$1" -v title="$2" '
+    $1 == "JOB" { for (i = 1; i <= NF; i++) if ($i == title) column = i }
+    column && $6 == name { printf "%.0f", $column / 1048576 }'
+}
+
+has_written() { [ "$(job_mib "$1" WRITTEN)" = "$2" ]; }
+
+expect_written() {
+  has_written "$1" "$2" || fail "expected $1 to have written $2 MiB: $("$PROGRAM" status)"
+}
+
+# Starts a job that idles in the folder of its name, so that the script can write its files for it.
+start_idle_job() {
+  "$PROGRAM" run --out "$1" --size "$2" --name "$1" sh -c "touch $1.ready; exec sleep 300" \
+    < /dev/null > "$1.log" 2>&1 &
+}
