@@ -11,3 +11,16 @@ expect_text out '1.0 MiB'
 
 # A job asks for more from inside, even if the record's path was relative.
 DISKPROMISE_DIR=record expect_exit 0 "$PROGRAM" run -o job -s 1M sh -c 'cd job && "$PROGRAM" more 1M'
+
+# Missing folders are made, for the record too, and a command's own --out isn't taken for ours.
+mkdir home
+expect_exit 0 env -u DISKPROMISE_DIR HOME="$PWD/home" "$PROGRAM" margin 0
+test -e home/.local/state/diskpromise/ledger.json
+expect_exit 0 "$PROGRAM" run --out new/deep/folder --size 1M echo --out other -o another
+expect_text out '--out other -o another'
+test -d new/deep/folder
+
+# A link to a folder is the same folder.
+ln -s job alias
+expect_exit 125 "$PROGRAM" run -o job -s 1M "$PROGRAM" run -o alias -s 1M true
+expect_text err overlaps
