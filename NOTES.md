@@ -5,6 +5,7 @@
 - **May two jobs write in one folder at once?** Taken as no: if one's folder is the other's, or inside it, the second waits. A file doesn't say who wrote it, so one job's files would spend the other's promise.
 - **What happens to a job that outgrows its promise?** It's warned and runs on, so it can take space that others were promised. The spec doesn't ask to kill it.
 - **Is a job that exits with an error dead?** Taken as yes, since it leaves partial files just as a killed one does.
+- **Who shares the record?** Taken as one user's jobs, unless `DISKPROMISE_DIR` names a common folder. A record that anyone could write would let anyone block every job.
 
 ## Rules that must always hold
 1. My job starts, or is given more, only if every unspent promise on its disk and the safety margin still fit.
@@ -13,3 +14,18 @@
 4. A file counts once, however many hard links it has.
 5. A job keeps its promise for as long as it runs, and loses it when it dies, however it dies.
 6. My files are never changed or removed, even if my job dies.
+
+## Other rules
+- Waiting jobs aren't queued or listed. Whichever fits first starts, so small ones can keep a large one waiting.
+- A job is refused without a wait if it and the margin exceed the whole disk, or if its folder overlaps that of the job that started it.
+- `more` doesn't wait by default, since two jobs could each wait for the other's space. It adds to what's unspent, even after an overrun.
+- Free space is what an ordinary user may take, even for root. AVAILABLE is negative when promised space or the margin has been eaten.
+- A job lasts until all that its command started has ended, so a daemon that it leaves behind keeps `run` waiting.
+- SIGTERM, SIGINT, SIGHUP, SIGQUIT, SIGUSR1 and SIGUSR2 are passed to the job. On a terminal, SIGINT and SIGQUIT are left to the terminal.
+- If the wrapper is killed, so is the whole job. But if one of its standard streams is a terminal, only the command is, and the other processes keep the promise while they hold the descriptor of its lock. They don't get that if the caller's descriptors from 3 up include a device or a folder.
+- Only files below the folder and on its disk count as written, and symbolic links aren't followed. What can't be seen, such as an unreadable folder or an open file that was removed, stays promised.
+- When a job removes files that it wrote, that space is promised to it again.
+- An older file that's written over, moved in or linked in counts by its growth from the smallest size that the wrapper saw. The wrapper looks four times a second, and less often in a large folder.
+- A new file counts by the blocks that the file system reports, even if it's a clone that shares them.
+- A dead job is listed until its files are gone or it's forgotten. A file that's written after its death was noticed isn't its own.
+- A damaged record stops every command, and is never overwritten.
