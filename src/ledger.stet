@@ -101,6 +101,12 @@ pub type Ledger {
 }
   claim every job in @jobs { job.id < @next_id }
 
+  // No two jobs have one id, and so one lock.
+  // allow(slow-guard): a record holds few jobs, and each change compares them all anyway
+  claim every later in 0..@jobs.size {
+    every earlier in 0..later { @jobs[earlier].id != @jobs[later].id }
+  }
+
 pub Ledger is Json { is_saved = true }
 
 pub fn Ledger.new() -> Ledger { Ledger { margin: default_margin, jobs: [], next_id: 1 } }
@@ -166,6 +172,16 @@ pub fn Ledger.admit(edit self, request: Request, survey: Survey, now: Moment) ->
 // Adds `extra` to the unspent part of a job's promise, even if the job has outgrown its peak.
 // `survey` has to be of the disk `pool`.
 pub fn Ledger.extend(edit self, id: JobId, extra: Size, pool: Str, survey: Survey) {
+  // A running job is given whatever fits, up to a peak of 64 PiB.
+  claim succeeds
+    == ((old self).fits(pool, survey, extra)
+      and (old @jobs).any(
+        job => job.id == id
+          and job.state is :running
+          and job.volume.pool == pool
+          and max(job.peak, survey.written_by(id)) + extra <= 1 << 56
+      ))
+
   claim if succeeds { @fits(pool, survey, 0) }
   claim if succeeds {
     @jobs.sum(job => job.promised_on(pool, survey))
@@ -174,7 +190,7 @@ pub fn Ledger.extend(edit self, id: JobId, extra: Size, pool: Str, survey: Surve
 
   claim @jobs.size == old @jobs.size and @margin == old @margin
   claim every at, job in old @jobs {
-    if job.id != id { @jobs[at] == job }
+    if job.id != id { @jobs[at] == job } else { @jobs[at] == Job { ..job, peak: @jobs[at].peak } }
   }
 
   claim if fails { self == old self }
@@ -211,6 +227,14 @@ pub fn Ledger.remove(edit self, id: JobId) {
 
 // Stops accounting for a dead job's files.
 pub fn Ledger.forget(edit self, id: JobId) {
+  claim succeeds == (old @jobs).any(job => job.id == id and job.state is :dead(_))
+  claim @jobs == if succeeds { (old @jobs).filter(job => job.id != id) } else { old @jobs }
+
+  // Forgetting never costs a running job its promise.
+  claim every job in old @jobs {
+    if job.state is :running { @jobs.has(job) }
+  }
+
   if @job(id)?.state is not some(:dead(_)) { fail Refusal.not_dead }
   @remove(id)
 }
