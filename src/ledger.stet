@@ -1,5 +1,6 @@
 // The shared record of promises, and the rules for making one. Nothing here touches the system.
 import json { Json }
+import ./folders
 import ./sizes
 
 pub type JobId = Int where it >= 1
@@ -80,16 +81,17 @@ pub fn Job.promised_on(self, pool: Str, survey: Survey) -> Size {
   if @volume.pool == pool { @unspent(survey.written_by(@id)) } else { 0 }
 }
 
-fn is_within(inner: Str, outer: Str) -> Bool {
-  outer == "/" or inner == outer or inner.starts_with("{outer}/")
-}
-
 // Files don't say who wrote them, so two jobs that saw the same files would spend each other's
 // promises. A measurement stays on one mount.
 fn Job.shares_files_with(self, request: Request) -> Bool {
   @state is :running
     and @volume.pool == request.volume.pool
-    and (is_within(@folder, request.folder) or is_within(request.folder, @folder))
+    and folders.overlap(@folder, request.folder)
+}
+
+// Whether a job in `folder`, on the disk `pool`, would stay clear of this one's files.
+spec fn Job.leaves_free(self, pool: Str, folder: Str) -> Bool {
+  @state is :dead(_) or @volume.pool != pool or folders.are_apart(@folder.bytes, folder.bytes)
 }
 
 const default_margin = 1 << 30
@@ -105,6 +107,14 @@ pub type Ledger {
   // allow(slow-guard): a record holds few jobs, and each change compares them all anyway
   claim every later in 0..@jobs.size {
     every earlier in 0..later { @jobs[earlier].id != @jobs[later].id }
+  }
+
+  // Two jobs that run on one disk never have overlapping folders.
+  // allow(slow-guard): only the running jobs are compared with the rest
+  claim every later, job in @jobs {
+    if job.state is :running {
+      every earlier in 0..later { @jobs[earlier].leaves_free(job.volume.pool, job.folder) }
+    }
   }
 
 pub Ledger is Json { is_saved = true }
@@ -139,7 +149,7 @@ fn Ledger.lack_of_room(self, pool: Str, survey: Survey, extra: Size) -> Refusal?
 pub fn Ledger.admit(edit self, request: Request, survey: Survey, now: Moment) -> Job {
   claim succeeds
     == ((old self).fits(request.volume.pool, survey, request.peak)
-      and not (old @jobs).any(job => job.shares_files_with(request)))
+      and (old @jobs).all(job => job.leaves_free(request.volume.pool, request.folder)))
 
   // The disk isn't overbooked, and nobody else's promise has paid for this one.
   claim if succeeds {
@@ -147,7 +157,11 @@ pub fn Ledger.admit(edit self, request: Request, survey: Survey, now: Moment) ->
   }
 
   claim if succeeds {
-    result.peak == request.peak and result.volume == request.volume and result.state is :running
+    result.peak == request.peak
+      and result.folder == request.folder
+      and result.volume == request.volume
+      and result.started == now
+      and result.state is :running
   }
 
   claim if succeeds {
