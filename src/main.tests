@@ -1,6 +1,7 @@
 // These tests run the real main on a simulated machine. The scripts in test/ cover what only a real
 // kernel shows.
 import exec { Script }
+import sim
 import server/scenarios {
   CommandResult, HostProcess, check_all_or_nothing, check_concurrent, main_host, read_file,
   remove_file, run_command, start_command, wait, write_file,
@@ -242,11 +243,75 @@ test "whatever fails, the record is the old one or the new one" {
 test "two jobs are never promised the same space, wherever one is paused" {
   with_small_disk(() => {
     Exec.register("endless", Script { steps: [:sleep(24h)] })
-    simulate(() => {
-      jobs =
+    jobs = simulate(() => {
+      started =
         ["a", "b", "c"].map(folder => start_command("run -o /{folder} -s 500K --wait 0s endless"))
       wait(1m)
-      expect jobs.count(job => job.exit_code() is none) <= 1
+      expect started.count(job => job.exit_code() is none) <= 1
+      started
     })
+
+    // A fault may stop any of them, but they're never all refused.
+    expect jobs.count(job => job.exit_code() == 75) <= 2
+
+    // Whatever failed, the space is promised exactly if a job is running.
+    running = jobs.count(job => job.exit_code() is none)
+    late = run_command("run -o /d -s 500K --wait 0s quick")
+    expect late.exit_code == if running == 0 { 0 } else { 75 }
   })
+}
+
+// Each of these fits beside jobs 1 and 2, but no two of them do.
+const rivals: List<Text> = [
+  "run -o /c -s 400K --wait 0s export",
+  "run -o /d -s 400K --wait 0s export",
+  "more 400K --job 1",
+  "more 400K --job 2",
+]
+
+fn with_two_small_jobs(scene: fn()) {
+  with_small_disk(() => {
+    for folder in ["/a", "/b"] { _ = start_job("-o {folder} -s 100K export") }
+    scene()
+  })
+}
+
+// A `run` that was admitted is still going, and a `more` that was granted has exited with 0.
+fn expect_one_winner(racers: [HostProcess]) {
+  expect racers.count(racer => racer.exit_code() == 75) == racers.size - 1
+  expect racers.count(racer => racer.exit_code() == 0) + Exec.calls.size - 2 == 1
+  expect run_command("status --bytes").stdout.lines()[1].words().get(3) == "{600 * kib}"
+}
+
+test "of jobs and requests for more that ask at once, exactly one gets the space" {
+  with_two_small_jobs(() => {
+    sim.set_max_delay(1s)
+    racers = simulate(only: [], () => {
+      started = rivals.map(command => start_command(command))
+      wait(20s)
+      started
+    })
+
+    expect_one_winner(racers)
+  })
+}
+
+test "exactly one of two requests gets the space, wherever the first is paused" {
+  with_two_small_jobs(() => {
+    (first, second) = each((0, 1), (0, 2), (2, 0), (2, 3), (2, 2))
+    operation = each(1..=150)
+    (paused, other) =
+      sim.pause_at_file_operation(operation, 1m, () => start_rival(first), _ => start_rival(second))
+
+    if operation == 150 { expect other is none }  // So no operation was left out.
+    racers = [paused, other else start_rival(second)]
+    wait(5s)
+    expect_one_winner(racers)
+  })
+}
+
+fn start_rival(index: Int) -> HostProcess {
+  rival = start_command(rivals[index])
+  wait(100ms)
+  rival
 }
