@@ -1,6 +1,7 @@
 // These tests run the real main on a simulated machine. The scripts in test/ cover what only a real
 // kernel shows.
 import exec { Script }
+import file_details
 import sim
 import server/scenarios {
   CommandResult, HostProcess, check_all_or_nothing, check_concurrent, main_host, read_file,
@@ -160,6 +161,21 @@ test "a second try's files aren't put down to the dead job" {
     expect job_rows() == [dead, "2 running 400.0 KiB 200.0 KiB 200.0 KiB again /a"]
     expect second.wait_for_exit(2m) == 0
     expect job_rows() == [dead]
+  })
+}
+
+test "a running job's file isn't put down to a dead job that has a link to it" {
+  with_small_disk(() => {
+    first = start_job("-o /a -s 400K broken")
+    _ = start_job("-o /b -s 400K export")
+    write_kib("/a/own", 40)
+    write_kib("/b/part", 100)
+    main_host().run_function(() => file_details.make_hard_link("/b/part", "/a/link"))
+    expect first.wait_for_exit(1m) == 3
+    expect job_rows() == [
+      "1 dead 400.0 KiB 40.0 KiB 0 B broken /a",
+      "2 running 400.0 KiB 100.0 KiB 300.0 KiB export /b",
+    ]
   })
 }
 

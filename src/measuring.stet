@@ -63,6 +63,16 @@ pub fn survey_jobs(
   volume: Volume,
   on_measured: fn(Job, Measurement),
 ) -> Survey {
+  // The free space is read before and after the jobs' files, and is no more than either reading.
+  claim before measure(_, _, _) { disks.space(volume) returned _ }
+  claim if succeeds {
+    after measure(_, _, _) returned _ { disks.space(volume) returned _ }
+  }
+
+  claim if succeeds {
+    every disks.space(_) returned space { result.space.free <= space.free }
+  }
+
   first = disks.space(volume)
   var written = Map<Int, Size>(), tally = Tally.new()
   for job in jobs.sorted_by(job => job.state is :dead(_)) {

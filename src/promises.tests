@@ -1,23 +1,20 @@
 import file_details
-import system { FakeDisk, FakeEnv }
+import system { FakeDisk, FakeEnv, FileTime }
 
 const block = 4096
 
 with Fs, Disk, FileInfo, FileControl = FakeDisk.new(),
   Env = FakeEnv { vars: Map.of_pairs([("DISKPROMISE_DIR", "/record")]), arguments: [] }
 
+fn request_for(folder: Str, blocks: Size) -> Request {
+  io.make_folders(system.any_path(folder))
+  Request { name: "export", folder, volume: disks.volume_of(folder), peak: blocks * block }
+}
+
 fn start(folder: Str, blocks: Size) -> Ticket {
   records = Store.open()
   records.change((edit book) => book.margin = 0)
-  io.make_folders(system.any_path(folder))
-  request = Request {
-    name: "export",
-    folder,
-    volume: disks.volume_of(folder),
-    peak: blocks * block,
-  }
-
-  admit(records, request)
+  admit(records, request_for(folder, blocks))
 }
 
 fn write(path: Path, blocks: Size) { io.save(path, List.filled(blocks * block, u8(1))) }
@@ -74,4 +71,117 @@ test "a job that can't be measured keeps its whole promise" {
   }
 
   expect promised_blocks() == 10
+}
+
+test "a job's first file counts, though the files' clock is a tick behind" {
+  records = Store.open()
+  request = request_for("/a", 10)
+  records.change((edit book) => book.margin = 0)
+
+  // The admission's two saves are instant, as on tmpfs, or they'd outlast the tick by themselves.
+  for _ in 0..4 { Disk.sync_yielding.answer_next(:done) }
+  _ticket = admit(records, request)
+  lagging = FileTime.of(Clock.now() - 10ms)
+  write("/a/part", 4)
+  file_details.set_times("/a/part", lagging, lagging)
+  expect promised_blocks() == 6
+}
+
+// Adds 4 blocks to a file in a folder, or removes it.
+type Change = grow(Path, name: Text) | remove(Path, name: Text)
+
+// It can't use io.save or io.remove, which wait.
+fn Change.make(self) {
+  match self {
+    :grow(folder, name) =>
+      io.Folder.open_to_edit(folder).open_to_write(name).add(List.filled(4 * block, u8(1)))
+    :remove(folder, name) =>
+      expect FileControl.remove_in(io.Folder.open_to_edit(folder).handle, name) is :done
+  }
+}
+
+// Plays jobs that keep working while they're measured. Each change is made just before the look at
+// a file, or at the free space, that has its number.
+type BusyJobs { changes: List<(Int, Change)>, looks: Int = 0 }
+
+fn BusyJobs.before_look(edit self) {
+  @looks += 1
+  for (look, change) in @changes {
+    if look == @looks {
+      change.make() catch e { panic("{e}") }
+    }
+  }
+}
+
+BusyJobs is FileInfo {
+  fn stat(edit self, at: system.At, follow: Bool) -> FileInfo.stat {
+    @before_look()
+    FileInfo.stat(at, follow)
+  }
+
+  fn disk_space(edit self, path: Path) -> FileInfo.disk_space {
+    @before_look()
+    FileInfo.disk_space(path)
+  }
+
+  forward stat_of,
+    id_of,
+    open_parent,
+    read_folder,
+    read_names,
+    read_link_in,
+    get_attribute,
+    read_attributes,
+    check_access,
+    has_writer_in,
+    real_path_of,
+    take_cause,
+    forget_causes,
+    are_new_files_private
+}
+
+const max_looks = 30
+
+// Jobs 1 and 2 are promised 10 blocks each, and job 1 has written 4. That leaves 10 available.
+fn start_two_jobs() -> List<Ticket> {
+  tickets: List<Ticket> = [start("/a", 10), start("/b", 10)]
+  write("/a/part", 4)
+  _ = tasks.sleep(1s)
+  Fs.free_bytes = 26 * block + block / 2  // The half is for the record.
+  tickets
+}
+
+// Asks for a new job, or for more for job 2.
+fn is_granted(as_new_job: Bool, blocks: Size, changes: [(Int, Change)]) -> Bool {
+  records = Store.open()
+  request = request_for("/c", blocks)
+  var jobs = BusyJobs { changes }
+  granted = with FileInfo = edit jobs {
+    if as_new_job { _ = admit(records, request) } else { extend(records, 2, request.peak) }
+    true
+  } catch Refusal(_) {
+    false
+  }
+
+  expect jobs.looks <= max_looks  // So a test that tries each look leaves none out.
+  granted
+}
+
+test "a file that grows or is removed during a measurement doesn't make room" {
+  _tickets = start_two_jobs()
+  change = each(Change.grow("/a", "part"), :grow("/b", "part"), :remove("/a", "part"))
+  changes = [(each(1..=max_looks), change)]
+  expect not is_granted(each(true, false), 11, changes)
+}
+
+test "a file that grows or is removed during a measurement hides no more than its size" {
+  _tickets = start_two_jobs()
+  change = each(Change.grow("/a", "part"), :grow("/b", "part"), :remove("/a", "part"))
+  changes = [(each(1..=max_looks), change)]
+  expect is_granted(each(true, false), 6, changes)
+}
+
+test "with nothing changing, all that's available is granted" {
+  _tickets = start_two_jobs()
+  expect is_granted(each(true, false), 10, [])
 }
