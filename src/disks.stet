@@ -7,6 +7,9 @@ import unix
 import ./growth { File, FileId }
 import ./ledger { Space, Volume }
 
+// File times come from a clock that may be a tick behind, which is at most 10 ms.
+pub const file_clock_lag = 20ms
+
 // Other jobs' folders come from the record, and may be anywhere.
 fn path_of(folder: Str) -> Path { system.any_path(folder) }
 

@@ -1,7 +1,7 @@
 // Finds out what jobs have written, by looking at their folders.
 import io
 import ./disks
-import ./growth { Baseline, Tally }
+import ./growth { Changing, File, Tally }
 import ./ledger { Job, Ledger, Space, Survey, Volume }
 import ./store { Store }
 
@@ -10,13 +10,22 @@ pub data Measurement { written: Size = 0, problem: Text? = none }
 
 pub fn Measurement.is_surely_empty(self) -> Bool { @written == 0 and @problem is none }
 
-// Files in `tally` are left out, and this job's are added to it.
-pub fn measure(records: Store, job: Job, edit tally: Tally) -> Measurement {
+// For a caller that takes each file's figure as it is.
+pub fn in_full(_file: File, written: Size) -> Size { written }
+
+// Files in `tally` are left out, and this job's are added to it. `trusted` is given what was
+// written of each file, and says how much of that to count.
+pub fn measure(
+  records: Store,
+  job: Job,
+  edit tally: Tally,
+  trusted: fn(File, Size) -> Size,
+) -> Measurement {
   baseline = records.baseline(job.id) catch e { return Measurement { problem: "{e}" } }
   var written: Size = 0
   problem = scan_folder(job, file => {
     if job.state is :dead(since) and file.was_written_after(since) { return }
-    written += tally.count(file.id, baseline.written(file, job.started))
+    written += tally.count(file.id, trusted(file, baseline.written(file, job.started)))
   })
 
   Measurement { written, problem }
@@ -36,7 +45,7 @@ pub fn follow(records: Store, job: Job) -> Measurement {
 }
 
 // Returns what kept it from visiting all of the job's files, if anything did.
-fn scan_folder(job: Job, visit: fn(growth.File)) -> Text? {
+fn scan_folder(job: Job, visit: fn(File)) -> Text? {
   {
     if disks.volume_of(job.folder).mount_point != job.volume.mount_point {
       return "{job.folder} is on another disk now"
@@ -48,12 +57,39 @@ fn scan_folder(job: Job, visit: fn(growth.File)) -> Text? {
   }
 }
 
-// Measures the free space on a disk, and each job that's running there.
-pub fn survey(records: Store, book: Ledger, volume: Volume) -> Survey {
+// Measures the free space on a disk, and each job that's running there, to decide whether `wanted`
+// more bytes fit. What can't be measured stays promised, and the job's own wrapper reports it.
+pub fn survey(records: Store, book: Ledger, volume: Volume, wanted: Size) -> Survey {
   running = book.jobs.filter(job => job.state is :running and job.volume.pool == volume.pool)
+  var changing = Changing.new()
+  began = Clock.now() - disks.file_clock_lag
+  first = survey_jobs(
+    records,
+    running,
+    volume,
+    (_, _) => {},
+    (file, written) => {
+      if written > 0 and file.changed >= began { changing.add(file, written) }
+      written
+    },
+  )
 
-  // What can't be measured stays promised, and the job's own wrapper reports it.
-  survey_jobs(records, running, volume, (_, _) => {})
+  // If one file grew and another was removed, this has counted blocks that were free at both
+  // readings. It can't be out by more than the files that were changing.
+  spare = book.available(volume.pool, first) - wanted
+  if spare < 0 or spare >= changing.total() { return first }
+
+  // It's a close call, so look again, and count only what was there at the next reading.
+  resumed = Clock.now() - disks.file_clock_lag
+  survey_jobs(
+    records,
+    running,
+    volume,
+    (_, _) => {},
+    (file, written) => {
+      if file.changed < resumed { written } else { changing.confirm(file, written) }
+    },
+  )
 }
 
 // A file that several of the jobs have links to goes to a running one, if there is one.
@@ -62,11 +98,12 @@ pub fn survey_jobs(
   jobs: [Job],
   volume: Volume,
   on_measured: fn(Job, Measurement),
+  trusted: fn(File, Size) -> Size,
 ) -> Survey {
   // The free space is read before and after the jobs' files, and is no more than either reading.
-  claim before measure(_, _, _) { disks.space(volume) returned _ }
+  claim before measure { disks.space(volume) returned _ }
   claim if succeeds {
-    after measure(_, _, _) returned _ { disks.space(volume) returned _ }
+    after measure returned _ { disks.space(volume) returned _ }
   }
 
   claim if succeeds {
@@ -76,7 +113,7 @@ pub fn survey_jobs(
   first = disks.space(volume)
   var written = Map<Int, Size>(), tally = Tally.new()
   for job in jobs.sorted_by(job => job.state is :dead(_)) {
-    measured = measure(records, job, edit tally)
+    measured = measure(records, job, edit tally, trusted)
     written[job.id] = measured.written
     on_measured(job, measured)
   }

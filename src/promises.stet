@@ -35,19 +35,16 @@ pub fn keep_trying<T: Owned, E>(patience: Duration, attempt: fn() -> T fails E |
   }
 }
 
-// File times come from a clock that may be a tick behind, which is at most 10 ms.
-const file_clock_lag = 20ms
-
 // Fails with a `Refusal` if the job can't start now.
 pub fn admit(records: Store, request: Request) -> Ticket {
   ticket = records.change((edit book) => {
-    job = book.admit(request, survey(records, book, request.volume), Clock.now())
+    job = book.admit(request, survey(records, book, request.volume, request.peak), Clock.now())
     records.save_baseline(job.id, baseline_of(job.folder))
     Ticket { job, lock: records.keep_alive(job.id) }
   })
 
   // Without this, the job's first files could look older than the job.
-  _ = tasks.sleep(file_clock_lag)
+  _ = tasks.sleep(disks.file_clock_lag)
   ticket
 }
 
@@ -55,7 +52,7 @@ pub fn admit(records: Store, request: Request) -> Ticket {
 pub fn extend(records: Store, id: JobId, extra: Size) {
   records.change((edit book) => {
     volume = book.job(id)?.volume else fail Refusal.not_running
-    book.extend(id, extra, volume.pool, survey(records, book, volume))
+    book.extend(id, extra, volume.pool, survey(records, book, volume, extra))
   })
 }
 

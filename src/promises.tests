@@ -23,7 +23,7 @@ fn promised_blocks() -> Int {
   records = Store.open()
   book = records.read()
   volume = disks.volume_of("/")
-  book.promised(volume.pool, survey(records, book, volume)) / block
+  book.promised(volume.pool, survey(records, book, volume, 0)) / block
 }
 
 test "a promise shrinks as files grow, and comes back when they're removed" {
@@ -184,4 +184,32 @@ test "a file that grows or is removed during a measurement hides no more than it
 test "with nothing changing, all that's available is granted" {
   _tickets = start_two_jobs()
   expect is_granted(each(true, false), 10, [])
+}
+
+// One look then counts blocks that were free at both of its readings of the free space.
+test "a file that grows and one that's removed during a measurement don't make room" {
+  _tickets = start_two_jobs()
+  (grown, removed) = each(("/a", "/a"), ("/b", "/a"), ("/b", "/b"))
+  grows_at = each(1..=max_looks)
+  changes = [
+    (grows_at, Change.grow(system.any_path(grown), "part")),
+    (each(grows_at..=max_looks), Change.remove(system.any_path(removed), "part")),
+  ]
+
+  expect not is_granted(each(true, false), 11, changes)
+}
+
+test "a file that was written a moment ago still counts, even in a close call" {
+  _tickets = start_two_jobs()
+  Change.grow("/b", "part").make()
+  expect is_granted(each(true, false), 10, [])
+}
+
+test "the folders are only scanned twice in a close call" {
+  _tickets = start_two_jobs()
+  Change.grow("/b", "part").make()
+  (blocks, readings) = each((6, 2), (7, 4), (11, 2))
+  before = FileInfo.disk_space.calls.size
+  _ = is_granted(false, blocks, [])
+  expect FileInfo.disk_space.calls.size - before == readings
 }

@@ -55,7 +55,7 @@ pub fn show(records: Store, folder: Path?, units: Units) {
       }
 
       if job.state is :dead(_) and measured.is_surely_empty() { cleared.push(job.id) }
-    })
+    }, measuring.in_full)
 
     jobs.retain(job => not cleared.has(job.id))
     reports.push(DiskReport { volume, jobs, survey })

@@ -85,7 +85,7 @@ fn forget_cleared_jobs(records: Store, folder: Str) {
   var tally = Tally.new()
   for job in book.jobs {
     if job.state is :running or job.folder != folder { continue }
-    if measuring.measure(records, job, edit tally).is_surely_empty() {
+    if measuring.measure(records, job, edit tally, measuring.in_full).is_surely_empty() {
       records.change((edit latest) => latest.remove(job.id))
     }
   }
