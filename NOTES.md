@@ -3,6 +3,8 @@
 ## Open questions
 - **Does the peak size include what's already in the folder?** Taken as no: it's what the job will add. Otherwise a 10 GiB export into a folder of 100 GiB would be promised nothing.
 - **May two jobs write in one folder at once?** Taken as no: if one's folder is the other's, or inside it, the second waits. A file doesn't say who wrote it, so one job's files would spend the other's promise.
+- **Whose is a file that has names in several places?** Taken as the job's whose folder had it first. If that can't be told, rule 1 wins over rule 3: it stays promised, unless running jobs have all its names, when it counts for one of them.
+- **Whose is a new file that's moved into a job's folder?** Taken as that job's, since jobs often write elsewhere and then move. So one job can spend another's promise by moving files to it, or by linking them and removing its own names before the wrappers look.
 - **What happens to a job that outgrows its promise?** It's warned and runs on, so it can take space that others were promised. The spec doesn't ask to kill it.
 - **Is a job that exits with an error dead?** Taken as yes, since it leaves partial files just as a killed one does.
 - **Who shares the record?** Taken as one user's jobs, unless `DISKPROMISE_DIR` names a common folder. A record that anyone could write would let anyone block every job.
@@ -23,10 +25,12 @@
 - Free space is what an ordinary user may take, even for root. AVAILABLE is negative when promised space or the margin has been eaten.
 - A job lasts until all that its command started has ended, so a daemon that it leaves behind keeps `run` waiting.
 - SIGTERM, SIGINT, SIGHUP, SIGQUIT, SIGUSR1 and SIGUSR2 are passed to the job. On a terminal, SIGINT and SIGQUIT are left to the terminal.
-- If the wrapper is killed, so is the whole job. But if one of its standard streams is a terminal, only the command is, and the other processes keep the promise while they hold the descriptor of its lock. They don't get that if the caller's descriptors from 3 up include a device or a folder.
+- If the wrapper is killed, so is the whole job. But if one of its standard streams is a terminal, only the command is, and the other processes keep the promise while they hold the descriptor of its lock. They don't get that if the caller's descriptors from 3 up include a device or a folder, and they lose it if the job's lock file is removed.
 - Only files below the folder and on its disk count as written, and symbolic links aren't followed. What can't be seen, such as an unreadable folder or an open file that was removed, stays promised.
 - When a job removes files that it wrote, that space is promised to it again.
-- An older file that's written over, moved in or linked in counts by its growth from the smallest size that the wrapper saw. The wrapper looks four times a second, and less often in a large folder.
+- An older file that's written over or moved in counts by its growth from the smallest size that the wrapper saw. The wrapper looks four times a second, and less often in a large folder.
+- A file that also has names outside the folder counts if the wrapper saw it written while it had none, or if the folder hasn't changed since the file was made. It may stay promised until the wrapper's next look. One that was linked in doesn't count when its other names go.
 - A new file counts by the blocks that the file system reports, even if it's a clone that shares them.
 - A dead job is listed until its files are gone or it's forgotten. A file that's written after its death was noticed isn't its own.
-- A damaged record stops every command, and is never overwritten.
+- A damaged record stops every command, and is never overwritten. So does a ledger.json that's removed while jobs run, until they've ended.
+- Removing the record's whole folder drops every promise in it, and the jobs run on.

@@ -90,12 +90,15 @@ pub fn scan(folder: Str, changed_after: Moment?, visit: fn(File)) -> io.Error? {
     if metadata.kind is :folder and metadata.device != device { return :skip }
     changed = metadata.changed.moment()
     is_recent = changed_after is some(time) and changed > time
+    links = if metadata.kind is :folder { 1 } else { metadata.links }
     visit(File {
       id: FileId { device: metadata.device, inode: metadata.inode },
       allocated: metadata.blocks * 512,
       created: if is_recent { creation_time(entry, metadata) } else { none },
       modified: metadata.modified.moment(),
       changed,
+      links,
+      folder_changed: if is_recent and links > 1 { folder_change_time(entry) } else { none },
     })
 
     :enter
@@ -122,4 +125,9 @@ fn creation_time(entry: file_trees.WalkEntry, metadata: unix.Metadata) -> Moment
   if not opened.is_same_file(metadata) { return none }
   :ok(identity) = FileInfo.id_of(file.handle) else return none
   system.FileTime.from_nanos(try identity.created).moment()
+}
+
+fn folder_change_time(entry: file_trees.WalkEntry) -> Moment? {
+  :ok(folder) = FileInfo.stat_of(entry.folder) else return none
+  folder.changed.moment()
 }

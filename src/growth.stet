@@ -11,10 +11,17 @@ pub data File {
   created: Moment?,  // not every file system says
   modified: Moment,
   changed: Moment,
+  links: Int = 1,                  // how many names it has, anywhere
+  folder_changed: Moment? = none,  // of the folder that this name is in, if it has other names
 }
 
 // Anyone can set `modified` to a date in the future, but only the kernel sets `changed`.
 fn File.last_written(self) -> Moment { min(@modified, @changed) }
+
+pub fn File.existed_by(self) -> Moment { @created else @last_written() }
+
+// Giving a file a name changes both the file and the folder.
+pub fn File.named_by(self) -> Moment { min(@changed, @folder_changed else @changed) }
 
 pub fn File.was_written_after(self, time: Moment) -> Bool {
   @last_written() > time or (@created is some(created) and created > time)
@@ -22,9 +29,14 @@ pub fn File.was_written_after(self, time: Moment) -> Bool {
 
 pub data Earlier { allocated: Size, changed: Moment }
 
-// The files that a job found in its folder. They're kept by inode alone, since a device's number
-// may change at a restart.
-pub data Baseline { files: Map<Int, Earlier> = Map() }
+// Where a file with several names was first. If that's unknown, it was here by `named_by`.
+pub type Origin = here | elsewhere | unknown(named_by: Moment)
+
+pub data Verdict { origin: Origin, created: Moment? }
+
+// The files that a job found in its folder, and what its wrapper made of those with names
+// elsewhere. They're kept by inode alone, since a device's number may change at a restart.
+pub data Baseline { files: Map<Int, Earlier> = Map(), verdicts: Map<Int, Verdict> = Map() }
 
 pub Baseline is Bytes { is_saved = true }
 
@@ -32,12 +44,18 @@ pub fn Baseline.add(edit self, file: File) {
   @files[file.id.inode] = Earlier { allocated: file.allocated, changed: file.changed }
 }
 
+pub fn Baseline.origin_of(self, file: File) -> Origin? {
+  verdict = try @verdicts.get(file.id.inode)
+  is_reused = file.created is some(now) and verdict.created is some(then) and now != then
+  if is_reused { none } else { verdict.origin }
+}
+
 // An inode's number doesn't settle this. A removed file's number is soon used again, and an old
 // file may be moved or linked in from elsewhere, which takes no space.
 fn Baseline.is_new(self, file: File, started: Moment) -> Bool {
   match @files.get(file.id.inode) {
     some(earlier) => file.created is some(created) and created > max(started, earlier.changed)
-    none => (file.created else file.last_written()) > started
+    none => file.existed_by() > started
   }
 }
 
@@ -76,6 +94,8 @@ pub fn Baseline.follow(edit self, file: File, started: Moment) -> Bool {
 pub type Tally { counted: Set<FileId> }
 
 pub fn Tally.new() -> Tally { Tally { counted: Set() } }
+
+pub fn Tally.has(self, id: FileId) -> Bool { @counted.has(id) }
 
 // Returns `written`, or 0 if the file has been counted under another name.
 pub fn Tally.count(edit self, id: FileId, written: Size) -> Size {

@@ -2,6 +2,7 @@
 // kernel shows.
 import exec { Script }
 import file_details
+import io
 import sim
 import server/scenarios {
   CommandResult, HostProcess, check_all_or_nothing, check_concurrent, main_host, read_file,
@@ -84,6 +85,46 @@ test "a waiting job starts when the one in its way is killed" {
   })
 }
 
+test "a job whose lock file is removed or replaced keeps its promise, until it dies" {
+  with_small_disk(() => {
+    job = start_job("-o /a -s 800K export")
+    remove_file("/tmp/record/job-1.lock")
+    if each(true, false) { write_file("/tmp/record/job-1.lock", "") }
+    expect run_command("run -o /b -s 800K --wait 0s quick").exit_code == 75
+    expect job_rows() == ["1 running 800.0 KiB 0 B 800.0 KiB export /a"]
+    job.signal(:kill)
+    wait(1s)
+    expect run_command("run -o /b -s 800K --wait 0s quick") == CommandResult {}
+  })
+}
+
+test "a ledger that's removed while a job runs isn't taken for an empty one" {
+  with_small_disk(() => {
+    job = start_job("-o /a -s 800K export")
+    for name in ["ledger.json", "job-1.lock"] { remove_file("/tmp/record/{name}") }
+    expect run_command("margin 0") == CommandResult {
+      exit_code: 125,
+      stderr: "diskpromise: /tmp/record/ledger.json was removed while jobs were running, "
+        + "so they have to end first\n",
+    }
+
+    expect run_command("run -o /b -s 800K --wait 0s quick").exit_code == 125
+    expect job.wait_for_exit(1m) == 0
+    expect run_command("margin 0") == CommandResult {}
+  })
+}
+
+test "a job from a record that was removed doesn't end the new job that has its id" {
+  with_small_disk(() => {
+    first = start_job("-o /a -s 100K broken")
+    main_host().run_function(() => io.remove_tree("/tmp/record"))
+    expect run_command("margin 100K") == CommandResult {}
+    _ = start_job("-o /b -s 100K export")
+    expect first.wait_for_exit(30s) == 3
+    expect job_rows() == ["1 running 100.0 KiB 0 B 100.0 KiB export /b"]
+  })
+}
+
 test "no promise outlasts a power cut" {
   with_small_disk(() => {
     _ = start_job("-o /a -s 800K export")
@@ -161,6 +202,25 @@ test "a second try's files aren't put down to the dead job" {
     expect job_rows() == [dead, "2 running 400.0 KiB 200.0 KiB 200.0 KiB again /a"]
     expect second.wait_for_exit(2m) == 0
     expect job_rows() == [dead]
+  })
+}
+
+test "a link to another job's file doesn't spend a promise, even once that job has gone" {
+  with_small_disk(() => {
+    _ = start_job("-o /p -s 100K export")
+    writer = start_job("-o /q -s 100K broken")
+    write_kib("/q/part", 80)
+    main_host().run_function(() => file_details.make_hard_link("/q/part", "/p/link"))
+    unspent = "1 running 100.0 KiB 0 B 100.0 KiB export /p"
+    for _ in 0..2 {
+      expect job_rows() == [unspent, "2 running 100.0 KiB 80.0 KiB 20.0 KiB broken /q"]
+      wait(1s)
+    }
+
+    expect writer.wait_for_exit(1m) == 3
+    expect job_rows() == [unspent, "2 dead 100.0 KiB 80.0 KiB 0 B broken /q"]
+    remove_file("/q/part")
+    expect job_rows() == [unspent]
   })
 }
 

@@ -1,12 +1,14 @@
 // Finds out what jobs have written, by looking at their folders.
 import io
 import ./disks
-import ./growth { Changing, File, Tally }
+import ./growth { Changing, File, Tally, Verdict }
 import ./ledger { Job, Ledger, Space, Survey, Volume }
+import ./linking { LastLook, Linked, LinkedFiles }
 import ./store { Store }
 
-// If there's a problem, `written` covers only what could be read.
-pub data Measurement { written: Size = 0, problem: Text? = none }
+// If there's a problem, `written` covers only what could be read. It leaves out the `unsure`
+// files, which the job may have written or may only have links to.
+pub data Measurement { written: Size = 0, unsure: List<Linked> = [], problem: Text? = none }
 
 pub fn Measurement.is_surely_empty(self) -> Bool { @written == 0 and @problem is none }
 
@@ -22,25 +24,53 @@ pub fn measure(
   trusted: fn(File, Size) -> Size,
 ) -> Measurement {
   baseline = records.baseline(job.id) catch e { return Measurement { problem: "{e}" } }
-  var written: Size = 0
+  var written: Size = 0, linked_files = LinkedFiles.new(), unsure = List<Linked>()
   problem = scan_folder(job, file => {
     if job.state is :dead(since) and file.was_written_after(since) { return }
-    written += tally.count(file.id, trusted(file, baseline.written(file, job.started)))
+    size = trusted(file, baseline.written(file, job.started))
+
+    // A dead job has no promise to spend, so it takes any file that no running job has counted.
+    if job.state is :running and linked_files.set_aside(file, size, baseline) { return }
+    written += tally.count(file.id, size)
   })
 
-  Measurement { written, problem }
+  never_looked = LastLook.none_since(job.started)
+  for id, linked in linked_files.by_id {
+    match linked.origin(baseline, job.started, never_looked) {
+      :here => written += tally.count(id, linked.written)
+      :elsewhere => {}
+      :unknown(named_by) => unsure.push(Linked { ..linked, named_by })
+    }
+  }
+
+  Measurement { written, unsure, problem }
 }
 
 // Measures a job for its own wrapper, which also keeps the baseline up to date.
-pub fn follow(records: Store, job: Job) -> Measurement {
-  var baseline = records.baseline(job.id), tally = Tally.new(), has_changed = false
-  var written: Size = 0
+pub fn follow(records: Store, job: Job, edit last: LastLook) -> Measurement {
+  began = Clock.now() - disks.file_clock_lag
+  var baseline = records.baseline(job.id), own = Tally.new(), has_changed = false
+  var written: Size = 0, linked_files = LinkedFiles.new()
   problem = scan_folder(job, file => {
     if baseline.follow(file, job.started) { has_changed = true }
-    written += tally.count(file.id, baseline.written(file, job.started))
+    size = baseline.written(file, job.started)
+    if not linked_files.set_aside(file, size, baseline) { written += own.count(file.id, size) }
   })
 
-  if has_changed { records.save_baseline(job.id, baseline) }
+  // A verdict is dropped with its file, since the inode will be used again.
+  var verdicts = if problem is none { Map<Int, Verdict>() } else { copy baseline.verdicts }
+  for id, linked in linked_files.by_id {
+    origin = linked.origin(baseline, job.started, last)
+    if origin is :here { written += own.count(id, linked.written) }
+    if linked.verdict(origin) is some(verdict) { verdicts[id.inode] = verdict }
+  }
+
+  last = LastLook { began, ended: Clock.now(), own }
+  if has_changed or verdicts != baseline.verdicts {
+    baseline.verdicts = verdicts
+    records.save_baseline(job.id, baseline)
+  }
+
   Measurement { written, problem }
 }
 
@@ -92,7 +122,7 @@ pub fn survey(records: Store, book: Ledger, volume: Volume, wanted: Size) -> Sur
   )
 }
 
-// A file that several of the jobs have links to goes to a running one, if there is one.
+// A file that several of the jobs have links to goes to the running one that had it first, if any.
 pub fn survey_jobs(
   records: Store,
   jobs: [Job],
@@ -111,11 +141,16 @@ pub fn survey_jobs(
   }
 
   first = disks.space(volume)
-  var written = Map<Int, Size>(), tally = Tally.new()
+  var written = Map<Int, Size>(), tally = Tally.new(), unsure = List<(Int, Linked)>()
   for job in jobs.sorted_by(job => job.state is :dead(_)) {
     measured = measure(records, job, edit tally, trusted)
     written[job.id] = measured.written
     on_measured(job, measured)
+    for linked in measured.unsure { unsure.push((job.id, linked)) }
+  }
+
+  for (id, linked) in linking.award(unsure) {
+    written.get_or_insert(id, 0) += tally.count(linked.file.id, linked.written)
   }
 
   // The jobs don't stop meanwhile. Bytes that were counted as written were still free at first if

@@ -1,15 +1,14 @@
 // Makes promises. Each is decided and saved in one turn at the record, on a survey from that turn.
-import io
 import tasks
 import ./disks
 import ./growth { Baseline }
 import ./ledger { Job, JobId, Refusal, Request }
 import ./measuring { survey }
 import ./messages { say }
-import ./store { Store }
+import ./store { JobLock, Store }
 
 // An admitted job. Its promise lasts for as long as `lock` is open.
-pub type Ticket { pub readonly job: Job, pub readonly lock: io.File }
+pub type Ticket { pub readonly job: Job, pub readonly lock: JobLock }
 
 const min_pause = 250ms
 const max_pause = 1m

@@ -1,4 +1,5 @@
 import file_details
+import io
 import system { FakeDisk, FakeEnv, FileTime }
 
 const block = 4096

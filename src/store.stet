@@ -12,10 +12,15 @@ import ./messages { say }
 
 pub type Store { pub readonly folder: Path }
 
-pub data Damaged { path: Text }
+pub type Damaged = unreadable(path: Text) | removed(path: Text)
 
 pub Damaged is Shown {
-  fn text(self) -> Text { "{@path} is damaged, or is from a newer version" }
+  fn text(self) -> Text {
+    match self {
+      :unreadable(path) => "{path} is damaged, or is from a newer version"
+      :removed(path) => "{path} was removed while jobs were running, so they have to end first"
+    }
+  }
 }
 
 // XDG_STATE_HOME is ignored on purpose. Cron and a login shell often disagree about it, and their
@@ -51,9 +56,13 @@ pub fn Store.change<T: Owned, E>(self, f: fn(edit Ledger) -> T fails E) -> T {
 fn Store.ledger_path(self) -> Path { "{@folder}/ledger.json" }
 
 fn Store.load(self) -> Ledger {
-  saved = io.read(@ledger_path()) catch io.Error { reason: :missing, .. } { return Ledger.new() }
+  saved = io.read(@ledger_path()) catch io.Error { reason: :missing, .. } {
+    if @is_folder_locked(0, lockable_bytes) { fail Damaged.removed(@ledger_path().display()) }
+    return Ledger.new()
+  }
+
   var book = json.decode_saved<Ledger>(saved) catch _ {
-    fail Damaged { path: @ledger_path().display() }
+    fail Damaged.unreadable(@ledger_path().display())
   }
 
   for job in copy book.jobs {
@@ -65,14 +74,38 @@ fn Store.load(self) -> Ledger {
 
 fn Store.lock_path(self, id: JobId) -> Path { "{@folder}/job-{id}.lock" }
 
-// The job counts as alive until every copy of the result is closed, in every process.
-pub fn Store.keep_alive(self, id: JobId) -> io.File {
+// A job counts as alive while either part is held. Its processes share `file`, which may outlive
+// the wrapper. But a file can be removed, so the wrapper also locks a byte of the record's folder.
+// That isn't shared too, because a wrapper inside the job couldn't pass on a folder's descriptor.
+pub type JobLock { pub readonly file: io.File, folder: io.Folder }
+
+const lockable_bytes = 1 << 61
+
+fn byte_of(id: JobId) -> Int { id % lockable_bytes }
+
+pub fn Store.keep_alive(self, id: JobId) -> JobLock {
   file = io.open_to_write(@lock_path(id), durable: false)
   file.lock(wait: 0s)
-  file
+  folder = io.Folder.open_to_read(@folder)
+  if Disk.lock(folder.handle, byte_of(id), 1, :shared) is :failed(reason) {
+    fail io.error(@folder, reason)
+  }
+
+  JobLock { file, folder }
+}
+
+// These locks on ranges of bytes are independent of the one that guards the record.
+fn Store.is_folder_locked(self, at: Int, count: Int) -> Bool {
+  folder = io.Folder.open_to_read(@folder)
+  match Disk.is_locked(folder.handle, at, count) {
+    :locked => true
+    :unlocked => false
+    :failed(reason) => fail io.error(@folder, reason)
+  }
 }
 
 fn Store.is_alive(self, id: JobId) -> Bool {
+  if @is_folder_locked(byte_of(id), 1) { return true }
   file = io.open_to_write(@lock_path(id), create: false) catch io.Error { reason: :missing, .. } {
     return false
   }
@@ -89,7 +122,7 @@ pub fn Store.save_baseline(self, id: JobId, baseline: Baseline) {
 
 pub fn Store.baseline(self, id: JobId) -> Baseline {
   path = @baseline_path(id)
-  bytes.try_decode<Baseline>(io.read(path)) else fail Damaged { path: path.display() }
+  bytes.try_decode<Baseline>(io.read(path)) else fail Damaged.unreadable(path.display())
 }
 
 // The change has been saved by now, so a failure here mustn't be reported as its failure.

@@ -4,7 +4,8 @@ import sockets
 import tasks
 import ./disks
 import ./growth { Tally }
-import ./ledger { Job, JobId }
+import ./ledger { Job }
+import ./linking { LastLook }
 import ./measuring
 import ./messages { say }
 import ./processes { Processes }
@@ -21,14 +22,14 @@ pub fn run(records: Store, ticket: Ticket, program: Str, arguments: [Text]) -> u
   ]
 
   exit_code = sockets.receive_signals(processes.forwarded_signals, signals => {
-    var running = Processes.start(program, arguments, variables, ticket.lock)
+    var running = Processes.start(program, arguments, variables, ticket.lock.file)
     tasks.race(() => running.wait(signals), () => watch(records, ticket.job)).0
   }) catch not_started {
-    record_end(records, ticket.job.id, died: false)
+    record_end(records, ticket.job, died: false)
     fail not_started
   }
 
-  record_end(records, ticket.job.id, died: exit_code != 0)
+  record_end(records, ticket.job, died: exit_code != 0)
   if exit_code != 0 {
     forget_cleared_jobs(records, ticket.job.folder) catch e {
       say("couldn't update the record: {e}")
@@ -41,10 +42,10 @@ pub fn run(records: Store, ticket: Ticket, program: Str, arguments: [Text]) -> u
 
 // Measures the job's files until it's canceled. Each warning is given once.
 fn watch(records: Store, job: Job) {
-  var given = Set<Text>(), worked = 0s
+  var given = Set<Text>(), worked = 0s, last = LastLook.none_since(job.started)
   while tasks.sleep(promises.pause_after(worked)) is :woke {
     began = Clock.monotonic()
-    warning = check_growth(records, job) catch e { some("can't be measured: {e}") }
+    warning = check_growth(records, job, edit last) catch e { some("can't be measured: {e}") }
     worked = Clock.monotonic() - began
     if warning is some(text) and not given.has(text) and not tasks.is_canceled() {
       say("job {job.id} {text}")
@@ -53,8 +54,8 @@ fn watch(records: Store, job: Job) {
   }
 }
 
-fn check_growth(records: Store, job: Job) -> Text? {
-  measured = measuring.follow(records, job)
+fn check_growth(records: Store, job: Job, edit last: LastLook) -> Text? {
+  measured = measuring.follow(records, job, edit last)
 
   // A peak only rises, so the record isn't needed until the first one has been passed.
   if measured.written > job.peak {
@@ -68,13 +69,13 @@ fn check_growth(records: Store, job: Job) -> Text? {
 }
 
 // The promise ends with its lock even if this fails, so the caller still gets the command's code.
-fn record_end(records: Store, id: JobId, died: Bool) {
-  records.change((edit book) => if died {
-    book.mark_dead(id, Clock.now())
-  } else {
-    book.remove(id)
+fn record_end(records: Store, job: Job, died: Bool) {
+  records.change((edit book) => {
+    // If the record's whole folder was removed, a new one may have given this id to another job.
+    if book.job(job.id)?.started != job.started { return }
+    if died { book.mark_dead(job.id, Clock.now()) } else { book.remove(job.id) }
   }) catch e {
-    say("job {id} will be listed as dead, because its end couldn't be recorded: {e}")
+    say("job {job.id} will be listed as dead, because its end couldn't be recorded: {e}")
   }
 }
 

@@ -24,6 +24,7 @@ expect_written a 5
 [ "$(job_mib a PROMISED)" = 45 ] || fail "written bytes are still promised"
 
 # Holes take no space, and nor do more names for a file, in this job or another.
+cp record/job-1.baseline baseline
 truncate -s 1G a/sparse
 ln a/new a/again
 ln a/new b/again
@@ -36,7 +37,9 @@ expect_written b 0
 fallocate -l 2M a/reserved
 expect_written a 7
 
-# Last time's output is written over. The wrapper has to see it empty first.
+# Last time's output is written over. The wrapper has to see it empty first, and that shows in
+# its baseline, once the link to b has been noted there.
+eventually sh -c '! cmp baseline record/job-1.baseline'
 cp record/job-1.baseline baseline
 : > a/rewritten
 eventually sh -c '! cmp baseline record/job-1.baseline'

@@ -39,6 +39,15 @@ kill -9 $!
 expect_exit 0 "${run[@]}" --wait 30s true
 is_gone "$(cat pid)" || fail "a process outlived its promise"
 
+# Removing a job's lock file doesn't take its promise, or make it outlast the job.
+start_idle_job unlocked 1M
+eventually test -e unlocked.ready
+rm record/*.lock
+expect_exit 75 "$PROGRAM" run --out unlocked --size 1M --wait 0s true
+[ "$(job_mib unlocked PROMISED)" = 1 ] || fail "a running job lost its promise"
+kill -9 $!
+expect_exit 0 "$PROGRAM" run --out unlocked --size 1M --wait 30s true
+
 # A job may run another, but not in its own folder, where each would wait for the other.
 expect_exit 0 "${run[@]}" "$PROGRAM" run --out other --size 1M true
 expect_exit 125 "${run[@]}" "$PROGRAM" run --out job/inner --size 1M true

@@ -1,0 +1,51 @@
+#!/bin/bash
+# A file that's linked from one job's folder into another's counts for the job that wrote it.
+set -eu
+. "$(dirname "$0")/helpers.sh"
+"$PROGRAM" margin 0
+
+write_mib() { head -c "$2M" /dev/urandom >> "$1"; }
+
+# Waits for a job's wrapper to note what it made of a link, which the given command makes.
+noted_by() {
+  local baseline=record/job-$1.baseline
+  shift
+  cp "$baseline" earlier
+  "$@"
+  eventually sh -c "! cmp earlier $baseline"
+}
+
+start_idle_job p 100M
+eventually test -e p.ready
+start_idle_job q 100M
+writer=$!
+eventually test -e q.ready
+
+# The link comes at once, so the wrappers probably haven't seen the file without it.
+write_mib q/part 8
+noted_by 1 ln q/part p/link
+expect_written p 0
+expect_written q 8
+
+write_mib q/part 2
+expect_written p 0
+expect_written q 10
+
+kill $writer
+wait $writer || true
+"$PROGRAM" forget 2
+expect_written p 0
+rm q/part
+expect_written p 0
+[ "$(job_mib p PROMISED)" = 100 ] || fail "another job's file spent the promise"
+
+# The writer may be gone before anyone looks.
+noted_by 1 "$PROGRAM" run --out r --size 9M sh -c 'head -c 3M /dev/urandom > r/part; ln r/part p/late'
+expect_written p 0
+
+# A job's own file counts though it's at once linked to a backup, if its creation time shows where it
+# was made. Not every disk keeps that, and the clock may tick before the folder is dated.
+write_mib p/own 4
+sleep 0.02
+ln p/own backup
+if [[ $(stat -c %.9Z p) == "$(stat -c %.9W p/own)" ]]; then expect_written p 4; fi
