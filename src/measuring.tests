@@ -1,0 +1,114 @@
+// Compares what's measured with a plain list of who really wrote each file.
+import file_details
+import system { FakeDisk, FakeEnv }
+import tasks
+import ./ledger { Request }
+import ./promises { Ticket }
+
+const block = 4096
+
+with Fs, Disk, FileInfo, FileControl = FakeDisk.new(),
+  Env = FakeEnv { vars: Map.of_pairs([("DISKPROMISE_DIR", "/record")]), arguments: [] }
+
+// The first two are the folders of jobs 1 and 2.
+type Place = p | q | backup
+
+// There's one file for each place, which only the writer in that place adds to.
+type Step =
+  | write(Place)
+  | link(file: Place, to: Place)
+  | remove(file: Place, from: Place)
+  | end(Place)
+  | look
+
+type Steps = List<Step> where it.size <= 24
+
+type Running { ticket: Ticket, last: LastLook }
+
+// `blocks` is what each place's writer has put in the file that's there now.
+type World {
+  records: Store,
+  jobs: Map<Place, Running>,
+  blocks: Map<Place, Int> = Map(),
+  names: Set<(Place, Place)> = Set(),
+}
+
+fn path(file: Place, place: Place) -> Path { "/{place.name}/{file.name}" }
+
+fn World.new() -> World {
+  records = Store.open()
+  records.change((edit book) => book.margin = 0)
+  var jobs = Map<Place, Running>()
+  for place in Place.all {
+    folder = "/{place.name}"
+    io.make_folders(system.any_path(folder))
+    if place is :backup { continue }
+    request = Request { name: "export", folder, volume: disks.volume_of(folder), peak: 99 * block }
+    ticket = promises.admit(records, request)
+    last = LastLook.none_since(ticket.job.started)
+    jobs[place] = Running { ticket, last }
+  }
+
+  World { records, jobs }
+}
+
+// Steps that can't be taken now are skipped.
+fn World.take_step(edit self, step: Step) {
+  _ = tasks.sleep(50ms)
+  match step {
+    :write(file) => {
+      has_name = @names.has((file, file))
+      if not has_name and @names.any(((other, _)) => other == file) { return }
+      if file is not :backup and not @jobs.has(file) { return }
+      io.open_to_write(path(file, file)).add(List.filled(block, u8(1)))
+      @blocks.increment(file)
+      @names.add((file, file))
+    }
+    :link(file, to) => if @names.has((file, file)) and not @names.has((file, to)) {
+      file_details.make_hard_link(path(file, file), path(file, to))
+      @names.add((file, to))
+    }
+    :remove(file, from) => {
+      // To link a file and remove its first name before anyone looks is to move it (NOTES.md).
+      @look()
+      io.remove(path(file, from))
+      _ = @names.swap_remove((file, from))
+      if file == from { @blocks[file] = 0 }
+      @look()
+    }
+    :end(place) => _ = @jobs.swap_remove(place)
+    :look => @look()
+  }
+}
+
+fn World.look(edit self) {
+  for _, edit job in @jobs { _ = follow(@records, job.ticket.job, edit job.last) }
+}
+
+// For each running job, the blocks that it's measured to have written, and those that it has.
+fn World.measured_and_true(self) -> List<(Int, Int)> {
+  found = survey(@records, @records.read(), disks.volume_of("/"), 0)
+  @jobs.map(
+    (place, job) => (found.written_by(job.ticket.job.id) / block, @blocks.get(place) else 0)
+  )
+}
+
+test "however files are linked, running jobs aren't credited with more than they wrote" (
+  steps: Steps,
+) {
+  var world = World.new()
+  for step in steps {
+    world.take_step(step)
+    figures = world.measured_and_true()
+    expect figures.sum(figure => figure.0) <= figures.sum(figure => figure.1)
+  }
+}
+
+test "if the wrappers see every step, each job is credited with just what it wrote" (steps: Steps) {
+  var world = World.new()
+  for step in steps {
+    world.take_step(step)
+    world.look()
+    expect world.measured_and_true().all(((measured, real)) => measured == real)
+  }
+}
