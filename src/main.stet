@@ -54,6 +54,24 @@ const try_again_later: u8 = 75  // EX_TEMPFAIL
 // No command is started unless the ledger has admitted a job.
 claim before exec.start(_, _) { ledger.Ledger.admit returned _ }
 
+// That job is in the record as it was last saved, and the lock that the command is given is the one
+// that was taken for it. That's still open, since it's lent to the call, and nothing unlocks one.
+claim before processes.Processes.start(_, _, _, lock) {
+  any ledger.Ledger.admit(_, _, _, _) returned job {
+    job.state is :running
+      and (last store.Store.save(_, book) returned _ and book.jobs.has(job))
+      and (any store.Store.keep_alive(_, id) returned held {
+        id == job.id and held.file.handle == lock.handle
+      })
+  }
+}
+
+claim never uses exec.start except [processes.Processes.start]
+claim never uses io.File.unlock
+claim never uses FileControl.flock except [io.lock, io.File.lock]
+
+claim never uses Disk.lock except [store.Store.keep_alive]
+
 fn main() -> u8 {
   command = cli.read<Command>("diskpromise") catch e { return cli.report(e) }
   perform(Store.open(), command) catch failure {

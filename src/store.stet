@@ -45,7 +45,7 @@ pub fn Store.change<T: Owned, E>(self, f: fn(edit Ledger) -> T fails E) -> T {
   before = @load()
   var after = copy before
   answer = f(edit after)
-  io.save(@ledger_path(), json.encode(after))
+  @save(after)
   for job in before.jobs {
     if after.job(job.id) is none { @remove_files_about(job.id) }
   }
@@ -54,6 +54,12 @@ pub fn Store.change<T: Owned, E>(self, f: fn(edit Ledger) -> T fails E) -> T {
 }
 
 fn Store.ledger_path(self) -> Path { "{@folder}/ledger.json" }
+
+fn Store.save(self, book: Ledger) {
+  claim if succeeds { io.save(@ledger_path(), json.encode(book)) returned _ }
+
+  io.save(@ledger_path(), json.encode(book))
+}
 
 fn Store.load(self) -> Ledger {
   saved = io.read(@ledger_path()) catch io.Error { reason: :missing, .. } {
@@ -84,6 +90,14 @@ const lockable_bytes = 1 << 61
 fn byte_of(id: JobId) -> Int { id % lockable_bytes }
 
 pub fn Store.keep_alive(self, id: JobId) -> JobLock {
+  claim if succeeds {
+    result.file.name == @lock_path(id).display()
+      and (last io.File.lock(file, _, is_shared) returned _
+        and file.handle == result.file.handle
+        and not is_shared)
+      and Disk.lock(_, byte_of(id), 1, :shared) returned :done
+  }
+
   file = io.open_to_write(@lock_path(id), durable: false)
   file.lock(wait: 0s)
   folder = io.Folder.open_to_read(@folder)
