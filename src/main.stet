@@ -72,6 +72,20 @@ claim never uses FileControl.flock except [io.lock, io.File.lock]
 
 claim never uses Disk.lock except [store.Store.keep_alive]
 
+// A user's files are never changed or removed. Apart from making folders, taking locks and running
+// the command, this program only writes by three functions that keep to the record's own files.
+claim never uses files except [
+  files.read,
+  io.make_folders,
+  io.File.lock,
+  Disk.lock,
+  exec.start,
+  store.Store.take_turn,
+  store.Store.write,
+  store.Store.open_lock,
+  store.Store.remove,
+]
+
 fn main() -> u8 {
   command = cli.read<Command>("diskpromise") catch e { return cli.report(e) }
   perform(Store.open(), command) catch failure {

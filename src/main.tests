@@ -4,9 +4,10 @@ import exec { Script }
 import file_details
 import io
 import sim
+import unix { SignalKind }
 import server/scenarios {
   CommandResult, HostProcess, check_all_or_nothing, check_concurrent, main_host, read_file,
-  remove_file, run_command, start_command, wait, write_file,
+  read_file_bytes, remove_file, run_command, start_command, wait, write_file,
 }
 
 const kib = 1024
@@ -256,6 +257,22 @@ test "only a dead job can be forgotten, and its files stay" {
     expect run_command("forget 1") == CommandResult {}
     expect job_rows().is_empty()
     expect read_file("/a/part")?.size == 100 * kib
+  })
+}
+
+test "however a job ends, its files and those that it found are left as they were" {
+  with_small_disk(() => {
+    write_file("/a/found", "from before")
+    job = start_job("-o /a -s 4K {each("export", "broken")}")
+    write_file("/a/deep/part", "half done")
+    write_kib("/a/overrun", 8)
+    if each(none, some(SignalKind.kill), some(:term)) is some(signal) { job.signal(signal) }
+    expect job.wait_for_exit(2m) is not none
+    for command in ["status", "run -o /a -s 4K broken", "forget 1", "status /a"] {
+      _ = run_command(command)
+      expect read_file("/a/found") == "from before" and read_file("/a/deep/part") == "half done"
+      expect read_file_bytes("/a/overrun") == List.filled(8 * kib, u8(1))
+    }
   })
 }
 

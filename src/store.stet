@@ -33,15 +33,53 @@ pub fn Store.open() -> Store {
   Store { folder }
 }
 
+type RecordFile = ledger | lock(JobId) | baseline(JobId)
+
+fn Store.path_of(self, file: RecordFile) -> Path {
+  match file {
+    :ledger => "{@folder}/ledger.json"
+    :lock(id) => "{@folder}/job-{id}.lock"
+    :baseline(id) => "{@folder}/job-{id}.baseline"
+  }
+}
+
+fn Store.write(self, file: RecordFile, contents: [u8]) {
+  claim never uses files except [io.save]
+  claim before io.save(path, _, _) { path == @path_of(file) }
+  claim if succeeds { io.save(_, contents, true) returned _ }
+
+  io.save(@path_of(file), contents)
+}
+
+fn Store.remove(self, file: RecordFile) {
+  claim never uses files except [io.remove]
+  claim before io.remove(path, _) { path == @path_of(file) }
+
+  io.remove(@path_of(file), durable: false)
+}
+
+fn Store.open_lock(self, id: JobId, create: Bool) -> io.File {
+  claim never uses files except [io.open_to_write]
+  claim before io.open_to_write(path, _, _) { path == @path_of(:lock(id)) }
+
+  io.open_to_write(@path_of(:lock(id)), create, durable: false)
+}
+
+fn Store.take_turn(self) -> io.Lock {
+  claim never uses files except [io.lock]
+
+  io.lock("{@folder}/")
+}
+
 pub fn Store.read(self) -> Ledger {
-  _lock = io.lock("{@folder}/")
+  _turn = @take_turn()
   @load()
 }
 
 // The only way to change the record. Nobody else can read or change it while `f` runs, and nothing
 // is saved if `f` fails.
 pub fn Store.change<T: Owned, E>(self, f: fn(edit Ledger) -> T fails E) -> T {
-  _lock = io.lock("{@folder}/")
+  _turn = @take_turn()
   before = @load()
   var after = copy before
   answer = f(edit after)
@@ -53,22 +91,22 @@ pub fn Store.change<T: Owned, E>(self, f: fn(edit Ledger) -> T fails E) -> T {
   answer
 }
 
-fn Store.ledger_path(self) -> Path { "{@folder}/ledger.json" }
-
 fn Store.save(self, book: Ledger) {
-  claim if succeeds { io.save(@ledger_path(), json.encode(book)) returned _ }
+  claim if succeeds {
+    Store.write(self, RecordFile.ledger, json.encode(book)) returned _
+  }
 
-  io.save(@ledger_path(), json.encode(book))
+  @write(:ledger, json.encode(book))
 }
 
 fn Store.load(self) -> Ledger {
-  saved = io.read(@ledger_path()) catch io.Error { reason: :missing, .. } {
-    if @is_folder_locked(0, lockable_bytes) { fail Damaged.removed(@ledger_path().display()) }
+  saved = io.read(@path_of(:ledger)) catch io.Error { reason: :missing, .. } {
+    if @is_folder_locked(0, lockable_bytes) { fail Damaged.removed(@path_of(:ledger).display()) }
     return Ledger.new()
   }
 
   var book = json.decode_saved<Ledger>(saved) catch _ {
-    fail Damaged.unreadable(@ledger_path().display())
+    fail Damaged.unreadable(@path_of(:ledger).display())
   }
 
   for job in copy book.jobs {
@@ -77,8 +115,6 @@ fn Store.load(self) -> Ledger {
 
   book
 }
-
-fn Store.lock_path(self, id: JobId) -> Path { "{@folder}/job-{id}.lock" }
 
 // A job counts as alive while either part is held. Its processes share `file`, which may outlive
 // the wrapper. But a file can be removed, so the wrapper also locks a byte of the record's folder.
@@ -91,14 +127,14 @@ fn byte_of(id: JobId) -> Int { id % lockable_bytes }
 
 pub fn Store.keep_alive(self, id: JobId) -> JobLock {
   claim if succeeds {
-    result.file.name == @lock_path(id).display()
+    result.file.name == @path_of(:lock(id)).display()
       and (last io.File.lock(file, _, is_shared) returned _
         and file.handle == result.file.handle
         and not is_shared)
       and Disk.lock(_, byte_of(id), 1, :shared) returned :done
   }
 
-  file = io.open_to_write(@lock_path(id), durable: false)
+  file = @open_lock(id, create: true)
   file.lock(wait: 0s)
   folder = io.Folder.open_to_read(@folder)
   if Disk.lock(folder.handle, byte_of(id), 1, :shared) is :failed(reason) {
@@ -120,28 +156,28 @@ fn Store.is_folder_locked(self, at: Int, count: Int) -> Bool {
 
 fn Store.is_alive(self, id: JobId) -> Bool {
   if @is_folder_locked(byte_of(id), 1) { return true }
-  file = io.open_to_write(@lock_path(id), create: false) catch io.Error { reason: :missing, .. } {
-    return false
-  }
+  file = @open_lock(id, create: false) catch io.Error { reason: :missing, .. } { return false }
 
   file.lock(wait: 0s) catch io.Error { reason: :busy, .. } { return true }
   false
 }
 
-fn Store.baseline_path(self, id: JobId) -> Path { "{@folder}/job-{id}.baseline" }
-
 pub fn Store.save_baseline(self, id: JobId, baseline: Baseline) {
-  io.save(@baseline_path(id), bytes.encode(baseline))
+  @write(:baseline(id), bytes.encode(baseline))
 }
 
 pub fn Store.baseline(self, id: JobId) -> Baseline {
-  path = @baseline_path(id)
+  path = @path_of(:baseline(id))
   bytes.try_decode<Baseline>(io.read(path)) else fail Damaged.unreadable(path.display())
 }
 
 // The change has been saved by now, so a failure here mustn't be reported as its failure.
 fn Store.remove_files_about(self, id: JobId) {
-  for path in [@baseline_path(id), @lock_path(id)] {
-    io.remove(path, durable: false) catch e { say("couldn't remove {e.unquoted()}") }
+  for file in [RecordFile.baseline(id), :lock(id)] {
+    @remove(file) catch e { say("couldn't remove {e.unquoted()}") }
   }
 }
+
+expect Store { folder: "/record" }.path_of(:ledger).display() == "/record/ledger.json"
+expect Store { folder: "/record" }.path_of(:lock(3)).display() == "/record/job-3.lock"
+expect Store { folder: "/record" }.path_of(:baseline(3)).display() == "/record/job-3.baseline"
