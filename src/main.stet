@@ -11,6 +11,7 @@ import ./sizes { Amount }
 import ./status
 import ./store { Damaged, Store }
 import ./wrapper
+import ./measuring
 
 // Keeps jobs that run at the same time from all counting on the same free disk space.
 type Command =
@@ -71,6 +72,26 @@ claim never uses io.File.unlock
 claim never uses FileControl.flock except [io.lock, io.File.lock]
 
 claim never uses Disk.lock except [store.Store.keep_alive]
+
+// Each promise is decided in a turn at the record, on the ledger and a survey from that same turn.
+claim before ledger.Ledger.admit(book, request, survey, _) inside store.Store.change {
+  is_fresh(book, survey, request.volume.pool, request.peak)
+}
+
+claim before ledger.Ledger.extend(book, _, extra, pool, survey) inside store.Store.change {
+  is_fresh(book, survey, pool, extra)
+}
+
+spec fn is_fresh(book: ledger.Ledger, survey: ledger.Survey, pool: Str, size: Int) -> Bool {
+  (after store.Store.take_turn returned _ { store.Store.load returned _ })
+    and store.Store.take_turn returned _
+    and (last store.Store.load returned loaded and loaded == book)
+    and (last measuring.survey(_, surveyed, volume, wanted) returned found
+      and identical(found, survey)
+      and surveyed == book
+      and volume.pool == pool
+      and wanted == size)
+}
 
 // A user's files are never changed or removed. Apart from making folders, taking locks and running
 // the command, this program only writes by three functions that keep to the record's own files.

@@ -100,6 +100,16 @@ fn Store.save(self, book: Ledger) {
 }
 
 fn Store.load(self) -> Ledger {
+  // A job only loses its promise here if its lock was just found to be free.
+  claim before Ledger.mark_dead(_, id, _) { last Store.is_alive(_, id) returned false }
+
+  // And it only keeps it if its lock was found to be held.
+  claim if succeeds {
+    every job in result.jobs {
+      if job.state is :running { Store.is_alive(_, job.id) returned true }
+    }
+  }
+
   saved = io.read(@path_of(:ledger)) catch io.Error { reason: :missing, .. } {
     if @is_folder_locked(0, lockable_bytes) { fail Damaged.removed(@path_of(:ledger).display()) }
     return Ledger.new()
@@ -155,6 +165,9 @@ fn Store.is_folder_locked(self, at: Int, count: Int) -> Bool {
 }
 
 fn Store.is_alive(self, id: JobId) -> Bool {
+  // A missing lock file isn't enough to count as dead.
+  claim if succeeds and not result { Disk.is_locked(_, byte_of(id), 1) returned :unlocked }
+
   if @is_folder_locked(byte_of(id), 1) { return true }
   file = @open_lock(id, create: false) catch io.Error { reason: :missing, .. } { return false }
 
