@@ -325,6 +325,17 @@ test "a damaged record is reported, and never taken for an empty one" {
   })
 }
 
+test "a record with one id twice, or with running jobs in one folder, counts as damaged" {
+  with_small_disk(() => {
+    for folder in ["/a", "/b"] { _ = start_job("-o {folder} -s 100K export") }
+    saved = read_file("/tmp/record/ledger.json") else ""
+    (right, wrong) = each((`"id":2`, `"id":1`), (`"/b"`, `"/a/b"`))
+    write_file("/tmp/record/ledger.json", saved.replace(right, wrong))
+    shown = run_command("status")
+    expect shown.exit_code == 125 and shown.stderr.contains("is damaged")
+  })
+}
+
 test "two changes at once act as if one came after the other" {
   with_tool(() => check_concurrent("margin 1M", "margin 2M", reads: ["margin"]))
 }
