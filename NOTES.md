@@ -3,7 +3,7 @@
 ## Open questions
 - **Does the peak size include what's already in the folder?** Taken as no: it's what the job will add. Otherwise a 10 GiB export into a folder of 100 GiB would be promised nothing.
 - **May two jobs write in one folder at once?** Taken as no: if one's folder is the other's, or inside it, the second waits. A file doesn't say who wrote it, so one job's files would spend the other's promise.
-- **Whose is a file that has names in several places?** Taken as the job's whose folder had it first. If that can't be told, rule 1 wins over rule 3: it stays promised, unless running jobs have all its names, when it counts for one of them while they all run. That may be the wrong one, if it was written and linked between two looks.
+- **Whose is a file that has names in several places?** Taken as the job's whose folder had it first. If that can't be told, rule 1 wins over rule 3: it stays promised, unless running jobs have all its names, when it counts for one of them while they all run and no name is removed. That may be the wrong one, if it was written and linked between two looks.
 - **Whose is a new file that's moved into a job's folder?** Taken as that job's, since jobs often write elsewhere and then move. So one job can spend another's promise by moving files to it, or by linking them and removing its own names before the wrappers look.
 - **What happens to a job that outgrows its promise?** It's warned and runs on, so it can take space that others were promised. The spec doesn't ask to kill it.
 - **Is a job that exits with an error dead?** Taken as yes, since it leaves partial files just as a killed one does.

@@ -29,8 +29,9 @@ pub fn File.was_written_after(self, time: Moment) -> Bool {
 
 pub data Earlier { allocated: Size, changed: Moment }
 
-// Where a file with several names was first. If that's unknown, it was here by `named_by`.
-pub type Origin = here | elsewhere | unknown(named_by: Moment)
+// Where a file with several names was first. If that's unknown, it was here by `named_by`, and it
+// has had as many as `links` names.
+pub type Origin = here | elsewhere | unknown(named_by: Moment, links: Int)
 
 pub data Verdict { origin: Origin, created: Moment? }
 

@@ -27,7 +27,9 @@ fn Linked.was_created_here(self) -> Bool {
 // `baseline` is of a job that began at `started`.
 pub fn Linked.origin(self, baseline: Baseline, started: Moment, last: LastLook) -> Origin {
   // A file that was linked in never becomes the job's own, even once its other names are gone.
-  claim if baseline.origin_of(@file) is some(settled) { result == settled }
+  claim if baseline.origin_of(@file) is some(settled) {
+    (result is :here) == (settled is :here) and (settled is not :elsewhere or result is :elsewhere)
+  }
 
   // Nor is a file taken for the job's own when it first turns up, with a name that's newer than
   // the file and others elsewhere.
@@ -41,9 +43,20 @@ pub fn Linked.origin(self, baseline: Baseline, started: Moment, last: LastLook) 
   // A file whose names are all in the folder is the job's own.
   claim if baseline.origin_of(@file) is none and @names_here >= @file.links { result is :here }
 
-  if baseline.origin_of(@file) is some(settled) { return settled }
+  match baseline.origin_of(@file) {
+    // The name that has gone may have been the writer's.
+    some(:unknown(_, links)) if @file.links < links => return :elsewhere
+    some(:unknown(named_by, _)) => return :unknown(named_by, @file.links)
+    some(settled) => return settled
+    none => {}
+  }
+
   if not @has_names_elsewhere() or @was_created_here() or last.counted(@file) { return :here }
-  if started < @file.existed_by() < last.began { :elsewhere } else { :unknown(@named_by) }
+  if started < @file.existed_by() < last.began {
+    :elsewhere
+  } else {
+    :unknown(@named_by, @file.links)
+  }
 }
 
 // Returns none if a later look would come to the same answer without it.

@@ -21,7 +21,7 @@ fn origin(file: Linked, was_counted: Bool = false) -> Origin {
 
 test "a file that the last look counted is the job's, unless its inode was used again" {
   expect origin(linked(looked - 1s, looked + 2s), was_counted: true) == :here
-  expect origin(linked(looked + 1s, looked + 2s), was_counted: true) == :unknown(looked + 2s)
+  expect origin(linked(looked + 1s, looked + 2s), was_counted: true) == :unknown(looked + 2s, 2)
 }
 
 test "a file that was somewhere else at the last look isn't the job's" {
@@ -29,7 +29,7 @@ test "a file that was somewhere else at the last look isn't the job's" {
 }
 
 test "a file that was made during the last look may only have been missed" {
-  expect origin(linked(looked - 100ms, looked + 2s)) == :unknown(looked + 2s)
+  expect origin(linked(looked - 100ms, looked + 2s)) == :unknown(looked + 2s, 2)
 }
 
 test "a file is the job's if its folder hasn't changed since it was made" {
@@ -37,7 +37,7 @@ test "a file is the job's if its folder hasn't changed since it was made" {
 }
 
 test "a link that's made in the tick that its file was says nothing" {
-  expect origin(linked(looked + 5s, looked + 5s)) == :unknown(looked + 5s)
+  expect origin(linked(looked + 5s, looked + 5s)) == :unknown(looked + 5s, 2)
 }
 
 test "a verdict outlasts the file's other names, but not the file" {

@@ -39,7 +39,7 @@ pub fn measure(
     match linked.origin(baseline, job.started, never_looked) {
       :here => written += tally.count(id, linked.written)
       :elsewhere => {}
-      :unknown(named_by) => unsure.push(Linked { ..linked, named_by })
+      :unknown(named_by, _) => unsure.push(Linked { ..linked, named_by })
     }
   }
 

@@ -112,3 +112,16 @@ test "if the wrappers see every step, each job is credited with just what it wro
     expect world.measured_and_true().all(((measured, real)) => measured == real)
   }
 }
+
+test "a stranger's file that's linked to two jobs counts for neither, even once its own name goes" {
+  var world = World.new()
+  for step in [
+    Step.write(:backup),
+    :link(:backup, :p),
+    :link(:backup, :q),
+    :remove(:backup, :backup),
+  ] {
+    world.take_step(step)
+    expect world.measured_and_true() == [(0, 0), (0, 0)]
+  }
+}
