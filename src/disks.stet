@@ -41,7 +41,7 @@ pub fn volume_of(folder: Str) -> Volume {
 fn highest_on_device(folder: Str, device: Int) -> Text {
   var highest = folder
   while highest != "/" {
-    (above, _) = highest.cut_last('/')
+    (above, some(_)) = highest.cut_last('/') else break
     parent = if above.is_empty() { "/" } else { above }
     if io.stat(path_of(parent))?.device != device { break }
     highest = parent

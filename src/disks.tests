@@ -55,3 +55,7 @@ test "a folder's volume is the mount that it's on" {
   expect volume_of("/out/mounted").mount_point == "/out/mounted"
   expect volume_of("/out/mounted").pool != volume_of("/out").pool
 }
+
+test "a relative folder, as a damaged record may have, doesn't hang the search for its mount" {
+  expect volume_of(".").mount_point == "."
+}

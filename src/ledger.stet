@@ -121,6 +121,9 @@ pub Ledger is Json { is_saved = true }
 
 pub fn Ledger.new() -> Ledger { Ledger { margin: default_margin, jobs: [], next_id: 1 } }
 
+// Only damage can bring this about.
+pub fn Ledger.is_out_of_ids(self) -> Bool { @next_id == Int.max_value() }
+
 pub fn Ledger.job(self, id: JobId) -> read Job? { @jobs.first_where(job => job.id == id) }
 
 pub fn Ledger.promised(self, pool: Str, survey: Survey) -> Int {

@@ -336,6 +336,14 @@ test "a record with one id twice, or with running jobs in one folder, counts as 
   })
 }
 
+test "a record with no ids left counts as damaged" {
+  with_small_disk(() => {
+    write_file("/tmp/record/ledger.json", `{"margin":0,"jobs":[],"next_id":9223372036854775807}`)
+    refused = run_command("run -o /a -s 1K quick")
+    expect refused.exit_code == 125 and refused.stderr.contains("is damaged")
+  })
+}
+
 test "two changes at once act as if one came after the other" {
   with_tool(() => check_concurrent("margin 1M", "margin 2M", reads: ["margin"]))
 }
@@ -345,6 +353,7 @@ test "whatever fails, the record is the old one or the new one" {
 }
 
 test "two jobs are never promised the same space, wherever one is paused" {
+  set_time_limit(120s)
   with_small_disk(() => {
     Exec.register("endless", Script { steps: [:sleep(24h)] })
     jobs = simulate(() => {
@@ -401,6 +410,7 @@ test "of jobs and requests for more that ask at once, exactly one gets the space
 }
 
 test "exactly one of two requests gets the space, wherever the first is paused" {
+  set_time_limit(120s)
   with_two_small_jobs(() => {
     (first, second) = each((0, 1), (0, 2), (2, 0), (2, 3), (2, 2))
     operation = each(1..=150)

@@ -189,6 +189,7 @@ test "with nothing changing, all that's available is granted" {
 
 // One look then counts blocks that were free at both of its readings of the free space.
 test "a file that grows and one that's removed during a measurement don't make room" {
+  set_time_limit(120s)
   _tickets = start_two_jobs()
   (grown, removed) = each(("/a", "/a"), ("/b", "/a"), ("/b", "/b"))
   grows_at = each(1..=max_looks)

@@ -119,6 +119,7 @@ fn Store.load(self) -> Ledger {
     fail Damaged.unreadable(@path_of(:ledger).display())
   }
 
+  if book.is_out_of_ids() { fail Damaged.unreadable(@path_of(:ledger).display()) }
   for job in copy book.jobs {
     if job.state is :running and not @is_alive(job.id) { book.mark_dead(job.id, Clock.now()) }
   }
