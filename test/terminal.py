@@ -12,12 +12,16 @@ signal.alarm(60)
 subprocess.run([PROGRAM, "margin", "0"], check=True)
 
 
-def start(script):
-    """Returns the wrapper's process ID and its terminal, once the script has printed "ready"."""
+def start(script, beforehand=":"):
+    """Returns the wrapper's process ID and its terminal, once the script has printed "ready".
+
+    The wrapper takes the place of a shell that has run `beforehand`, and so inherits its children.
+    """
     pid, terminal = pty.fork()
     if pid == 0:
         signal.signal(signal.SIGINT, signal.SIG_DFL)
-        os.execv(PROGRAM, RUN + ["sh", "-c", script])
+        shell = ["bash", "-c", f'{beforehand}\nexec "$@"', "bash"]
+        os.execvp("bash", shell + RUN + ["sh", "-c", script])
     shown = b""
     while b"ready" not in shown:
         shown += os.read(terminal, 1024)
@@ -40,6 +44,10 @@ assert exit_code(pid) == 42
 # The wrapper waits for a writer that its command leaves behind.
 pid, terminal = start("(sleep 0.5; touch job/late) & echo ready")
 assert exit_code(pid) == 0 and os.path.exists("job/late")
+
+# A log that's kept by `> >(tee log)` waits for the wrapper, which mustn't wait for it in turn.
+pid, terminal = start("echo ready", beforehand="exec > >(tee log)")
+assert exit_code(pid) == 0
 
 # Ctrl-C ends the whole job, though a shell's background process ignores it.
 pid, terminal = start("(echo ready; exec sleep 90) & exec sleep 90")
