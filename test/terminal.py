@@ -1,9 +1,11 @@
 #!/usr/bin/env python3
 """Runs jobs on a terminal, where they stay in the wrapper's process group."""
+import itertools
 import os
 import pty
 import signal
 import subprocess
+import time
 
 PROGRAM = os.environ["PROGRAM"]
 RUN = [PROGRAM, "run", "--out", "job", "--size", "1M"]
@@ -30,6 +32,16 @@ def start(script, beforehand=":"):
 
 def exit_code(pid):
     return os.waitstatus_to_exitcode(os.waitpid(pid, 0)[1])
+
+
+def is_running(pid_file):
+    with open(pid_file) as file:
+        stat = f"/proc/{int(file.read())}/stat"
+    try:
+        with open(stat) as file:
+            return file.read().rpartition(") ")[2][0] != "Z"
+    except (FileNotFoundError, ProcessLookupError):
+        return False
 
 
 def try_another_job(wait):
@@ -63,3 +75,27 @@ assert try_another_job("0s") == 75
 with open("survivor") as survivor:
     os.kill(int(survivor.read()), signal.SIGTERM)
 assert try_another_job("30s") == 0
+
+# However a job ends, the wrapper outlasts all of the job's processes, and neither waits for nor
+# signals the caller's. Those ignore the SIGHUP that comes when the terminal's first process ends.
+CALLERS = [
+    "trap '' HUP; sleep 30 & echo $! > callers; trap - HUP",
+    "setsid sleep 30 & echo $! > callers; sleep 0.1 &",
+]
+ENDINGS = [
+    ("sleep 30 & echo $! > ours; echo ready; wait", signal.SIGTERM, 143),
+    ("sleep 30 & echo $! > ours; echo ready", signal.SIGTERM, 0),
+    ("sh -c 'sleep 30 & echo $! > ours; echo ready; wait' & wait", signal.SIGTERM, 143),
+    ("setsid sleep 0.5 & echo $! > ours; echo ready; exit 3", None, 3),
+    ("echo $$ > ours; echo ready", None, 0),
+]
+for beforehand, (script, stop, expected) in itertools.product(CALLERS, ENDINGS):
+    pid, terminal = start(script, beforehand)
+    if stop:
+        time.sleep(0.5)
+        os.kill(pid, stop)
+    assert exit_code(pid) == expected, script
+    assert not is_running("ours"), f"the job's process was left running: {script}"
+    assert is_running("callers"), f"the caller's process was ended or waited for: {script}"
+    with open("callers") as callers:
+        os.kill(int(callers.read()), signal.SIGKILL)
