@@ -15,7 +15,14 @@ import ./messages { say }
 // The command didn't start. The codes are the ones that a shell would give.
 pub data NotStarted { message: Text, exit_code: u8 }
 
-pub type Processes { command: exec.Child, shares_terminal: Bool, was_told_to_stop: Bool = false }
+// `strangers` are the children that this program was started with, as a shell's `> >(tee log)`
+// makes one. They're no part of the job.
+pub type Processes {
+  command: exec.Child,
+  shares_terminal: Bool,
+  strangers: Set<Int>,
+  was_told_to_stop: Bool = false,
+}
 
 pub const forwarded_signals: List<SignalKind> = [:term, :int, :hup, :quit, :usr1, :usr2]
 
@@ -54,7 +61,7 @@ pub fn Processes.start(
   }
 
   shares_terminal = unix.Stream.all.any(stream => Terminal.is_terminal(stream))
-  if shares_terminal and Exec.adopt_orphans() is :failed(reason) {
+  strangers = (if shares_terminal { begin_adopting() } else { Set<Int>() }) catch reason {
     fail NotStarted { message: "can't keep track of the job's processes: {reason}", exit_code: 126 }
   }
 
@@ -70,7 +77,7 @@ pub fn Processes.start(
   }
 
   match exec.start(exec.any_program(program, arguments), options) {
-    :started(command) => Processes { command, shares_terminal }
+    :started(command) => Processes { command, shares_terminal, strangers }
     :failed(:missing) => fail NotStarted { message: "{program}: command not found", exit_code: 127 }
     :failed(reason) => fail NotStarted { message: "{program}: {reason}", exit_code: 126 }
     :not_runnable => fail NotStarted { message: "{program}: it isn't a program", exit_code: 126 }
@@ -101,28 +108,52 @@ fn Processes.wait_for_command(edit self, signals: SignalQueue) -> u8 {
     match ending {
       :exited(code) => return u8(code)
       :killed(number) => return u8(128 + number)
-      :timed_out => if @shares_terminal { reap_orphans() }
+      :timed_out => if @shares_terminal { @reap() }
       :gone => panic("nothing waits for a command that has ended")
     }
   }
 }
 
 fn Processes.wait_for_orphans(edit self, signals: SignalQueue) {
-  while not @was_told_to_stop {
-    reap_orphans()
-    match Exec.adopted() {
-      :ok(orphans) => if orphans.is_empty() { return }
-      :failed(reason) => fail reason
+  var asked_to_stop = Set<Int>(), deadline: MonotonicTime? = none
+  loop {
+    @reap()
+    orphans = other_children().filter(pid => not @strangers.has(pid))
+    if orphans.is_empty() { return }
+    if @was_told_to_stop and deadline is none { deadline = Clock.monotonic() + grace }
+    if deadline is some(time) {
+      for pid in orphans {
+        if Clock.monotonic() >= time {
+          // One that has become another user can't be killed.
+          if Exec.signal_adopted(pid, :kill) is :failed(:denied) { fail system.FsError.denied }
+        } else if not asked_to_stop.has(pid) {
+          asked_to_stop.add(pid)
+          _ = Exec.signal_adopted(pid, :term)
+        }
+      }
     }
 
     if signals.next(reaping_interval) is some(kind) { @forward(kind) }
   }
-
-  exec.stop_adopted(:term, grace)
 }
 
-fn reap_orphans() {
-  while Exec.reap() is :exited(..) | :killed(..) {}
+// Returns the children that this program has already.
+fn begin_adopting() -> Set<Int> {
+  if Exec.adopt_orphans() is :failed(reason) { fail reason }
+  Set.of(other_children())
+}
+
+// The running children, apart from the command.
+fn other_children() -> List<Int> {
+  match Exec.adopted() {
+    :ok(children) => children
+    :failed(reason) => fail reason
+  }
+}
+
+// A stranger's process ID may pass to one of the job's.
+fn Processes.reap(edit self) {
+  while Exec.reap() is :exited(pid, _) | :killed(pid, _) { _ = @strangers.swap_remove(pid) }
 }
 
 fn Processes.forward(edit self, signal: SignalKind) {
