@@ -39,6 +39,15 @@ kill -9 $!
 expect_exit 0 "${run[@]}" --wait 30s true
 is_gone "$(cat pid)" || fail "a process outlived its promise"
 
+# The command's parent is a helper of the wrapper's, which may be killed alone.
+"${run[@]}" sh -c 'echo $PPID > helper; sleep 60 3>&- & echo $! > writer; wait' > log 2>&1 &
+eventually test -s writer
+kill -9 "$(cat helper)"
+sleep 0.5
+expect_exit 75 "${run[@]}" --wait 0s true
+kill "$(cat writer)"
+expect_exit 137 wait $!
+
 # Removing a job's lock file doesn't take its promise, or make it outlast the job.
 start_idle_job unlocked 1M
 eventually test -e unlocked.ready
