@@ -48,6 +48,24 @@ expect_exit 75 "${run[@]}" --wait 0s true
 kill "$(cat writer)"
 expect_exit 137 wait $!
 
+# Whichever processes are hit, the job's place is only free once its writer has gone, and then it is.
+for signal in KILL TERM HUP; do
+  for victims in wrapper helper command {wrapper,helper}\ command "helper wrapper"; do
+    rm -f writer
+    "${run[@]}" sh -c 'echo $PPID > helper; echo $$ > command; setsid sleep 60 & echo $! > writer; wait' \
+      > log 2>&1 &
+    echo $! > wrapper
+    eventually test -s writer
+    kill -$signal $(cat $victims) 2> /dev/null || true  # One may take the next with it.
+    if "${run[@]}" --wait 300ms true 2> /dev/null; then
+      is_gone "$(cat writer)" || fail "a writer outlived its promise, after SIG$signal to $victims"
+    fi
+    kill -9 $(cat command writer) 2> /dev/null || true
+    expect_exit 0 "${run[@]}" --wait 30s true
+    wait
+  done
+done
+
 # Removing a job's lock file doesn't take its promise, or make it outlast the job.
 start_idle_job unlocked 1M
 eventually test -e unlocked.ready
