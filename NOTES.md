@@ -23,7 +23,8 @@
 - `more` doesn't wait by default, since two jobs could each wait for the other's space. It adds to what's unspent, even after an overrun.
 - A request that only fits thanks to files that are changing gets a second look, and they count by the less that the two saw. A file that's emptied and filled again between the looks can still count for too much.
 - Free space is what an ordinary user may take, even for root. AVAILABLE is negative when promised space or the margin has been eaten.
-- A job lasts until all that its command started has ended, so a daemon that it leaves behind keeps `run` waiting.
+- A job lasts until all that its command started has ended, so a daemon that it leaves behind keeps `run` waiting. Children that the wrapper was started with, as by `> >(tee log)`, are no part of the job, though one that they orphan can be taken for the job's.
+- If the wrapper's helper, stet-exec, is killed, so is the command. The rest of the job keeps its promise until it ends.
 - SIGTERM, SIGINT, SIGHUP, SIGQUIT, SIGUSR1 and SIGUSR2 are passed to the job. On a terminal, SIGINT and SIGQUIT are left to the terminal.
 - If the wrapper is killed, so is the whole job. But if one of its standard streams is a terminal, only the command is, and the other processes keep the promise while they hold the descriptor of its lock. They don't get that if the caller's descriptors from 3 up include a device or a folder, and they lose it if the job's lock file is removed.
 - Only files below the folder and on its disk count as written, and symbolic links aren't followed. What can't be seen, such as an unreadable folder or an open file that was removed, stays promised.

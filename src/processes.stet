@@ -2,7 +2,7 @@
 //
 // Usually the processes form a tree, which is killed whole if this program is. But a tree can't
 // read from a terminal, as for a password. So there they stay in this program's process group, and
-// it adopts the ones that outlive their parents.
+// it adopts the ones that outlive their parents. It also adopts a tree whose helper is killed.
 import exec
 import io
 import net
@@ -61,8 +61,13 @@ pub fn Processes.start(
   }
 
   shares_terminal = unix.Stream.all.any(stream => Terminal.is_terminal(stream))
-  strangers = (if shares_terminal { begin_adopting() } else { Set<Int>() }) catch reason {
-    fail NotStarted { message: "can't keep track of the job's processes: {reason}", exit_code: 126 }
+  strangers = begin_adopting() catch reason {
+    if shares_terminal {
+      message = "can't keep track of the job's processes: {reason}"
+      fail NotStarted { message, exit_code: 126 }
+    }
+
+    Set<Int>()  // A tree does without, as where there's no /proc.
   }
 
   descriptors = descriptors_ending_with(shared_lock)
@@ -88,26 +93,31 @@ pub fn Processes.start(
 const grace = 60s
 const reaping_interval = 200ms
 
-// Passes on signals until the job has ended. Returns the command's exit code as a shell shows it.
+// How the command ended. `exit_code` is as a shell shows it.
+data Ending { exit_code: u8, was_killed: Bool }
+
+// Passes on signals until the job has ended.
 pub fn Processes.wait(edit self, signals: SignalQueue) -> u8 {
-  exit_code = @wait_for_command(signals)
-  if @shares_terminal {
+  ending = @wait_for_command(signals)
+
+  // A tree's helper that's killed looks like a command that was.
+  if @shares_terminal or ending.was_killed {
     @wait_for_orphans(signals) catch e {
       say("some of the job's processes may still be running: {e}")
     }
   }
 
-  exit_code
+  ending.exit_code
 }
 
-fn Processes.wait_for_command(edit self, signals: SignalQueue) -> u8 {
+fn Processes.wait_for_command(edit self, signals: SignalQueue) -> Ending {
   loop {
     pause = if @shares_terminal { reaping_interval } else { forever }
     (ending, signal) = tasks.race(() => exec.wait_for_end(@command), () => signals.next(pause))
     if signal is some(kind) { @forward(kind) }
     match ending {
-      :exited(code) => return u8(code)
-      :killed(number) => return u8(128 + number)
+      :exited(code) => return Ending { exit_code: u8(code), was_killed: false }
+      :killed(number) => return Ending { exit_code: u8(128 + number), was_killed: true }
       :timed_out => if @shares_terminal { @reap() }
       :gone => panic("nothing waits for a command that has ended")
     }
