@@ -67,6 +67,10 @@ os.write(terminal, b"\x03")
 assert exit_code(pid) == -signal.SIGINT
 assert try_another_job("0s") == 0
 
+# A command that only exits with 130 wasn't killed by SIGINT, so nor is the wrapper.
+pid, terminal = start("echo ready; exit 130")
+assert exit_code(pid) == 130
+
 # A process that survives the wrapper keeps the promise until it ends.
 pid, terminal = start("setsid sh -c 'echo $$ > survivor; echo ready; exec sleep 60' & wait")
 os.kill(pid, signal.SIGKILL)
