@@ -48,6 +48,11 @@ def try_another_job(wait):
     return subprocess.run(RUN + ["--wait", wait, "true"], capture_output=True).returncode
 
 
+# Every exit code that could be taken for a signal, or for one of the wrapper's own, passes through.
+for code in [1, 2, 75, *range(125, 160), 255]:
+    pid, terminal = start(f"echo ready; exit {code}")
+    assert exit_code(pid) == code, f"exit code {code} was changed on its way"
+
 # A job can ask for a password.
 pid, terminal = start('echo ready; read answer < /dev/tty; exit "$answer"')
 os.write(terminal, b"42\n")
