@@ -94,10 +94,10 @@ const grace = 60s
 const reaping_interval = 200ms
 
 // How the command ended. `exit_code` is as a shell shows it.
-data Ending { exit_code: u8, was_killed: Bool }
+pub data Ending { exit_code: u8, was_killed: Bool }
 
 // Passes on signals until the job has ended.
-pub fn Processes.wait(edit self, signals: SignalQueue) -> u8 {
+pub fn Processes.wait(edit self, signals: SignalQueue) -> Ending {
   ending = @wait_for_command(signals)
 
   // A tree's helper that's killed looks like a command that was.
@@ -107,7 +107,7 @@ pub fn Processes.wait(edit self, signals: SignalQueue) -> u8 {
     }
   }
 
-  ending.exit_code
+  ending
 }
 
 fn Processes.wait_for_command(edit self, signals: SignalQueue) -> Ending {
@@ -179,6 +179,6 @@ fn Processes.forward(edit self, signal: SignalKind) {
 
 // Ends this program by SIGINT if that's how the command ended. Only then does Ctrl-C also stop the
 // shell script that ran it.
-pub fn pass_on_interrupt(exit_code: u8) {
-  if exit_code == SignalKind.int.exit_code() { Signals.exit_with_signal(:int) }
+pub fn Ending.pass_on_interrupt(self) {
+  if @was_killed and @exit_code == SignalKind.int.exit_code() { Signals.exit_with_signal(:int) }
 }

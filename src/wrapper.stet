@@ -21,7 +21,7 @@ pub fn run(records: Store, ticket: Ticket, program: Str, arguments: [Text]) -> u
     exec.Variable { name: "DISKPROMISE_DIR", value: disks.real_path(records.folder) },
   ]
 
-  exit_code = sockets.receive_signals(processes.forwarded_signals, signals => {
+  ending = sockets.receive_signals(processes.forwarded_signals, signals => {
     var running = Processes.start(program, arguments, variables, ticket.lock.file)
     tasks.race(() => running.wait(signals), () => watch(records, ticket.job)).0
   }) catch not_started {
@@ -29,15 +29,16 @@ pub fn run(records: Store, ticket: Ticket, program: Str, arguments: [Text]) -> u
     fail not_started
   }
 
-  record_end(records, ticket.job, died: exit_code != 0)
-  if exit_code != 0 {
+  died = ending.exit_code != 0
+  record_end(records, ticket.job, died)
+  if died {
     forget_cleared_jobs(records, ticket.job.folder) catch e {
       say("couldn't update the record: {e}")
     }
   }
 
-  processes.pass_on_interrupt(exit_code)
-  exit_code
+  ending.pass_on_interrupt()
+  ending.exit_code
 }
 
 // Measures the job's files until it's canceled. Each warning is given once.
