@@ -72,6 +72,12 @@ os.write(terminal, b"\x03")
 assert exit_code(pid) == -signal.SIGINT
 assert try_another_job("0s") == 0
 
+# A command may take Ctrl-C to cancel one step, and go on to leave a writer that has to finish.
+CARRIES_ON = "trap 'go=1' INT QUIT HUP USR1; echo ready; until [ $go ]; do sleep 0.05; done; "
+pid, terminal = start(CARRIES_ON + "(sleep 0.3; touch job/packed) & exit 0")
+os.write(terminal, b"\x03")
+assert exit_code(pid) == 0 and os.path.exists("job/packed")
+
 # A command that only exits with 130 wasn't killed by SIGINT, so nor is the wrapper.
 pid, terminal = start("echo ready; exit 130")
 assert exit_code(pid) == 130
