@@ -78,6 +78,15 @@ pid, terminal = start(CARRIES_ON + "(sleep 0.3; touch job/packed) & exit 0")
 os.write(terminal, b"\x03")
 assert exit_code(pid) == 0 and os.path.exists("job/packed")
 
+# That goes for each signal that a command may carry on from, with or without a terminal.
+NO_TERMINAL = "exec < /dev/null > >(cat) 2>&1"
+for beforehand, name in itertools.product([NO_TERMINAL, ":"], ["USR1", "HUP", "INT", "QUIT"]):
+    os.remove("job/packed")
+    pid, terminal = start(CARRIES_ON + "(sleep 0.3; touch job/packed) & exit 0", beforehand)
+    os.killpg(pid, signal.Signals[f"SIG{name}"])
+    assert exit_code(pid) == 0
+    assert os.path.exists("job/packed"), f"a writer was cut short after SIG{name} ({beforehand})"
+
 # A command that only exits with 130 wasn't killed by SIGINT, so nor is the wrapper.
 pid, terminal = start("echo ready; exit 130")
 assert exit_code(pid) == 130
