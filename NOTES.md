@@ -25,7 +25,7 @@
 - Free space is what an ordinary user may take, even for root. AVAILABLE is negative when promised space or the margin has been eaten.
 - A job lasts until all that its command started has ended, so a daemon that it leaves behind keeps `run` waiting. Children that the wrapper was started with, as by `> >(tee log)`, are no part of the job, though one that they orphan can be taken for the job's.
 - If the wrapper's helper, stet-exec, is killed, so is the command. The rest of the job keeps its promise until it ends.
-- SIGTERM, SIGINT, SIGHUP, SIGQUIT, SIGUSR1 and SIGUSR2 are passed to the job. On a terminal, SIGINT and SIGQUIT are left to the terminal.
+- SIGTERM, SIGINT, SIGHUP, SIGQUIT, SIGUSR1 and SIGUSR2 are passed to the job. On a terminal, SIGINT and SIGQUIT are left to the terminal. What the command leaves running there is then stopped too, unless the signal wasn't SIGTERM and the command went on to succeed. SIGUSR1 and SIGUSR2 never ask for that.
 - If the wrapper is killed, so is the whole job. But if one of its standard streams is a terminal, only the command is, and the other processes keep the promise while they hold the descriptor of its lock. They don't get that if the caller's descriptors from 3 up include a device or a folder, and they lose it if the job's lock file is removed.
 - Only files below the folder and on its disk count as written, and symbolic links aren't followed. What can't be seen, such as an unreadable folder or an open file that was removed, stays promised.
 - When a job removes files that it wrote, that space is promised to it again.

@@ -21,7 +21,7 @@ pub type Processes {
   command: exec.Child,
   shares_terminal: Bool,
   strangers: Set<Int>,
-  was_told_to_stop: Bool = false,
+  stop_requests: List<SignalKind> = [],
 }
 
 pub const forwarded_signals: List<SignalKind> = [:term, :int, :hup, :quit, :usr1, :usr2]
@@ -100,6 +100,9 @@ pub data Ending { exit_code: u8, was_killed: Bool }
 pub fn Processes.wait(edit self, signals: SignalQueue) -> Ending {
   ending = @wait_for_command(signals)
 
+  // A command that succeeds has taken any signal but SIGTERM in its stride.
+  if ending.exit_code == 0 { @stop_requests.retain(signal => signal is :term) }
+
   // A tree's helper that's killed looks like a command that was.
   if @shares_terminal or ending.was_killed {
     @wait_for_orphans(signals) catch e {
@@ -130,7 +133,7 @@ fn Processes.wait_for_orphans(edit self, signals: SignalQueue) {
     @reap()
     orphans = other_children().filter(pid => not @strangers.has(pid))
     if orphans.is_empty() { return }
-    if @was_told_to_stop and deadline is none { deadline = Clock.monotonic() + grace }
+    if not @stop_requests.is_empty() and deadline is none { deadline = Clock.monotonic() + grace }
     if deadline is some(time) {
       for pid in orphans {
         if Clock.monotonic() >= time {
@@ -168,7 +171,7 @@ fn Processes.reap(edit self) {
 
 fn Processes.forward(edit self, signal: SignalKind) {
   asks_to_stop = signal is not :usr1 | :usr2
-  if asks_to_stop { @was_told_to_stop = true }
+  if asks_to_stop { @stop_requests.push_unique(signal) }
 
   // The terminal has sent these to the command too, and a second Ctrl-C often skips its cleanup.
   if @shares_terminal and signal is :int | :quit { return }

@@ -24,6 +24,7 @@ def start(script, beforehand=":"):
         signal.signal(signal.SIGINT, signal.SIG_DFL)
         shell = ["bash", "-c", f'{beforehand}\nexec "$@"', "bash"]
         os.execvp("bash", shell + RUN + ["sh", "-c", script])
+    os.set_inheritable(terminal, False)
     shown = b""
     while b"ready" not in shown:
         shown += os.read(terminal, 1024)
@@ -79,7 +80,7 @@ os.write(terminal, b"\x03")
 assert exit_code(pid) == 0 and os.path.exists("job/packed")
 
 # That goes for each signal that a command may carry on from, with or without a terminal.
-NO_TERMINAL = "exec < /dev/null > >(cat) 2>&1"
+NO_TERMINAL = "exec < /dev/null > >(cat) 2> /dev/null"
 for beforehand, name in itertools.product([NO_TERMINAL, ":"], ["USR1", "HUP", "INT", "QUIT"]):
     os.remove("job/packed")
     pid, terminal = start(CARRIES_ON + "(sleep 0.3; touch job/packed) & exit 0", beforehand)
