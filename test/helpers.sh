@@ -29,7 +29,7 @@ eventually() {
 
 is_gone() { ! kill -0 "$1" 2> /dev/null; }
 
-trap 'kill $(jobs -p) 2> /dev/null || true; wait' EXIT
+trap 'kill -9 $(jobs -p) 2> /dev/null || true; wait' EXIT
 
 # Prints a column of the status table for the job with this name, in whole MiB.
 job_mib() {

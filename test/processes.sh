@@ -31,6 +31,14 @@ eventually test -e ready
 kill $!
 expect_exit 9 wait $!
 
+# SIGTERM also ends a job that's suspended, as one is when it asks for a password from the background.
+is_suspended() { grep -q 'State:.T' "/proc/$(cat suspended)/status"; }
+"${run[@]}" sh -c 'echo $$ > suspended; kill -STOP $$' > log 2>&1 &
+eventually is_suspended
+kill $!
+expect_exit 0 "${run[@]}" --wait 10s true
+expect_exit 143 wait $!
+
 # SIGKILL leaves no process writing without a promise, and no promise without a process.
 "${run[@]}" sh -c 'setsid sleep 60 & echo $! > pid; wait' > log 2>&1 &
 eventually test -s pid
