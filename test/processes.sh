@@ -31,8 +31,17 @@ eventually test -e ready
 kill $!
 expect_exit 9 wait $!
 
-# SIGTERM also ends a job that's suspended, as one is when it asks for a password from the background.
+# A request to stop also ends a suspended job, such as one that wants a password and has no terminal.
 is_suspended() { grep -q 'State:.T' "/proc/$(cat suspended)/status"; }
+for pause in STOP TSTP TTIN TTOU; do
+  for signal in TERM INT HUP QUIT; do
+    "${run[@]}" sh -c "trap 'exit 9' $signal; echo \$\$ > suspended; kill -$pause 0" > log 2>&1 &
+    eventually is_suspended
+    kill -$signal $!
+    "${run[@]}" --wait 10s true 2> /dev/null || fail "SIG$signal didn't end a job after SIG$pause"
+    expect_exit 9 wait $!
+  done
+done
 "${run[@]}" sh -c 'echo $$ > suspended; kill -STOP $$' > log 2>&1 &
 eventually is_suspended
 kill $!
