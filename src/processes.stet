@@ -178,6 +178,11 @@ fn Processes.forward(edit self, signal: SignalKind) {
 
   // This fails if the command has just ended, or has become another user. Either way, keep waiting.
   _ = Exec.signal(@command, signal, group: asks_to_stop and not @shares_terminal)
+
+  // A suspended process doesn't act on a signal until it's resumed.
+  if asks_to_stop {
+    _ = Exec.signal(@command, :cont, group: not @shares_terminal)
+  }
 }
 
 // Ends this program by SIGINT if that's how the command ended. Only then does Ctrl-C also stop the
