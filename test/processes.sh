@@ -96,3 +96,9 @@ expect_exit 0 "$PROGRAM" run --out unlocked --size 1M --wait 30s true
 expect_exit 0 "${run[@]}" "$PROGRAM" run --out other --size 1M true
 expect_exit 125 "${run[@]}" "$PROGRAM" run --out job/inner --size 1M true
 expect_text err 'ask for more instead'
+
+# Nor may it do so through a third job, or ask again for space that only its own end would free.
+most=$(($(df --output=avail -B1 . | tail -1) / 5 * 3))
+outer=("$PROGRAM" run --out outer/own --size $most)
+expect_exit 125 "${outer[@]}" "${run[@]}" "$PROGRAM" run --out outer/own --size 1M --wait 1s true
+expect_exit 125 "${outer[@]}" "${outer[@]}" --wait 1s true
