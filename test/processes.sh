@@ -97,8 +97,16 @@ expect_exit 0 "${run[@]}" "$PROGRAM" run --out other --size 1M true
 expect_exit 125 "${run[@]}" "$PROGRAM" run --out job/inner --size 1M true
 expect_text err 'ask for more instead'
 
-# Nor may it do so through a third job, or ask again for space that only its own end would free.
+# Nor may it do so through other jobs, or ask again for space that only its own end would free.
 most=$(($(df --output=avail -B1 . | tail -1) / 5 * 3))
 outer=("$PROGRAM" run --out outer/own --size $most)
-expect_exit 125 "${outer[@]}" "${run[@]}" "$PROGRAM" run --out outer/own --size 1M --wait 1s true
-expect_exit 125 "${outer[@]}" "${outer[@]}" --wait 1s true
+for depth in 1 2 3 4; do
+  for size in 1M $most; do
+    for folder in outer outer/own outer/own/part; do
+      expect_exit 125 "${outer[@]}" "$PROGRAM" run --out $folder --size $size --wait 1s true
+      [[ $(cat err) == "diskpromise: refused: "*instead ]] || fail "it waited: $(cat err)"
+    done
+  done
+  expect_exit 0 "${outer[@]}" "$PROGRAM" run --out outer/apart --size 1M --wait 1s true
+  outer+=("$PROGRAM" run --out level$depth --size 1M)
+done
