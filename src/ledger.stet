@@ -20,7 +20,13 @@ pub data Job {
   state: State,
 }
 
-pub data Request { name: Text, folder: Text, volume: Volume, peak: Size }
+pub data Request {
+  name: Text,
+  folder: Text,
+  volume: Volume,
+  peak: Size,
+  enclosing: List<JobId> = [],  // the jobs that it's made from inside, which can't end before it
+}
 
 // A disk's bytes. `free` is what an ordinary user may take. These aren't Sizes, because some
 // network disks report 8 EiB.
@@ -49,7 +55,7 @@ pub Refusal is Shown {
       :no_room(available) => "only {sizes.show(available)} is available"
       :folder_in_use(other) => "its folder overlaps that of job {other}"
       :inside_own_job =>
-        "its folder overlaps that of the job that's running it, so ask for more instead"
+        "its folder overlaps that of a job that's running it, so ask for more instead"
       :larger_than_disk => "with the safety margin, that's more than the whole disk"
       :too_large => "a promise can't be over 64 PiB"
       :not_running => "that job isn't running"
@@ -174,12 +180,16 @@ pub fn Ledger.admit(edit self, request: Request, survey: Survey, now: Moment) ->
   claim @margin == old @margin
   claim if fails { self == old self }
 
+  if @jobs.any(job => request.enclosing.has(job.id) and job.shares_files_with(request)) {
+    fail Refusal.inside_own_job
+  }
+
   if @lack_of_room(request.volume.pool, survey, request.peak) is some(refusal) { fail refusal }
   if @jobs.first_where(job => job.shares_files_with(request)) is some(other) {
     fail Refusal.folder_in_use(other.id)
   }
 
-  Request { name, folder, volume, peak } = request
+  Request { name, folder, volume, peak, .. } = request
   admitted = Job { id: @next_id, name, folder, volume, peak, started: now, state: :running }
   @next_id += 1
   @jobs.push(admitted)

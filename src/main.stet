@@ -144,27 +144,19 @@ fn run_job(records: Store, options: Run, program: Str, arguments: [Text]) -> u8 
     folder,
     volume: disks.volume_of(folder),
     peak: options.size.bytes,
+    enclosing: wrapper.enclosing_jobs(),
   }
 
-  ticket = promises.keep_trying(options.wait else forever, () => {
-    promises.admit(records, request) catch Refusal(refusal) {
-      // The enclosing job can't end until this one has, so waiting for its folder would never end.
-      is_stuck = refusal is :folder_in_use(other) and enclosing_job() == other
-      fail if is_stuck { Refusal.inside_own_job } else { refusal }
-    }
-  })
-
+  ticket = promises.keep_trying(options.wait else forever, () => promises.admit(records, request))
   wrapper.run(records, ticket, program, arguments)
 }
 
 fn ask_for_more(records: Store, extra: Size, options: More) {
   id = options.job
-    else enclosing_job()
+    else wrapper.innermost_job()
     else fail settings.invalid("DISKPROMISE_JOB", "it doesn't name a job, so --job is needed")
   promises.keep_trying(options.wait, () => promises.extend(records, id, extra))
 }
-
-fn enclosing_job() -> JobId? { JobId.of(try (try Env.get("DISKPROMISE_JOB")).to_int()) }
 
 fn report(exit_code: u8, message: Str) -> u8 {
   say(message)

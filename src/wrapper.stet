@@ -4,7 +4,7 @@ import sockets
 import tasks
 import ./disks
 import ./growth { Tally }
-import ./ledger { Job }
+import ./ledger { Job, JobId }
 import ./linking { LastLook }
 import ./measuring
 import ./messages { say }
@@ -13,11 +13,24 @@ import ./promises { Ticket }
 import ./sizes
 import ./store { Store }
 
+// The job that this program was started from, if any.
+pub fn innermost_job() -> JobId? { job_named(try Env.get("DISKPROMISE_JOB")) }
+
+// That job, and each one that it's inside in turn.
+pub fn enclosing_jobs() -> List<JobId> {
+  ids = "{Env.get("DISKPROMISE_OUTER_JOBS") else ""} {Env.get("DISKPROMISE_JOB") else ""}"
+  ids.words().filter_map(job_named)
+}
+
+fn job_named(id: Str) -> JobId? { JobId.of(try id.to_int()) }
+
 // Returns the command's exit code.
 pub fn run(records: Store, ticket: Ticket, program: Str, arguments: [Text]) -> u8 {
-  // With these, the job can ask for more from any working folder.
+  // With these, the job can ask for more, or run another job, from any working folder.
+  outer_jobs = enclosing_jobs().map(id => "{id}").join(" ")
   variables = [
     exec.Variable { name: "DISKPROMISE_JOB", value: "{ticket.job.id}" },
+    exec.Variable { name: "DISKPROMISE_OUTER_JOBS", value: outer_jobs },
     exec.Variable { name: "DISKPROMISE_DIR", value: disks.real_path(records.folder) },
   ]
 
