@@ -291,6 +291,13 @@ test "a dead job leaves the record once it has no files" {
   })
 }
 
+test "a job whose folder has the record in it isn't charged for the record's files" {
+  with_small_disk(() => {
+    expect run_command("run -o /tmp -s 0 broken") == CommandResult { exit_code: 3 }
+    expect job_rows().is_empty()
+  })
+}
+
 test "on a full disk, a dead job still loses its promise and status still works" {
   with_small_disk(() => {
     job = start_job("-o /a -s 400K export")
