@@ -298,6 +298,25 @@ test "a job whose folder has the record in it isn't charged for the record's fil
   })
 }
 
+test "nothing that this program writes spends a job's promise" {
+  with_small_disk(() => {
+    _ = start_job("-o /a -s 100K export")
+    _ = start_job("-o /tmp -s 100K export")
+    _ = start_command(
+      each(
+        "run -o /b -s 1K export",
+        "run -o /b -s 1K quick",
+        "more 1K --job 1",
+        "margin 1K",
+        "status",
+      )
+    )
+
+    wait(1s)
+    expect job_rows("/tmp") == ["2 running 100.0 KiB 0 B 100.0 KiB export /tmp"]
+  })
+}
+
 test "on a full disk, a dead job still loses its promise and status still works" {
   with_small_disk(() => {
     job = start_job("-o /a -s 400K export")
