@@ -27,7 +27,7 @@
 - If the wrapper's helper, stet-exec, is killed, so is the command. The rest of the job keeps its promise until it ends.
 - SIGTERM, SIGINT, SIGHUP, SIGQUIT, SIGUSR1 and SIGUSR2 are passed to the job. On a terminal, SIGINT and SIGQUIT are left to the terminal. What the command leaves running there is then stopped too, unless the signal wasn't SIGTERM and the command went on to succeed. SIGUSR1 and SIGUSR2 never ask for that.
 - If the wrapper is killed, so is the whole job. But if one of its standard streams is a terminal, only the command is, and the other processes keep the promise while they hold the descriptor of its lock. They don't get that if the caller's descriptors from 3 up include a device or a folder, and they lose it if the job's lock file is removed.
-- Only files below the folder and on its disk count as written, and symbolic links aren't followed. What can't be seen, such as an unreadable folder or an open file that was removed, stays promised.
+- Only files below the folder and on its disk count as written, and symbolic links aren't followed. The record's folder is left out if it's below the job's. What can't be seen, such as an unreadable folder, an open file that was removed or an output folder that was renamed, stays promised.
 - When a job removes files that it wrote, that space is promised to it again.
 - An older file that's written over or moved in counts by its growth from the smallest size that the wrapper saw. The wrapper looks four times a second, and less often in a large folder.
 - A file that also has names outside the folder counts if the wrapper saw it written while it had none, or if the folder hasn't changed since the file was made. It may stay promised until the wrapper's next look. One that was linked in doesn't count when its other names go.

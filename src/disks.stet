@@ -20,6 +20,11 @@ pub fn real_path(path: Path) -> Text {
   }
 }
 
+pub fn id_of(path: Path) -> FileId? {
+  found = try io.stat(path)
+  FileId { device: found.device, inode: found.inode }
+}
+
 pub fn space(volume: Volume) -> Space {
   path = path_of(volume.mount_point)
   match FileInfo.disk_space(path) {
@@ -77,7 +82,8 @@ fn device_name(device: Int) -> Text {
 // on past what can't be read, and returns the first such failure.
 //
 // A creation time costs an open, so it's only fetched for what has changed after `changed_after`.
-pub fn scan(folder: Str, changed_after: Moment?, visit: fn(File)) -> io.Error? {
+// If the folder `except` is below `folder`, it's left out.
+pub fn scan(folder: Str, changed_after: Moment?, except: FileId?, visit: fn(File)) -> io.Error? {
   var device: Int? = none, skipped: io.Error? = none
   file_trees.walk(path_of(folder), entry => {
     found = examine(entry) catch e {
@@ -86,13 +92,15 @@ pub fn scan(folder: Str, changed_after: Moment?, visit: fn(File)) -> io.Error? {
     }
 
     metadata = found else return :skip
+    id = FileId { device: metadata.device, inode: metadata.inode }
+    if device is not none and id == except { return :skip }
     if device is none { device = metadata.device }
     if metadata.kind is :folder and metadata.device != device { return :skip }
     changed = metadata.changed.moment()
     is_recent = changed_after is some(time) and changed > time
     links = if metadata.kind is :folder { 1 } else { metadata.links }
     visit(File {
-      id: FileId { device: metadata.device, inode: metadata.inode },
+      id,
       allocated: metadata.blocks * 512,
       created: if is_recent { creation_time(entry, metadata) } else { none },
       modified: metadata.modified.moment(),

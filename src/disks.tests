@@ -33,8 +33,10 @@ with Fs, Disk, FileInfo, FileControl = sample_disk()
 // The sizes of the sample's files that a scan meets, in blocks.
 fn scan_sample() -> (List<Int>, io.Error?) {
   var blocks = List<Int>()
-  skipped =
-    scan("/out", none, file => if file.allocated > 4096 { blocks.push(file.allocated / 4096) })
+  skipped = scan("/out", none, none, file => if file.allocated > 4096 {
+    blocks.push(file.allocated / 4096)
+  })
+
   (blocks, skipped)
 }
 

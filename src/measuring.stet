@@ -25,7 +25,7 @@ pub fn measure(
 ) -> Measurement {
   baseline = records.baseline(job.id) catch e { return Measurement { problem: "{e}" } }
   var written: Size = 0, linked_files = LinkedFiles.new(), unsure = List<Linked>()
-  problem = scan_folder(job, file => {
+  problem = scan_folder(records, job, file => {
     if job.state is :dead(since) and file.was_written_after(since) { return }
     size = trusted(file, baseline.written(file, job.started))
 
@@ -51,7 +51,7 @@ pub fn follow(records: Store, job: Job, edit last: LastLook) -> Measurement {
   began = Clock.now() - disks.file_clock_lag
   var baseline = records.baseline(job.id), own = Tally.new(), has_changed = false
   var written: Size = 0, linked_files = LinkedFiles.new()
-  problem = scan_folder(job, file => {
+  problem = scan_folder(records, job, file => {
     if baseline.follow(file, job.started) { has_changed = true }
     size = baseline.written(file, job.started)
     if not linked_files.set_aside(file, size, baseline) { written += own.count(file.id, size) }
@@ -75,13 +75,15 @@ pub fn follow(records: Store, job: Job, edit last: LastLook) -> Measurement {
 }
 
 // Returns what kept it from visiting all of the job's files, if anything did.
-fn scan_folder(job: Job, visit: fn(File)) -> Text? {
+fn scan_folder(records: Store, job: Job, visit: fn(File)) -> Text? {
   {
     if disks.volume_of(job.folder).mount_point != job.volume.mount_point {
       return "{job.folder} is on another disk now"
     }
 
-    disks.scan(job.folder, job.started, visit).map(skipped => skipped.unquoted())
+    // A job that writes in the home folder has the record below it.
+    record = disks.id_of(records.folder)
+    disks.scan(job.folder, job.started, record, visit).map(skipped => skipped.unquoted())
   } catch e {
     if e.reason is :missing { none } else { e.unquoted() }
   }

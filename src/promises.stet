@@ -59,6 +59,6 @@ fn baseline_of(folder: Str) -> Baseline {
   var baseline = Baseline {}
 
   // A file that can't be read now does no harm if it turns up later, since its age gives it away.
-  _ = disks.scan(folder, none, file => baseline.add(file))
+  _ = disks.scan(folder, none, none, file => baseline.add(file))
   baseline
 }
