@@ -125,3 +125,13 @@ test "a stranger's file that's linked to two jobs counts for neither, even once 
     expect world.measured_and_true() == [(0, 0), (0, 0)]
   }
 }
+
+test "what a job adds to a linked file counts, once the file has no name elsewhere" {
+  var world = World.new()
+  for step in [Step.write(:backup), :link(:backup, :p), :remove(:backup, :backup)] {
+    world.take_step(step)
+  }
+
+  io.open_to_write(path(:backup, :p)).add(List.filled(3 * block, u8(1)))
+  expect world.measured_and_true()[0].0 == 3
+}
