@@ -13,11 +13,13 @@ with Fs, Disk, FileInfo, FileControl = FakeDisk.new(),
 // The first two are the folders of jobs 1 and 2.
 type Place = p | q | backup
 
-// There's one file for each place, which only the writer in that place adds to.
+// There's one file for each place, which the writer in that place adds to. Another place's writer
+// may take over a file, once it has the only name.
 type Step =
   | write(Place)
   | link(file: Place, to: Place)
   | remove(file: Place, from: Place)
+  | take_over(file: Place)
   | end(Place)
   | look
 
@@ -25,11 +27,11 @@ type Steps = List<Step> where it.size <= 24
 
 type Running { ticket: Ticket, last: LastLook }
 
-// `blocks` is what each place's writer has put in the file that's there now.
+// For each file and place, `blocks` is what that place's writer has put in it under its name there.
 type World {
   records: Store,
   jobs: Map<Place, Running>,
-  blocks: Map<Place, Int> = Map(),
+  blocks: Map<(Place, Place), Int> = Map(),
   names: Set<(Place, Place)> = Set(),
 }
 
@@ -60,8 +62,7 @@ fn World.take_step(edit self, step: Step) {
       has_name = @names.has((file, file))
       if not has_name and @names.any(((other, _)) => other == file) { return }
       if file is not :backup and not @jobs.has(file) { return }
-      io.open_to_write(path(file, file)).add(List.filled(block, u8(1)))
-      @blocks.increment(file)
+      @add_block(file, file)
       @names.add((file, file))
     }
     :link(file, to) => if @names.has((file, file)) and not @names.has((file, to)) {
@@ -73,12 +74,25 @@ fn World.take_step(edit self, step: Step) {
       @look()
       io.remove(path(file, from))
       _ = @names.swap_remove((file, from))
-      if file == from { @blocks[file] = 0 }
+      @blocks[(file, from)] = 0
       @look()
+    }
+    :take_over(file) => {
+      places = Place.all.filter(place => @names.has((file, place)))
+      if places is [place] and @jobs.has(place) { @add_block(file, place) }
     }
     :end(place) => _ = @jobs.swap_remove(place)
     :look => @look()
   }
+}
+
+fn World.add_block(edit self, file: Place, place: Place) {
+  io.open_to_write(path(file, place)).add(List.filled(block, u8(1)))
+  @blocks.increment((file, place))
+}
+
+fn World.blocks_in(self, place: Place) -> Int {
+  Place.all.sum(file => @blocks.get((file, place)) else 0)
 }
 
 fn World.look(edit self) {
@@ -88,9 +102,7 @@ fn World.look(edit self) {
 // For each running job, the blocks that it's measured to have written, and those that it has.
 fn World.measured_and_true(self) -> List<(Int, Int)> {
   found = survey(@records, @records.read(), disks.volume_of("/"), 0)
-  @jobs.map(
-    (place, job) => (found.written_by(job.ticket.job.id) / block, @blocks.get(place) else 0)
-  )
+  @jobs.map((place, job) => (found.written_by(job.ticket.job.id) / block, @blocks_in(place)))
 }
 
 test "however files are linked, running jobs aren't credited with more than they wrote" (
@@ -105,8 +117,11 @@ test "however files are linked, running jobs aren't credited with more than they
 }
 
 test "if the wrappers see every step, each job is credited with just what it wrote" (steps: Steps) {
+  // Few drawn runs get as far as a file that has changed hands, so some begin with one.
+  maker = each(Place.q, :backup)
+  handover: List<Step> = [:write(maker), :link(maker, :p), :remove(maker, maker)]
   var world = World.new()
-  for step in steps {
+  for step in each(List<Step>(), handover) + steps {
     world.take_step(step)
     world.look()
     expect world.measured_and_true().all(((measured, real)) => measured == real)
