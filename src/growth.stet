@@ -33,7 +33,8 @@ pub data Earlier { allocated: Size, changed: Moment }
 // has had as many as `links` names.
 pub type Origin = here | elsewhere | unknown(named_by: Moment, links: Int)
 
-pub data Verdict { origin: Origin, created: Moment? }
+// `inherited` is how much of the file had been written when its last name elsewhere went.
+pub data Verdict { origin: Origin, created: Moment?, inherited: Size? = none }
 
 // The files that a job found in its folder, and what its wrapper made of those with names
 // elsewhere. They're kept by inode alone, since a device's number may change at a restart.
@@ -45,11 +46,13 @@ pub fn Baseline.add(edit self, file: File) {
   @files[file.id.inode] = Earlier { allocated: file.allocated, changed: file.changed }
 }
 
-pub fn Baseline.origin_of(self, file: File) -> Origin? {
+pub fn Baseline.verdict_on(self, file: File) -> Verdict? {
   verdict = try @verdicts.get(file.id.inode)
   is_reused = file.created is some(now) and verdict.created is some(then) and now != then
-  if is_reused { none } else { verdict.origin }
+  if is_reused { none } else { verdict }
 }
+
+pub fn Baseline.origin_of(self, file: File) -> Origin? { @verdict_on(file)?.origin }
 
 // An inode's number doesn't settle this. A removed file's number is soon used again, and an old
 // file may be moved or linked in from elsewhere, which takes no space.

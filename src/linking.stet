@@ -59,10 +59,28 @@ pub fn Linked.origin(self, baseline: Baseline, started: Moment, last: LastLook) 
   }
 }
 
+// Returns none while the file has names elsewhere.
+fn Linked.inherited(self, baseline: Baseline) -> Size? {
+  if @has_names_elsewhere() { return none }
+  min(baseline.verdict_on(@file)?.inherited else @written, @written)
+}
+
+// How much of the file the job surely wrote.
+pub fn Linked.credit(self, origin: Origin, baseline: Baseline) -> Size {
+  claim result <= @written and (origin is not :here or result == @written)
+
+  // Another's file counts for nothing until the wrapper has seen it with no name elsewhere.
+  claim if origin is not :here and result > 0 {
+    @names_here >= @file.links and baseline.verdict_on(@file)?.inherited is not none
+  }
+
+  if origin is :here { @written } else { @written - (@inherited(baseline) else @written) }
+}
+
 // Returns none if a later look would come to the same answer without it.
-pub fn Linked.verdict(self, origin: Origin) -> Verdict? {
+pub fn Linked.verdict(self, origin: Origin, baseline: Baseline) -> Verdict? {
   if origin is :here and not @has_names_elsewhere() { return none }
-  Verdict { origin, created: @file.created }
+  Verdict { origin, created: @file.created, inherited: @inherited(baseline) }
 }
 
 // The files that one scan can't count until it has met all their names.

@@ -42,7 +42,7 @@ test "a link that's made in the tick that its file was says nothing" {
 
 test "a verdict outlasts the file's other names, but not the file" {
   borrowed = linked(looked - 1s, looked + 2s)
-  verdict = borrowed.verdict(:elsewhere) else panic("it needs one")
+  verdict = borrowed.verdict(:elsewhere, Baseline {}) else panic("it needs one")
   baseline = Baseline { verdicts: Map.of_pairs([(id.inode, verdict)]) }
   last = last_look()
   expect Linked { ..borrowed, names_here: 2 }.origin(baseline, started, last) == :elsewhere

@@ -36,11 +36,9 @@ pub fn measure(
 
   never_looked = LastLook.none_since(job.started)
   for id, linked in linked_files.by_id {
-    match linked.origin(baseline, job.started, never_looked) {
-      :here => written += tally.count(id, linked.written)
-      :elsewhere => {}
-      :unknown(named_by, _) => unsure.push(Linked { ..linked, named_by })
-    }
+    origin = linked.origin(baseline, job.started, never_looked)
+    written += tally.count(id, linked.credit(origin, baseline))
+    if origin is :unknown(named_by, _) { unsure.push(Linked { ..linked, named_by }) }
   }
 
   Measurement { written, unsure, problem }
@@ -61,8 +59,8 @@ pub fn follow(records: Store, job: Job, edit last: LastLook) -> Measurement {
   var verdicts = if problem is none { Map<Int, Verdict>() } else { copy baseline.verdicts }
   for id, linked in linked_files.by_id {
     origin = linked.origin(baseline, job.started, last)
-    if origin is :here { written += own.count(id, linked.written) }
-    if linked.verdict(origin) is some(verdict) { verdicts[id.inode] = verdict }
+    written += own.count(id, linked.credit(origin, baseline))
+    if linked.verdict(origin, baseline) is some(verdict) { verdicts[id.inode] = verdict }
   }
 
   last = LastLook { began, ended: Clock.now(), own }
