@@ -240,6 +240,18 @@ test "a running job's file isn't put down to a dead job that has a link to it" {
   })
 }
 
+test "a finished job's file isn't put down to a dead job that has a link to it" {
+  with_small_disk(() => {
+    writer = start_job("-o /b -s 400K export")
+    _ = start_job("-o /a -s 400K broken")
+    write_kib("/a/own", 40)
+    write_kib("/b/part", 100)
+    main_host().run_function(() => file_details.make_hard_link("/b/part", "/a/link"))
+    expect writer.wait_for_exit(2m) == 0
+    expect job_rows() == ["2 dead 400.0 KiB 40.0 KiB 0 B broken /a"]
+  })
+}
+
 test "status can be asked about one disk" {
   with_small_disk(() => {
     for folder in ["/a", "/tmp/b"] { _ = start_job("-o {folder} -s 800K export") }
