@@ -77,9 +77,8 @@ fn World.take_step(edit self, step: Step) {
       @blocks[(file, from)] = 0
       @look()
     }
-    :take_over(file) => {
-      places = Place.all.filter(place => @names.has((file, place)))
-      if places is [place] and @jobs.has(place) { @add_block(file, place) }
+    :take_over(file) => if @places_of(file) is [place] and @jobs.has(place) {
+      @add_block(file, place)
     }
     :end(place) => _ = @jobs.swap_remove(place)
     :look => @look()
@@ -89,6 +88,10 @@ fn World.take_step(edit self, step: Step) {
 fn World.add_block(edit self, file: Place, place: Place) {
   io.open_to_write(path(file, place)).add(List.filled(block, u8(1)))
   @blocks.increment((file, place))
+}
+
+fn World.places_of(self, file: Place) -> List<Place> {
+  Place.all.filter(place => @names.has((file, place)))
 }
 
 fn World.blocks_in(self, place: Place) -> Int {
@@ -105,11 +108,18 @@ fn World.measured_and_true(self) -> List<(Int, Int)> {
   @jobs.map((place, job) => (found.written_by(job.ticket.job.id) / block, @blocks_in(place)))
 }
 
+// Few drawn runs get as far as a file that's linked or has changed hands, so most begin with one.
+fn each_opening() -> List<Step> {
+  maker = each(Place.q, :backup)
+  handover: List<Step> = [:write(maker), :link(maker, :p), :remove(maker, maker)]
+  handover[..each(0..=3)]
+}
+
 test "however files are linked, running jobs aren't credited with more than they wrote" (
   steps: Steps,
 ) {
   var world = World.new()
-  for step in steps {
+  for step in each_opening() + steps {
     world.take_step(step)
     figures = world.measured_and_true()
     expect figures.sum(figure => figure.0) <= figures.sum(figure => figure.1)
@@ -117,11 +127,8 @@ test "however files are linked, running jobs aren't credited with more than they
 }
 
 test "if the wrappers see every step, each job is credited with just what it wrote" (steps: Steps) {
-  // Few drawn runs get as far as a file that has changed hands, so some begin with one.
-  maker = each(Place.q, :backup)
-  handover: List<Step> = [:write(maker), :link(maker, :p), :remove(maker, maker)]
   var world = World.new()
-  for step in each(List<Step>(), handover) + steps {
+  for step in each_opening() + steps {
     world.take_step(step)
     world.look()
     expect world.measured_and_true().all(((measured, real)) => measured == real)
@@ -149,4 +156,25 @@ test "what a job adds to a linked file counts, once the file has no name elsewhe
 
   io.open_to_write(path(:backup, :p)).add(List.filled(3 * block, u8(1)))
   expect world.measured_and_true()[0].0 == 3
+}
+
+test "a job that dies has left what it wrote, and no other file that has a name elsewhere" (
+  steps: Steps,
+) {
+  var world = World.new()
+  for step in each_opening() + steps {
+    world.take_step(step)
+    world.look()
+    for place, running in world.jobs {
+      var tally = Tally.new()
+      dead = Job { ..running.ticket.job, state: :dead(Clock.now()) }
+      left = measure(world.records, dead, edit tally, in_full).written / block
+      has_last_name = Place.all.any(file => file != place and world.places_of(file) == [place])
+      expect if has_last_name {
+        left > world.blocks_in(place)
+      } else {
+        left == world.blocks_in(place)
+      }
+    }
+  }
 }
