@@ -32,6 +32,6 @@
 - An older file that's written over or moved in counts by its growth from the smallest size that the wrapper saw. The wrapper looks four times a second, and less often in a large folder.
 - A file that also has names outside the folder counts if the wrapper saw it written while it had none, or if the folder hasn't changed since the file was made. It may stay promised until the wrapper's next look. One that was linked in only counts by what's added once the wrapper has seen its other names gone.
 - A new file counts by the blocks that the file system reports, even if it's a clone that shares them.
-- A dead job is listed until its files are gone or it's forgotten. A file that's written after its death was noticed isn't its own.
+- A dead job is listed until its files are gone or it's forgotten. A file that's written after its death was noticed isn't its own, and nor is one that its wrapper saw come from elsewhere, while that has another name.
 - A damaged record stops every command, and is never overwritten. So does a ledger.json that's removed while jobs run, until they've ended.
 - Removing the record's whole folder drops every promise in it, and the jobs run on.

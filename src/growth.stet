@@ -54,6 +54,11 @@ pub fn Baseline.verdict_on(self, file: File) -> Verdict? {
 
 pub fn Baseline.origin_of(self, file: File) -> Origin? { @verdict_on(file)?.origin }
 
+// Whether the wrapper last found that the file was from elsewhere, and still had a name there.
+pub fn Baseline.is_borrowed(self, file: File) -> Bool {
+  @verdict_on(file) is some(Verdict { origin: :elsewhere, inherited: none, .. })
+}
+
 // An inode's number doesn't settle this. A removed file's number is soon used again, and an old
 // file may be moved or linked in from elsewhere, which takes no space.
 fn Baseline.is_new(self, file: File, started: Moment) -> Bool {

@@ -29,7 +29,9 @@ pub fn measure(
     if job.state is :dead(since) and file.was_written_after(since) { return }
     size = trusted(file, baseline.written(file, job.started))
 
-    // A dead job has no promise to spend, so it takes any file that no running job has counted.
+    // A dead job has no promise to spend, so it takes any file that no running job has counted,
+    // unless that's known to be another's and still has another name.
+    if job.state is :dead(_) and file.links > 1 and baseline.is_borrowed(file) { return }
     if job.state is :running and linked_files.set_aside(file, size, baseline) { return }
     written += tally.count(file.id, size)
   })

@@ -164,6 +164,7 @@ test "a job that dies has left what it wrote, and no other file that has a name 
   var world = World.new()
   for step in each_opening() + steps {
     world.take_step(step)
+    _ = tasks.sleep(50ms)  // A look can't tell where a file was made in the last clock tick.
     world.look()
     for place, running in world.jobs {
       var tally = Tally.new()
