@@ -2,6 +2,7 @@
 """A command that's suspended by Ctrl-Z doesn't keep the others from the record."""
 import fcntl
 import os
+import shutil
 import signal
 import subprocess
 import time
@@ -30,11 +31,14 @@ def start(arguments):
 def suspend_in_its_turn(arguments):
     waiter = start(arguments)
     try:
-        while not is_locked():
-            time.sleep(0.001)
-        waiter.send_signal(signal.SIGTSTP)
-        assert os.WIFSTOPPED(os.waitpid(waiter.pid, os.WUNTRACED)[1])
-        assert not is_locked(), f"suspended with the record locked: {arguments}"
+        for delay in [0, 0.002, 0.005, 0.01, 0.02, 0.05]:
+            while not is_locked():
+                time.sleep(0.001)
+            time.sleep(delay)
+            waiter.send_signal(signal.SIGTSTP)
+            assert os.WIFSTOPPED(os.waitpid(waiter.pid, os.WUNTRACED)[1])
+            assert not is_locked(), f"suspended with the record locked: {arguments}"
+            waiter.send_signal(signal.SIGCONT)
     finally:
         waiter.kill()
         waiter.wait()
@@ -49,6 +53,9 @@ try:
     while b"running" not in subprocess.check_output([PROGRAM, "status"]):
         time.sleep(0.1)
     suspend_in_its_turn("run --out large --size 1M --wait 1m true")
+    whole_disk = shutil.disk_usage(".").total
+    suspend_in_its_turn(f"run --out other --size {whole_disk} --wait 1m true")
+    suspend_in_its_turn(f"more {whole_disk} --job 1 --wait 1m")
 finally:
     job.kill()
     job.wait()
