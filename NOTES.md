@@ -20,6 +20,7 @@
 ## Other rules
 - Waiting jobs aren't queued or listed. Whichever fits first starts, so small ones can keep a large one waiting.
 - A job is refused without a wait if it and the margin exceed the whole disk, or if its folder overlaps that of any job that it was started from, however far up. `DISKPROMISE_JOB` and `DISKPROMISE_OUTER_JOBS` name those.
+- Ctrl-Z on a `run` or `more` that's asking takes effect when its turn at the record ends.
 - `more` doesn't wait by default, since two jobs could each wait for the other's space. It adds to what's unspent, even after an overrun.
 - A request that only fits thanks to files that are changing gets a second look, and they count by the less that the two saw. A file that's emptied and filled again between the looks can still count for too much.
 - Free space is what an ordinary user may take, even for root. AVAILABLE is negative when promised space or the margin has been eaten.

@@ -6,6 +6,7 @@ import ./ledger { Job, JobId, Refusal, Request }
 import ./measuring { survey }
 import ./messages { say }
 import ./store { JobLock, Store }
+import ./suspending
 
 // An admitted job. Its promise lasts for as long as `lock` is open.
 pub type Ticket { pub readonly job: Job, pub readonly lock: JobLock }
@@ -22,7 +23,9 @@ pub fn keep_trying<T: Owned, E>(patience: Duration, attempt: fn() -> T fails E |
   var has_said_why = false
   loop {
     tried = Clock.monotonic()
-    return attempt() catch Refusal(refusal) {
+
+    // An attempt keeps the record locked while it measures every job.
+    return suspending.put_off_during(attempt) catch Refusal(refusal) {
       now = Clock.monotonic()
       time_left = patience - (now - began)
       if time_left <= 0s or not refusal.is_worth_waiting_out() { fail refusal }
