@@ -143,6 +143,11 @@ pub fn Changing.total(self) -> Int { @files.values().sum(glimpse => glimpse.writ
 pub fn Changing.confirm(self, file: File, written: Size) -> Size {
   claim result <= written and result <= (@files.get(file.id)?.written else 0)
 
+  // A file that hasn't shrunk keeps all that was seen of it, and one that replaced it gets none.
+  claim if @files.get(file.id) is some(seen) and written >= seen.written {
+    result == if seen.created == file.created { seen.written } else { 0 }
+  }
+
   earlier = @files.get(file.id) else return 0
   if earlier.created == file.created { min(earlier.written, written) } else { 0 }
 }

@@ -149,6 +149,15 @@ pub spec fn Ledger.fits(self, pool: Str, survey: Survey, extra: Int) -> Bool {
 fn Ledger.lack_of_room(self, pool: Str, survey: Survey, extra: Size) -> Refusal? {
   claim (result is none) == @fits(pool, survey, extra)
 
+  // A request is told to wait unless it's more than the whole disk.
+  claim if result is some(refusal) {
+    if extra + @margin > survey.space.total {
+      refusal is :larger_than_disk
+    } else {
+      refusal is :no_room(_)
+    }
+  }
+
   available = @available(pool, survey)
   if extra <= available { return none }
   if extra + @margin > survey.space.total { :larger_than_disk } else { :no_room(available) }
@@ -159,6 +168,13 @@ pub fn Ledger.admit(edit self, request: Request, survey: Survey, now: Moment) ->
   claim succeeds
     == ((old self).fits(request.volume.pool, survey, request.peak)
       and (old @jobs).all(job => job.leaves_free(request.volume.pool, request.folder)))
+
+  // It's never left waiting for the folder of a job that it's inside.
+  claim every job in old @jobs {
+    if request.enclosing.has(job.id) and not job.leaves_free(request.volume.pool, request.folder) {
+      fails :inside_own_job
+    }
+  }
 
   // The disk isn't overbooked, and nobody else's promise has paid for this one.
   claim if succeeds {

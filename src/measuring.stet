@@ -92,6 +92,13 @@ fn scan_folder(records: Store, job: Job, visit: fn(File)) -> Text? {
 // Measures the free space on a disk, and each job that's running there, to decide whether `wanted`
 // more bytes fit. What can't be measured stays promised, and the job's own wrapper reports it.
 pub fn survey(records: Store, book: Ledger, volume: Volume, wanted: Size) -> Survey {
+  // The answer is just what its last look at that disk found.
+  claim if succeeds {
+    last survey_jobs(_, _, surveyed, _, _) returned found
+      and surveyed == volume
+      and identical(found, result)
+  }
+
   running = book.jobs.filter(job => job.state is :running and job.volume.pool == volume.pool)
   var changing = Changing.new()
   began = Clock.now() - disks.file_clock_lag
