@@ -8,6 +8,11 @@
 - **What happens to a job that outgrows its promise?** It's warned and runs on, so it can take space that others were promised. The spec doesn't ask to kill it.
 - **Is a job that exits with an error dead?** Taken as yes, since it leaves partial files just as a killed one does.
 - **Who shares the record?** Taken as one user's jobs, unless `DISKPROMISE_DIR` names a common folder. A record that anyone could write would let anyone block every job.
+- **Should waiting jobs be queued?** Taken as no, and they aren't listed. Whichever fits first starts, so small ones can keep a large one waiting. A queue would leave space idle.
+- **Which matters more, a password prompt or killing a job whole?** Taken as the prompt if a standard stream is a terminal, at a cost to rule 5 (see below). Otherwise a job that reads /dev/tty is suspended without a word, and keeps its promise until it's told to stop.
+- **Should `--wait` also limit the wait for a turn at the record?** Taken as no, so that `--wait 0s` isn't refused just because another job is asking. But a command that's frozen in its turn, as by SIGSTOP or a hung disk, holds up all the others.
+- **May a job inside another use the outer one's promise?** Taken as no. If the two don't fit together, the inner one waits until someone frees space, which may be never.
+- **Is a job dead if its command succeeds, and what that left running is then killed?** Taken as no: `run` exits with 0, and the files aren't listed.
 
 ## Rules that must always hold
 1. My job starts, or is given more, only if every unspent promise on its disk and the safety margin still fit.
@@ -18,7 +23,6 @@
 6. My files are never changed or removed, even if my job dies.
 
 ## Other rules
-- Waiting jobs aren't queued or listed. Whichever fits first starts, so small ones can keep a large one waiting.
 - A job is refused without a wait if it and the margin exceed the whole disk, or if its folder overlaps that of any job that it was started from, however far up. `DISKPROMISE_JOB` and `DISKPROMISE_OUTER_JOBS` name those.
 - Ctrl-Z on a `run` or `more` that's asking takes effect when its turn at the record ends.
 - `more` doesn't wait by default, since two jobs could each wait for the other's space. It adds to what's unspent, even after an overrun.
@@ -26,8 +30,9 @@
 - Free space is what an ordinary user may take, even for root. AVAILABLE is negative when promised space or the margin has been eaten.
 - A job lasts until all that its command started has ended, so a daemon that it leaves behind keeps `run` waiting. Children that the wrapper was started with, as by `> >(tee log)`, are no part of the job, though one that they orphan can be taken for the job's.
 - If the wrapper's helper, stet-exec, is killed, so is the command. The rest of the job keeps its promise until it ends.
-- SIGTERM, SIGINT, SIGHUP, SIGQUIT, SIGUSR1 and SIGUSR2 are passed to the job. On a terminal, SIGINT and SIGQUIT are left to the terminal. What the command leaves running there is then stopped too, unless the signal wasn't SIGTERM and the command went on to succeed. SIGUSR1 and SIGUSR2 never ask for that.
-- If the wrapper is killed, so is the whole job. But if one of its standard streams is a terminal, only the command is, and the other processes keep the promise while they hold the descriptor of its lock. They don't get that if the caller's descriptors from 3 up include a device or a folder, and they lose it if the job's lock file is removed.
+- SIGTERM, SIGINT, SIGHUP, SIGQUIT, SIGUSR1 and SIGUSR2 are passed to the job, even SIGINT after a script's `&`, but not SIGHUP under nohup. The first four ask it to stop, and resume it if it's suspended.
+- On a terminal, SIGINT and SIGQUIT are left to the terminal. After a request to stop, what the command leaves running there is stopped too, unless the signal wasn't SIGTERM and the command went on to succeed.
+- If the wrapper is killed, so is the whole job. But if one of its standard streams is a terminal, only the command is, and the other processes keep the promise while they hold the descriptor of its lock. They don't get that if their parent closes it, as Python's subprocess does, or if the caller's descriptors from 3 up include a device or a folder, and they lose it if the job's lock file is removed.
 - Only files below the folder and on its disk count as written, and symbolic links aren't followed. The record's folder is left out if it's below the job's. What can't be seen, such as an unreadable folder, an open file that was removed or an output folder that was renamed, stays promised.
 - When a job removes files that it wrote, that space is promised to it again.
 - An older file that's written over or moved in counts by its growth from the smallest size that the wrapper saw. The wrapper looks four times a second, and less often in a large folder.
