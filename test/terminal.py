@@ -101,6 +101,32 @@ with open("survivor") as survivor:
     os.kill(int(survivor.read()), signal.SIGTERM)
 assert try_another_job("30s") == 0
 
+# So does a writer that doesn't have the lock's descriptor. The dead job then has all that it wrote.
+with open("writer.py", "w") as writer:
+    writer.write("""
+import os, signal, time
+os.closerange(3, 1024)
+signal.signal(signal.SIGHUP, signal.SIG_IGN)
+with open("writer", "w") as pid_file:
+    pid_file.write(str(os.getpid()))
+for count in range(40):
+    with open("job/d", "ab") as file:
+        file.write(os.urandom(1 << 20))
+    if count == 0:
+        with open("/dev/tty", "w") as terminal:
+            terminal.write("ready")
+    time.sleep(0.1)
+""")
+pid, terminal = start("python3 writer.py & wait")
+time.sleep(1)
+os.kill(pid, signal.SIGKILL)
+assert exit_code(pid) == -signal.SIGKILL
+time.sleep(1)
+assert try_another_job("0s") == 75 or not is_running("writer"), "a writer outlived its promise"
+assert try_another_job("30s") == 0
+row = subprocess.check_output([PROGRAM, "status", "--bytes"], text=True).splitlines()[-1].split()
+assert row[1:5] == ["dead", str(1 << 20), str(os.stat("job/d").st_blocks * 512), "0"], row
+
 # However a job ends, the wrapper outlasts all of the job's processes, and neither waits for nor
 # signals the caller's. Those ignore the SIGHUP that comes when the terminal's first process ends.
 CALLERS = [
