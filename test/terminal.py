@@ -1,5 +1,6 @@
 #!/usr/bin/env python3
 """Runs jobs on a terminal, where they stay in the wrapper's process group."""
+import contextlib
 import itertools
 import os
 import pty
@@ -10,7 +11,7 @@ import time
 PROGRAM = os.environ["PROGRAM"]
 RUN = [PROGRAM, "run", "--out", "job", "--size", "1M"]
 os.environ["DISKPROMISE_DIR"] = "record"
-signal.alarm(60)
+signal.alarm(120)
 subprocess.run([PROGRAM, "margin", "0"], check=True)
 
 
@@ -43,6 +44,11 @@ def is_running(pid_file):
             return file.read().rpartition(") ")[2][0] != "Z"
     except (FileNotFoundError, ProcessLookupError):
         return False
+
+
+def kill(pid_file):
+    with open(pid_file) as file, contextlib.suppress(ProcessLookupError):
+        os.kill(int(file.read()), signal.SIGKILL)
 
 
 def try_another_job(wait):
@@ -126,6 +132,28 @@ assert try_another_job("0s") == 75 or not is_running("writer"), "a writer outliv
 assert try_another_job("30s") == 0
 row = subprocess.check_output([PROGRAM, "status", "--bytes"], text=True).splitlines()[-1].split()
 assert row[1:5] == ["dead", str(1 << 20), str(os.stat("job/d").st_blocks * 512), "0"], row
+
+# No job's place is free while its writer runs, however that was started, whatever descriptors the
+# caller has, and whether it's the wrapper or the command's parent that's killed.
+WRITERS = [
+    "exec python3 writer.py",
+    "python3 writer.py & wait",
+    "python3 writer.py &",
+    "set -m; (env -i PATH=\"$PATH\" python3 writer.py &); set +m; exec sleep 30",
+    "python3 writer.py & kill -STOP $$",
+    '"$PROGRAM" run --out inner --size 1M sh -c "python3 writer.py & wait"',
+]
+DESCRIPTORS = [":", "exec 3< /dev/null", "exec 3< . 4> fourth 6> sixth"]
+for case in itertools.product(WRITERS, DESCRIPTORS, ["wrapper", "parent"]):
+    script, beforehand, victim = case
+    os.remove("job/d")
+    pid, terminal = start(f"echo $PPID > parent; {script}", f"echo $$ > wrapper; {beforehand}")
+    kill(victim)
+    if try_another_job("100ms") != 75:
+        assert not is_running("writer"), f"a writer outlived its promise: {case}"
+    kill("writer")
+    assert try_another_job("30s") == 0, f"a promise outlived its job: {case}"
+    assert exit_code(pid) in [-signal.SIGKILL, 137]
 
 # However a job ends, the wrapper outlasts all of the job's processes, and neither waits for nor
 # signals the caller's. Those ignore the SIGHUP that comes when the terminal's first process ends.
