@@ -3,6 +3,7 @@ import exec
 import io
 import settings
 import ./disks
+import ./keeper
 import ./ledger { JobId, Refusal, Request }
 import ./messages { say }
 import ./processes { NotStarted }
@@ -52,10 +53,20 @@ Run is cli.Cli {
 const own_failure: u8 = 125
 const try_again_later: u8 = 75  // EX_TEMPFAIL
 
-// No command is started unless the ledger has admitted a job.
-claim before exec.start(_, _) { ledger.Ledger.admit returned _ }
+// No command is started unless the ledger has admitted a job, or this is a keeper, which is itself
+// only started once it has.
+claim before exec.start_detached(_, _) { ledger.Ledger.admit returned _ }
 
-// That job is in the record as it was last saved, and the lock that the command is given is the one
+claim before exec.start(_, _) {
+  ledger.Ledger.admit returned _ or keeper.is_this_process returned true
+}
+
+// A keeper takes a lock of its own before it starts the command.
+claim before processes.Processes.start_as_keeper(_, _) {
+  keeper.is_this_process returned true and store.Store.hold returned _
+}
+
+// A job is in the record as it was last saved, and the lock that the command is given is the one
 // that was taken for it. That's still open, since it's lent to the call, and nothing unlocks one.
 claim before processes.Processes.start(_, _, _, lock) {
   any ledger.Ledger.admit(_, _, _, _) returned job {
@@ -67,11 +78,12 @@ claim before processes.Processes.start(_, _, _, lock) {
   }
 }
 
-claim never uses exec.start except [processes.Processes.start]
+claim never uses exec.start except [processes.Processes.start, processes.Processes.start_as_keeper]
+claim never uses exec.start_detached except [processes.Processes.start]
 claim never uses io.File.unlock
 claim never uses FileControl.flock except [io.lock, io.File.lock]
 
-claim never uses Disk.lock except [store.Store.keep_alive]
+claim never uses Disk.lock except [store.Store.hold]
 
 // Each promise is decided in a turn at the record, on the ledger and a survey from that same turn.
 claim before ledger.Ledger.admit(book, request, survey, _) inside store.Store.change {
@@ -101,6 +113,7 @@ claim never uses files except [
   io.File.lock,
   Disk.lock,
   exec.start,
+  exec.start_detached,
   store.Store.take_turn,
   store.Store.write,
   store.Store.open_lock,
@@ -108,8 +121,7 @@ claim never uses files except [
 ]
 
 fn main() -> u8 {
-  command = cli.read<Command>("diskpromise") catch e { return cli.report(e) }
-  perform(Store.open(), command) catch failure {
+  dispatch() catch failure {
     match failure {
       Refusal(e) =>
         report(if e.is_worth_waiting_out() { try_again_later } else { own_failure }, "refused: {e}")
@@ -119,6 +131,12 @@ fn main() -> u8 {
       settings.Invalid(e) => report(2, "{e}")
     }
   }
+}
+
+fn dispatch() -> u8 {
+  if keeper.is_this_process() { return keeper.run(Store.open()) }
+  command = cli.read<Command>("diskpromise") catch e { return cli.report(e) }
+  perform(Store.open(), command)
 }
 
 fn perform(records: Store, command: Command) -> u8 {

@@ -1,8 +1,9 @@
 // Runs a job's command. A job lasts until everything that its command started has ended.
 //
 // Usually the processes form a tree, which is killed whole if this program is. But a tree can't
-// read from a terminal, as for a password. So there they stay in this program's process group, and
-// it adopts the ones that outlive their parents. It also adopts a tree whose helper is killed.
+// read from a terminal, as for a password. So there they stay in this program's process group,
+// below a keeper, which adopts the ones that outlive their parents. If the keeper or a tree's
+// helper is killed, the wrapper adopts them.
 import exec
 import io
 import net
@@ -10,15 +11,17 @@ import sockets { SignalQueue }
 import system
 import tasks
 import unix { SignalKind }
+import ./keeper
 import ./messages { say }
 
 // The command didn't start. The codes are the ones that a shell would give.
 pub data NotStarted { message: Text, exit_code: u8 }
 
 // `strangers` are the children that this program was started with, as a shell's `> >(tee log)`
-// makes one. They're no part of the job.
+// makes one. They're no part of the job. If it `has_keeper`, then `command` is that keeper.
 pub type Processes {
   command: exec.Child,
+  has_keeper: Bool = false,
   shares_terminal: Bool,
   strangers: Set<Int>,
   stop_requests: List<SignalKind> = [],
@@ -31,13 +34,13 @@ const max_extra_descriptors = 64  // exec.Start's limit
 // A child's extra descriptors are numbered from 3, and replace any inherited ones there, such as
 // make's jobserver. So those go first, and the lock gets the first free number. If one of them
 // can't be passed this way, as a device can't, the lock is left out and the child just inherits.
-fn descriptors_ending_with(take lock: net.Conn) -> List<net.Conn> {
+fn descriptors_ending_with(take lock: net.Conn?) -> List<net.Conn> {
   var descriptors = List<net.Conn>()
   for number in 3..3 + max_extra_descriptors {
     match Exec.inherited(system.any_setting("{number}")) {
       :ok(inherited) => descriptors.push(inherited)
       :failed(:closed) => {
-        descriptors.push(lock)
+        if take lock is some(last) { descriptors.push(last) }
         return descriptors
       }
       :failed(_) => break
@@ -45,6 +48,21 @@ fn descriptors_ending_with(take lock: net.Conn) -> List<net.Conn> {
   }
 
   descriptors
+}
+
+fn sharing(descriptors: [net.Conn]) -> exec.Start {
+  exec.Start {
+    input: :inherit,
+    output: :inherit,
+    error: :inherit,
+    extra_fds: descriptors.map(descriptor => descriptor.id()),
+    passes_inherited_fds: true,
+    group: :inherit,
+  }
+}
+
+pub fn untracked(reason: Str) -> NotStarted {
+  NotStarted { message: "can't keep track of the job's processes: {reason}", exit_code: 126 }
 }
 
 // The processes share `lock`, so it stays held for as long as they can write, even if this program
@@ -62,27 +80,36 @@ pub fn Processes.start(
 
   shares_terminal = unix.Stream.all.any(stream => Terminal.is_terminal(stream))
   strangers = begin_adopting() catch reason {
-    if shares_terminal {
-      message = "can't keep track of the job's processes: {reason}"
-      fail NotStarted { message, exit_code: 126 }
-    }
-
+    if shares_terminal { fail untracked("{reason}") }
     Set<Int>()  // A tree does without, as where there's no /proc.
   }
 
   descriptors = descriptors_ending_with(shared_lock)
-  options = exec.Start {
-    input: :inherit,
-    output: :inherit,
-    error: :inherit,
-    extra_fds: descriptors.map(descriptor => descriptor.id()),
-    passes_inherited_fds: true,
-    env: variables,
-    group: if shares_terminal { :inherit } else { :tree(forever) },
+  options = exec.Start { ..sharing(descriptors), env: variables }
+  command = if shares_terminal {
+    keeper.start(program, arguments, options)
+  } else {
+    start_command(program, arguments, exec.Start { ..options, group: :tree(forever) })
   }
 
-  match exec.start(exec.any_program(program, arguments), options) {
-    :started(command) => Processes { command, shares_terminal, strangers }
+  Processes { command, has_keeper: shares_terminal, shares_terminal, strangers }
+}
+
+// The command gets the variables and descriptors that the wrapper gave this keeper.
+pub fn Processes.start_as_keeper(program: Str, arguments: [Text]) -> Processes {
+  strangers = begin_adopting() catch reason { fail untracked("{reason}") }
+  descriptors = descriptors_ending_with(none)
+  command = start_command(program, arguments, sharing(descriptors))
+  Processes { command, shares_terminal: true, strangers }
+}
+
+pub fn command_line(program: Str, arguments: [Text]) -> Command {
+  exec.any_program(program, arguments)
+}
+
+fn start_command(program: Str, arguments: [Text], options: exec.Start) -> exec.Child {
+  match exec.start(command_line(program, arguments), options) {
+    :started(command) => command
     :failed(:missing) => fail NotStarted { message: "{program}: command not found", exit_code: 127 }
     :failed(reason) => fail NotStarted { message: "{program}: {reason}", exit_code: 126 }
     :not_runnable => fail NotStarted { message: "{program}: it isn't a program", exit_code: 126 }
@@ -92,31 +119,40 @@ pub fn Processes.start(
 // The time between a request to stop and SIGKILL for what the command leaves behind, as in a tree.
 const grace = 60s
 const reaping_interval = 200ms
+const killing_interval = 10ms
 
 // How the command ended. `exit_code` is as a shell shows it.
 pub data Ending { exit_code: u8, was_killed: Bool }
 
 // Passes on signals until the job has ended.
 pub fn Processes.wait(edit self, signals: SignalQueue) -> Ending {
-  ending = @wait_for_command(signals)
-
-  // A command that succeeds has taken any signal but SIGTERM in its stride.
-  if ending.exit_code == 0 { @stop_requests.retain(signal => signal is :term) }
-
-  // A tree's helper that's killed looks like a command that was.
-  if @shares_terminal or ending.was_killed {
-    @wait_for_orphans(signals) catch e {
-      say("some of the job's processes may still be running: {e}")
-    }
-  }
-
+  ending = @wait_for_command(wait => signals.next(wait))
+  @wait_for_rest(ending, wait => signals.next(wait))
   ending
 }
 
-fn Processes.wait_for_command(edit self, signals: SignalQueue) -> Ending {
+// Waits for what a command that has ended left running.
+pub fn Processes.wait_for_rest(
+  edit self,
+  ending: Ending,
+  next_signal: fn(Duration) -> SignalKind?,
+) {
+  // A command that succeeds has taken any signal but SIGTERM in its stride.
+  if ending.exit_code == 0 { @stop_requests.retain(signal => signal is :term | :kill) }
+
+  // A tree's helper that's killed looks like a command that was.
+  if @shares_terminal or ending.was_killed {
+    @wait_for_orphans(next_signal) catch e {
+      say("some of the job's processes may still be running: {e}")
+    }
+  }
+}
+
+pub fn Processes.wait_for_command(edit self, next_signal: fn(Duration) -> SignalKind?) -> Ending {
   loop {
     pause = if @shares_terminal { reaping_interval } else { forever }
-    (ending, signal) = tasks.race(() => exec.wait_for_end(@command), () => signals.next(pause))
+    (signal, ending) =
+      tasks.race(() => @listen(pause, next_signal), () => exec.wait_for_end(@command))
     if signal is some(kind) { @forward(kind) }
     match ending {
       :exited(code) => return Ending { exit_code: u8(code), was_killed: false }
@@ -127,14 +163,24 @@ fn Processes.wait_for_command(edit self, signals: SignalQueue) -> Ending {
   }
 }
 
-fn Processes.wait_for_orphans(edit self, signals: SignalQueue) {
+// Once the job is being killed, no more signals can come, and its processes soon end.
+fn Processes.listen(self, wait: Duration, next_signal: fn(Duration) -> SignalKind?) -> SignalKind? {
+  if not @stop_requests.has(:kill) { return next_signal(wait) }
+  _ = tasks.sleep(killing_interval)
+  none
+}
+
+fn Processes.wait_for_orphans(edit self, next_signal: fn(Duration) -> SignalKind?) {
   var asked_to_stop = Set<Int>(), deadline: MonotonicTime? = none
   loop {
     @reap()
     orphans = other_children().filter(pid => not @strangers.has(pid))
     if orphans.is_empty() { return }
     if not @stop_requests.is_empty() and deadline is none { deadline = Clock.monotonic() + grace }
-    if deadline is some(time) {
+    if @stop_requests.has(:kill) {
+      // One that can't be killed is waited for, and so keeps the promise.
+      for pid in orphans { _ = Exec.signal_adopted(pid, :kill) }
+    } else if deadline is some(time) {
       for pid in orphans {
         if Clock.monotonic() >= time {
           // One that has become another user can't be killed.
@@ -146,7 +192,7 @@ fn Processes.wait_for_orphans(edit self, signals: SignalQueue) {
       }
     }
 
-    if signals.next(reaping_interval) is some(kind) { @forward(kind) }
+    if @listen(reaping_interval, next_signal) is some(kind) { @forward(kind) }
   }
 }
 
@@ -169,15 +215,19 @@ fn Processes.reap(edit self) {
   while Exec.reap() is :exited(pid, _) | :killed(pid, _) { _ = @strangers.swap_remove(pid) }
 }
 
-fn Processes.forward(edit self, signal: SignalKind) {
+pub fn Processes.forward(edit self, signal: SignalKind) {
   asks_to_stop = signal is not :usr1 | :usr2
   if asks_to_stop { @stop_requests.push_unique(signal) }
 
-  // The terminal has sent these to the command too, and a second Ctrl-C often skips its cleanup.
-  if @shares_terminal and signal is :int | :quit { return }
+  if @has_keeper {
+    _ = Exec.signal(@command, keeper.stand_in_for(signal), group: false)
+  } else {
+    // The terminal has sent these to the command too, and a second Ctrl-C often skips its cleanup.
+    if @shares_terminal and signal is :int | :quit { return }
 
-  // This fails if the command has just ended, or has become another user. Either way, keep waiting.
-  _ = Exec.signal(@command, signal, group: asks_to_stop and not @shares_terminal)
+    // This fails if the command has just ended, or has become another user. Either way, wait on.
+    _ = Exec.signal(@command, signal, group: asks_to_stop and not @shares_terminal)
+  }
 
   // A suspended process doesn't act on a signal until it's resumed.
   if asks_to_stop {

@@ -147,12 +147,19 @@ pub fn Store.keep_alive(self, id: JobId) -> JobLock {
 
   file = @open_lock(id, create: true)
   file.lock(wait: 0s)
+  JobLock { file, folder: @hold(id) }
+}
+
+// Takes the folder's part of a job's lock, which a keeper holds as well as the wrapper.
+pub fn Store.hold(self, id: JobId) -> io.Folder {
+  claim if succeeds { Disk.lock(_, byte_of(id), 1, :shared) returned :done }
+
   folder = io.Folder.open_to_read(@folder)
   if Disk.lock(folder.handle, byte_of(id), 1, :shared) is :failed(reason) {
     fail io.error(@folder, reason)
   }
 
-  JobLock { file, folder }
+  folder
 }
 
 // These locks on ranges of bytes are independent of the one that guards the record.

@@ -60,6 +60,27 @@ for code in [1, 2, 75, *range(125, 160), 255]:
     pid, terminal = start(f"echo ready; exit {code}")
     assert exit_code(pid) == code, f"exit code {code} was changed on its way"
 
+# The caller's descriptors and odd arguments pass through the keeper, which keeps none open.
+pid, terminal = start("echo \udcff >&4; echo --out x >&7; echo ready", "exec 3< . 4> odd 7>> odd")
+assert exit_code(pid) == 0 and open("odd", "rb").read() == b"\xff\n--out x\n"
+pid, terminal = start("exec 3>&-; read _", "exec 3> >(cat; echo ready)")
+os.write(terminal, b"\n")
+assert exit_code(pid) == 0
+
+# A command that can't start is reported as it is with no terminal.
+for command, code, why in [("absent", 127, "command not found"), ("./odd", 126, "denied")]:
+    pid, terminal = start(f'echo ready; "$PROGRAM" run --out inner --size 1M {command} 2> err')
+    assert exit_code(pid) == code
+    said = open("err").read()
+    assert said.startswith(f"diskpromise: {command}: ") and why in said, said
+
+# A signal to the wrapper reaches the command once.
+pid, terminal = start(
+    "trap 'n=$((n+1))' USR2; echo ready; until [ $n ]; do sleep 0.05; done; sleep 0.3; exit $n"
+)
+os.kill(pid, signal.SIGUSR2)
+assert exit_code(pid) == 1
+
 # A job can ask for a password.
 pid, terminal = start('echo ready; read answer < /dev/tty; exit "$answer"')
 os.write(terminal, b"42\n")
@@ -98,14 +119,12 @@ for beforehand, name in itertools.product([NO_TERMINAL, ":"], ["USR1", "HUP", "I
 pid, terminal = start("echo ready; exit 130")
 assert exit_code(pid) == 130
 
-# A process that survives the wrapper keeps the promise until it ends.
+# The job's processes end with the wrapper, even one that has left the terminal.
 pid, terminal = start("setsid sh -c 'echo $$ > survivor; echo ready; exec sleep 60' & wait")
 os.kill(pid, signal.SIGKILL)
 assert exit_code(pid) == -signal.SIGKILL
-assert try_another_job("0s") == 75
-with open("survivor") as survivor:
-    os.kill(int(survivor.read()), signal.SIGTERM)
 assert try_another_job("30s") == 0
+assert not is_running("survivor"), "a process outlived its promise"
 
 # So does a writer that doesn't have the lock's descriptor. The dead job then has all that it wrote.
 with open("writer.py", "w") as writer:
