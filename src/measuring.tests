@@ -179,3 +179,12 @@ test "a job that dies has left what it wrote, and no other file that has a name 
     }
   }
 }
+
+test "a job's file counts though it's linked at once into a folder that's no job's" {
+  var world = World.new()
+  world.take_step(:write(:p))
+  _ = tasks.sleep(50ms)
+  _ = io.open_to_write("/p/done")
+  for step in [Step.link(:p, :backup), :look, :look] { world.take_step(step) }
+  expect world.measured_and_true() == [(1, 1), (0, 0)]
+}

@@ -43,9 +43,16 @@ expect_written p 0
 noted_by 1 "$PROGRAM" run --out r --size 9M sh -c 'head -c 3M /dev/urandom > r/part; ln r/part p/late'
 expect_written p 0
 
-# A job's own file counts though it's at once linked to a backup, if its creation time shows where it
-# was made. Not every disk keeps that, and the clock may tick before the folder is dated.
-write_mib p/own 4
-sleep 0.02
-ln p/own backup
-if [[ $(stat -c %.9Z p) == "$(stat -c %.9W p/own)" ]]; then expect_written p 4; fi
+# A job's own files count though they're at once linked to a backup.
+mkdir pub
+for part in $(seq 10); do
+  write_mib p/$part 5
+  ln p/$part pub
+done
+eventually has_written p 50
+[ "$(job_mib p PROMISED)" = 50 ] || fail "written bytes are still promised"
+
+write_mib p/whole 50
+ln p/whole pub
+touch p/done
+eventually has_written p 100
