@@ -21,6 +21,7 @@ type Step =
   | remove(file: Place, from: Place)
   | take_over(file: Place)
   | end(Place)
+  | touch_folder(Place)
   | look
 
 type Steps = List<Step> where it.size <= 24
@@ -28,11 +29,15 @@ type Steps = List<Step> where it.size <= 24
 type Running { ticket: Ticket, last: LastLook }
 
 // For each file and place, `blocks` is what that place's writer has put in it under its name there.
+// `fresh` files were made since the last look. `owners` has the one running job, if there was just
+// one, that had a file at its first look.
 type World {
   records: Store,
   jobs: Map<Place, Running>,
   blocks: Map<(Place, Place), Int> = Map(),
   names: Set<(Place, Place)> = Set(),
+  fresh: Set<Place> = Set(),
+  owners: Map<Place, Place> = Map(),
 }
 
 fn path(file: Place, place: Place) -> Path { "/{place.name}/{file.name}" }
@@ -62,6 +67,7 @@ fn World.take_step(edit self, step: Step) {
       has_name = @names.has((file, file))
       if not has_name and @names.any(((other, _)) => other == file) { return }
       if file is not :backup and not @jobs.has(file) { return }
+      if not has_name { @fresh.add(file) }
       @add_block(file, file)
       @names.add((file, file))
     }
@@ -75,12 +81,17 @@ fn World.take_step(edit self, step: Step) {
       io.remove(path(file, from))
       _ = @names.swap_remove((file, from))
       @blocks[(file, from)] = 0
+      if @owners.get(file) == from { _ = @owners.swap_remove(file) }
       @look()
     }
     :take_over(file) => if @places_of(file) is [place] and @jobs.has(place) {
       @add_block(file, place)
     }
     :end(place) => _ = @jobs.swap_remove(place)
+    :touch_folder(place) => {
+      _ = io.open_to_write("/{place.name}/done")
+      io.remove("/{place.name}/done")
+    }
     :look => @look()
   }
 }
@@ -98,7 +109,24 @@ fn World.blocks_in(self, place: Place) -> Int {
   Place.all.sum(file => @blocks.get((file, place)) else 0)
 }
 
+// The blocks of the files that a job owns, apart from those that it wrote.
+fn World.blocks_given(self, place: Place) -> Int {
+  var given = 0
+  for file, owner in @owners {
+    if owner != place { continue }
+    given += io.read(path(file, place)).size / block - (@blocks.get((file, place)) else 0)
+  }
+
+  given
+}
+
 fn World.look(edit self) {
+  _ = tasks.sleep(50ms)  // A look can't tell where a file was made in the last clock tick.
+  for file in @fresh.keys() {
+    if @places_of(file).filter(place => @jobs.has(place)) is [only] { @owners[file] = only }
+  }
+
+  @fresh = Set()
   for _, edit job in @jobs { _ = follow(@records, job.ticket.job, edit job.last) }
 }
 
@@ -115,14 +143,15 @@ fn each_opening() -> List<Step> {
   handover[..each(0..=3)]
 }
 
-test "however files are linked, running jobs aren't credited with more than they wrote" (
+test "however files are linked, running jobs aren't credited with more than they wrote or own" (
   steps: Steps,
 ) {
   var world = World.new()
   for step in each_opening() + steps {
     world.take_step(step)
     figures = world.measured_and_true()
-    expect figures.sum(figure => figure.0) <= figures.sum(figure => figure.1)
+    given = world.jobs.keys().map(place => world.blocks_given(place)).sum()
+    expect figures.sum(figure => figure.0) <= figures.sum(figure => figure.1) + given
   }
 }
 
@@ -164,7 +193,6 @@ test "a job that dies has left what it wrote, and no other file that has a name 
   var world = World.new()
   for step in each_opening() + steps {
     world.take_step(step)
-    _ = tasks.sleep(50ms)  // A look can't tell where a file was made in the last clock tick.
     world.look()
     for place, running in world.jobs {
       var tally = Tally.new()
@@ -186,5 +214,31 @@ test "a job's file counts though it's linked at once into a folder that's no job
   _ = tasks.sleep(50ms)
   _ = io.open_to_write("/p/done")
   for step in [Step.link(:p, :backup), :look, :look] { world.take_step(step) }
+  expect world.measured_and_true() == [(1, 1), (0, 0)]
+}
+
+test "a new file that only one running job has at its first look counts for that job" (
+  steps: Steps,
+) {
+  var world = World.new()
+  (maker, other) = each((Place.p, Place.backup), (Place.backup, Place.p), (Place.q, Place.p))
+  opening: List<Step> = [:write(maker), :touch_folder(maker), :link(maker, other)]
+  for step in opening + steps + [Step.look] {
+    world.take_step(step)
+    figures = world.measured_and_true()
+    for at, place in world.jobs.keys() {
+      owned = Place.all.filter(file => world.owners.get(file) == place)
+      expect figures[at].0 >= owned.map(file => io.read(path(file, place)).size / block).sum()
+    }
+  }
+}
+
+test "a file that a look found empty counts once it's written, whenever it was linked" {
+  var world = World.new()
+  _ = io.open_to_write(path(:p, :p))
+  world.names.add((:p, :p))
+  var steps: List<Step> = [:touch_folder(:p), :look, :write(:p), :look]
+  steps.insert(each(1..=3), :link(:p, :backup))
+  for step in steps { world.take_step(step) }
   expect world.measured_and_true() == [(1, 1), (0, 0)]
 }
