@@ -61,7 +61,7 @@ pub fn Baseline.is_borrowed(self, file: File) -> Bool {
 
 // An inode's number doesn't settle this. A removed file's number is soon used again, and an old
 // file may be moved or linked in from elsewhere, which takes no space.
-fn Baseline.is_new(self, file: File, started: Moment) -> Bool {
+pub fn Baseline.is_new(self, file: File, started: Moment) -> Bool {
   match @files.get(file.id.inode) {
     some(earlier) => file.created is some(created) and created > max(started, earlier.changed)
     none => file.existed_by() > started

@@ -3,15 +3,17 @@
 import ./growth { Baseline, File, FileId, Origin, Tally, Verdict }
 
 // What a job's wrapper remembers of its last look at the folder. A file that's dated between
-// `began` and `ended` may or may not have been there to see.
-pub data LastLook { began: Moment, ended: Moment, own: Tally }
+// `began` and `ended` may or may not have been there to see. `own_empty` are the job's new files
+// that had nothing to count yet.
+pub data LastLook { began: Moment, ended: Moment, own: Tally, own_empty: Set<FileId> = Set() }
 
 pub fn LastLook.none_since(started: Moment) -> LastLook {
   LastLook { began: started, ended: started, own: Tally.new() }
 }
 
 fn LastLook.counted(self, file: File) -> Bool {
-  @own.has(file.id) and not (file.created is some(created) and created > @ended)
+  (@own.has(file.id) or @own_empty.has(file.id))
+    and not (file.created is some(created) and created > @ended)
 }
 
 // A file, with all the names that it has in one job's folder. One of them was there by `named_by`.
@@ -31,10 +33,11 @@ pub fn Linked.origin(self, baseline: Baseline, started: Moment, last: LastLook) 
     (result is :here) == (settled is :here) and (settled is not :elsewhere or result is :elsewhere)
   }
 
-  // Nor is a file taken for the job's own when it first turns up, with a name that's newer than
+  // Nor is a file known to be the job's own when it first turns up, with a name that's newer than
   // the file and others elsewhere.
   claim if baseline.origin_of(@file) is none
       and not last.own.has(@file.id)
+      and not last.own_empty.has(@file.id)
       and @names_here < @file.links
       and @named_by > (@file.created else @file.changed - 1ms) {
     result is not :here
@@ -59,6 +62,14 @@ pub fn Linked.origin(self, baseline: Baseline, started: Moment, last: LastLook) 
   }
 }
 
+// Whether the file has just turned up, is newer than the job and wasn't seen to come from
+// elsewhere. If so, it's the job's, unless another running job has it too.
+pub fn Linked.is_unclaimed(self, baseline: Baseline, started: Moment, last: LastLook) -> Bool {
+  baseline.origin_of(@file) is none
+    and baseline.is_new(@file, started)
+    and @origin(baseline, started, last) is :unknown(..)
+}
+
 // Returns none while the file has names elsewhere.
 fn Linked.inherited(self, baseline: Baseline) -> Size? {
   if @has_names_elsewhere() { return none }
@@ -79,7 +90,7 @@ pub fn Linked.credit(self, origin: Origin, baseline: Baseline) -> Size {
 
 // Returns none if a later look would come to the same answer without it.
 pub fn Linked.verdict(self, origin: Origin, baseline: Baseline) -> Verdict? {
-  if origin is :here and not @has_names_elsewhere() { return none }
+  if @written == 0 or (origin is :here and not @has_names_elsewhere()) { return none }
   Verdict { origin, created: @file.created, inherited: @inherited(baseline) }
 }
 
@@ -90,7 +101,7 @@ pub fn LinkedFiles.new() -> LinkedFiles { LinkedFiles { by_id: Map() } }
 
 // Returns false for a file that can be counted at once.
 pub fn LinkedFiles.set_aside(edit self, file: File, written: Size, baseline: Baseline) -> Bool {
-  if written == 0 or (file.links <= 1 and baseline.origin_of(file) is none) { return false }
+  if file.links <= 1 and baseline.origin_of(file) is none { return false }
   earlier = @by_id.get(file.id)
   names_here = (earlier?.names_here else 0) + 1
   named_by = min(earlier?.named_by else file.named_by(), file.named_by())

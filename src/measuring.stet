@@ -1,7 +1,7 @@
 // Finds out what jobs have written, by looking at their folders.
 import io
 import ./disks
-import ./growth { Changing, File, Tally, Verdict }
+import ./growth { Changing, File, FileId, Tally, Verdict }
 import ./ledger { Job, Ledger, Space, Survey, Volume }
 import ./linking { LastLook, Linked, LinkedFiles }
 import ./store { Store }
@@ -32,7 +32,10 @@ pub fn measure(
     // A dead job has no promise to spend, so it takes any file that no running job has counted,
     // unless that's known to be another's and still has another name.
     if job.state is :dead(_) and file.links > 1 and baseline.is_borrowed(file) { return }
-    if job.state is :running and linked_files.set_aside(file, size, baseline) { return }
+    if job.state is :running and size > 0 and linked_files.set_aside(file, size, baseline) {
+      return
+    }
+
     written += tally.count(file.id, size)
   })
 
@@ -50,28 +53,53 @@ pub fn measure(
 pub fn follow(records: Store, job: Job, edit last: LastLook) -> Measurement {
   began = Clock.now() - disks.file_clock_lag
   var baseline = records.baseline(job.id), own = Tally.new(), has_changed = false
-  var written: Size = 0, linked_files = LinkedFiles.new()
+  var written: Size = 0, linked_files = LinkedFiles.new(), own_empty = Set<FileId>()
   problem = scan_folder(records, job, file => {
     if baseline.follow(file, job.started) { has_changed = true }
     size = baseline.written(file, job.started)
-    if not linked_files.set_aside(file, size, baseline) { written += own.count(file.id, size) }
+    if size == 0 and not baseline.is_new(file, job.started) { return }
+    if linked_files.set_aside(file, size, baseline) { return }
+    written += own.count(file.id, size)
+    if size == 0 { own_empty.add(file.id) }
   })
+
+  var unclaimed = Set<FileId>()
+  for id, linked in linked_files.by_id {
+    if linked.is_unclaimed(baseline, job.started, last) { unclaimed.add(id) }
+  }
+
+  drop_other_jobs_files(records, job, edit unclaimed)
 
   // A verdict is dropped with its file, since the inode will be used again.
   var verdicts = if problem is none { Map<Int, Verdict>() } else { copy baseline.verdicts }
   for id, linked in linked_files.by_id {
-    origin = linked.origin(baseline, job.started, last)
+    origin = if unclaimed.has(id) {
+      growth.Origin.here
+    } else {
+      linked.origin(baseline, job.started, last)
+    }
+
+    if origin is :here and linked.written == 0 { own_empty.add(id) }
     written += own.count(id, linked.credit(origin, baseline))
     if linked.verdict(origin, baseline) is some(verdict) { verdicts[id.inode] = verdict }
   }
 
-  last = LastLook { began, ended: Clock.now(), own }
+  last = LastLook { began, ended: Clock.now(), own, own_empty }
   if has_changed or verdicts != baseline.verdicts {
     baseline.verdicts = verdicts
     records.save_baseline(job.id, baseline)
   }
 
   Measurement { written, problem }
+}
+
+// Removes from `files` those that are seen in another running job's folder.
+fn drop_other_jobs_files(records: Store, job: Job, edit files: Set<FileId>) {
+  if files.is_empty() { return }
+  for other in records.running_jobs() {
+    if other.id == job.id or other.volume.pool != job.volume.pool { continue }
+    _ = disks.scan(other.folder, none, none, file => _ = files.swap_remove(file.id))
+  }
 }
 
 // Returns what kept it from visiting all of the job's files, if anything did.

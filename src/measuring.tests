@@ -179,12 +179,15 @@ test "a stranger's file that's linked to two jobs counts for neither, even once 
 
 test "what a job adds to a linked file counts, once the file has no name elsewhere" {
   var world = World.new()
-  for step in [Step.write(:backup), :link(:backup, :p), :remove(:backup, :backup)] {
-    world.take_step(step)
-  }
+  world.take_step(:write(:backup))
+
+  // Unless it's seen to come from elsewhere, its first block counts too.
+  is_seen = each(true, false)
+  if is_seen { world.look() }
+  for step in [Step.link(:backup, :p), :remove(:backup, :backup)] { world.take_step(step) }
 
   io.open_to_write(path(:backup, :p)).add(List.filled(3 * block, u8(1)))
-  expect world.measured_and_true()[0].0 == 3
+  expect world.measured_and_true()[0].0 == if is_seen { 3 } else { 4 }
 }
 
 test "a job that dies has left what it wrote, and no other file that has a name elsewhere" (

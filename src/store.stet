@@ -7,7 +7,7 @@ import io
 import json
 import settings
 import ./growth { Baseline }
-import ./ledger { JobId, Ledger }
+import ./ledger { Job, JobId, Ledger }
 import ./messages { say }
 
 pub type Store { pub readonly folder: Path }
@@ -99,6 +99,27 @@ fn Store.save(self, book: Ledger) {
   @write(:ledger, json.encode(book))
 }
 
+fn Store.saved_ledger(self) -> Ledger {
+  saved = io.read(@path_of(:ledger)) catch io.Error { reason: :missing, .. } {
+    if @is_folder_locked(0, lockable_bytes) { fail Damaged.removed(@path_of(:ledger).display()) }
+    return Ledger.new()
+  }
+
+  book = json.decode_saved<Ledger>(saved) catch _ {
+    fail Damaged.unreadable(@path_of(:ledger).display())
+  }
+
+  if book.is_out_of_ids() { fail Damaged.unreadable(@path_of(:ledger).display()) }
+  book
+}
+
+// This takes no turn, so a busy record can't hold up a wrapper's look. A save replaces the ledger
+// whole.
+pub fn Store.running_jobs(self) -> List<Job> {
+  @saved_ledger().jobs
+    .filter(job => job.state is :running and @is_folder_locked(byte_of(job.id), 1))
+}
+
 fn Store.load(self) -> Ledger {
   // A job only loses its promise here if its lock was just found to be free.
   claim before Ledger.mark_dead(_, id, _) { last Store.is_alive(_, id) returned false }
@@ -110,16 +131,7 @@ fn Store.load(self) -> Ledger {
     }
   }
 
-  saved = io.read(@path_of(:ledger)) catch io.Error { reason: :missing, .. } {
-    if @is_folder_locked(0, lockable_bytes) { fail Damaged.removed(@path_of(:ledger).display()) }
-    return Ledger.new()
-  }
-
-  var book = json.decode_saved<Ledger>(saved) catch _ {
-    fail Damaged.unreadable(@path_of(:ledger).display())
-  }
-
-  if book.is_out_of_ids() { fail Damaged.unreadable(@path_of(:ledger).display()) }
+  var book = @saved_ledger()
   for job in copy book.jobs {
     if job.state is :running and not @is_alive(job.id) { book.mark_dead(job.id, Clock.now()) }
   }

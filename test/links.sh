@@ -15,6 +15,7 @@ noted_by() {
   eventually sh -c "! cmp earlier $baseline"
 }
 
+touch old-1 old-2
 start_idle_job p 100M
 eventually test -e p.ready
 start_idle_job q 100M
@@ -39,8 +40,13 @@ rm q/part
 expect_written p 0
 [ "$(job_mib p PROMISED)" = 100 ] || fail "another job's file spent the promise"
 
-# The writer may be gone before anyone looks.
-noted_by 1 "$PROGRAM" run --out r --size 9M sh -c 'head -c 3M /dev/urandom > r/part; ln r/part p/late'
+# The writer may be gone before the link is seen, if a look has passed since the file was made.
+"$PROGRAM" run --out r --size 9M sh -c 'head -c 3M /dev/urandom > r/part'
+for old in 1 2; do
+  sleep 0.05
+  noted_by 1 mv old-$old p
+done
+noted_by 1 ln r/part p/late
 expect_written p 0
 
 # A job's own files count though they're at once linked to a backup.
