@@ -86,12 +86,13 @@ pid, terminal = start('echo ready; read answer < /dev/tty; exit "$answer"')
 os.write(terminal, b"42\n")
 assert exit_code(pid) == 42
 
-# It can with all three standard streams redirected too.
+# It can whichever of its standard streams are redirected.
 PROMPT = "echo ready > /dev/tty; read x < /dev/tty; exit $x"
-pid, terminal = start(PROMPT, "exec < /dev/null > log 2>&1")
-os.write(terminal, b"42\n")
-assert try_another_job("10s") == 0, "a prompt never got its answer"
-assert exit_code(pid) == 42
+for streams in itertools.product(["", "< /dev/null"], ["", "> log", "> >(cat)"], ["", "2> err"]):
+    pid, terminal = start(PROMPT, "exec " + " ".join(streams))
+    os.write(terminal, b"42\n")
+    assert try_another_job("10s") == 0, f"a prompt never got its answer: {streams}"
+    assert exit_code(pid) == 42
 
 # The wrapper waits for a writer that its command leaves behind.
 pid, terminal = start("(sleep 0.5; touch job/late) & echo ready")
