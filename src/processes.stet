@@ -65,6 +65,23 @@ pub fn untracked(reason: Str) -> NotStarted {
   NotStarted { message: "can't keep track of the job's processes: {reason}", exit_code: 126 }
 }
 
+// A job can reach the controlling terminal by /dev/tty, even if none of its streams is on it.
+fn has_terminal() -> Bool {
+  if unix.Stream.all.any(stream => Terminal.is_terminal(stream)) { return true }
+
+  // Without /proc there can be no keeper, but a tree still works.
+  stat = io.read("/proc/self/stat") catch io.Error { reason: :missing, .. } { return false }
+  names_a_terminal(stat.utf8_lossy())
+}
+
+// The terminal's device is the fifth field after the program's name, which may hold anything.
+fn names_a_terminal(stat: Str) -> Bool {
+  stat.cut_last(')').1 is some(fields) and fields.words().get(4) is some(device) and device != "0"
+}
+
+expect names_a_terminal("7 (a) b) R 1 7 7 34816 7")
+expect not names_a_terminal("7 (a) b) R 1 7 7 0 -1")
+
 // The processes share `lock`, so it stays held for as long as they can write, even if this program
 // is killed.
 pub fn Processes.start(
@@ -78,7 +95,7 @@ pub fn Processes.start(
     :failed(reason) => fail NotStarted { message: "{lock.name}: {reason}", exit_code: 126 }
   }
 
-  shares_terminal = unix.Stream.all.any(stream => Terminal.is_terminal(stream))
+  shares_terminal = has_terminal()
   strangers = begin_adopting() catch reason {
     if shares_terminal { fail untracked("{reason}") }
     Set<Int>()  // A tree does without, as where there's no /proc.

@@ -1,6 +1,9 @@
 #!/bin/bash
 # A job's promise lasts exactly as long as its processes do.
 set -eu
+
+# These jobs must have no terminal, even if the tests are run from one.
+if (: < /dev/tty) 2> /dev/null; then exec setsid --wait "$0"; fi
 . "$(dirname "$0")/helpers.sh"
 exec < /dev/null
 "$PROGRAM" margin 0
@@ -30,6 +33,17 @@ expect_text job/late late
 eventually test -e ready
 kill $!
 expect_exit 9 wait $!
+
+# A command may carry on from a signal, and leave a writer that has to finish.
+for signal in USR1 HUP INT QUIT; do
+  rm -f ready job/packed
+  "${run[@]}" sh -c "trap go=1 $signal; : > ready; until [ \$go ]; do sleep 0.05; done
+    (sleep 0.3; touch job/packed) & exit 0" > log 2>&1 &
+  eventually test -e ready
+  kill -$signal $!
+  expect_exit 0 wait $!
+  test -e job/packed || fail "a writer was cut short after SIG$signal"
+done
 
 # A request to stop also ends a suspended job, such as one that wants a password and has no terminal.
 is_suspended() { grep -q 'State:.T' "/proc/$(cat suspended)/status"; }

@@ -114,9 +114,9 @@ pid, terminal = start(CARRIES_ON + "(sleep 0.3; touch job/packed) & exit 0")
 os.write(terminal, b"\x03")
 assert exit_code(pid) == 0 and os.path.exists("job/packed")
 
-# That goes for each signal that a command may carry on from, with or without a terminal.
-NO_TERMINAL = "exec < /dev/null > >(cat) 2> /dev/null"
-for beforehand, name in itertools.product([NO_TERMINAL, ":"], ["USR1", "HUP", "INT", "QUIT"]):
+# That goes for each signal that a command may carry on from, wherever its streams go.
+REDIRECTED = "exec < /dev/null > >(cat) 2> /dev/null"
+for beforehand, name in itertools.product([REDIRECTED, ":"], ["USR1", "HUP", "INT", "QUIT"]):
     os.remove("job/packed")
     pid, terminal = start(CARRIES_ON + "(sleep 0.3; touch job/packed) & exit 0", beforehand)
     os.killpg(pid, signal.Signals[f"SIG{name}"])
