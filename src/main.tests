@@ -467,3 +467,27 @@ fn start_rival(index: Int) -> HostProcess {
   wait(100ms)
   rival
 }
+
+// Starts `command` while the record is locked, and says whether it has ended at each of `times`.
+fn with_record_busy(command: Str, times: [Duration]) -> (HostProcess, List<Bool>) {
+  lock = main_host().run_function(() => io.lock("/tmp/record/"))
+  process = start_command(command)
+  var ended = List<Bool>(), passed = 0s
+  for time in times {
+    wait(time - passed)
+    passed = time
+    ended.push(process.exit_code() is not none)
+  }
+
+  _ = take lock
+  (process, ended)
+}
+
+test "a run gives up on a busy record once its wait and 30 seconds have passed" {
+  with_small_disk(() => {
+    (patience, limit) = each((1s, 30s), (45s, 45s))
+    (job, ended) =
+      with_record_busy("run -o /b -s 1K --wait {patience} quick", [limit - 1s, limit + 1s])
+    expect ended == [false, true] and job.exit_code() == 75 and Exec.calls.is_empty()
+  })
+}
