@@ -491,3 +491,34 @@ test "a run gives up on a busy record once its wait and 30 seconds have passed" 
     expect ended == [false, true] and job.exit_code() == 75 and Exec.calls.is_empty()
   })
 }
+
+test "each command that gives up on a busy record says so, and starts and changes nothing" {
+  with_small_disk(() => {
+    _ = start_job("-o /a -s 10K export")
+    saved = read_file("/tmp/record/ledger.json")
+    command = each(
+      "run -o /b -s 1K --wait 0s quick",
+      "more 1K --job 1",
+      "status",
+      "forget 1",
+      "margin",
+      "margin 1K",
+    )
+    (process, ended) = with_record_busy(command, [29s, 31s])
+    expect ended == [false, true] and process.exit_code() == 75
+    expect process.stderr().lines().last() == "diskpromise: gave up: the record is busy"
+    expect read_file("/tmp/record/ledger.json") == saved and Exec.calls.size == 1
+  })
+}
+
+test "a busy record is waited out by a started job, by a run with no limit, and briefly by any" {
+  with_small_disk(() => {
+    started = start_job("-o /a -s 10K broken")
+    (option, held) = each(("--wait 0s", 3s), ("", 40s), ("", 5m))
+    (job, ended) = with_record_busy("run -o /b -s 1K {option} quick", [held])
+    expect ended == [false] and started.exit_code() is none
+    expect job.wait_for_exit(5s) == 0 and started.wait_for_exit(10s) == 3
+    said = if held > 10s { "diskpromise: waiting: the record is busy\n" } else { "" }
+    expect job.stderr() == said and started.stderr() == said
+  })
+}
