@@ -10,7 +10,7 @@ import ./processes { NotStarted }
 import ./promises
 import ./sizes { Amount }
 import ./status
-import ./store { Damaged, Store }
+import ./store { Busy, Damaged, Store }
 import ./wrapper
 import ./measuring
 
@@ -127,6 +127,7 @@ fn main() -> u8 {
         report(if e.is_worth_waiting_out() { try_again_later } else { own_failure }, "refused: {e}")
       NotStarted(e) => report(e.exit_code, e.message)
       io.Error(e) => report(own_failure, e.unquoted())
+      Busy(e) => report(try_again_later, "gave up: {e}")
       Damaged(e) => report(own_failure, "{e}")
       settings.Invalid(e) => report(2, "{e}")
     }
@@ -165,15 +166,18 @@ fn run_job(records: Store, options: Run, program: Str, arguments: [Text]) -> u8 
     enclosing: wrapper.enclosing_jobs(),
   }
 
-  ticket = promises.keep_trying(options.wait else forever, () => promises.admit(records, request))
-  wrapper.run(records, ticket, program, arguments)
+  ticket = promises.keep_trying(
+    options.wait else forever,
+    left => promises.admit(records.waiting_for(left), request),
+  )
+  wrapper.run(records.waiting_for(forever), ticket, program, arguments)
 }
 
 fn ask_for_more(records: Store, extra: Size, options: More) {
   id = options.job
     else wrapper.innermost_job()
     else fail settings.invalid("DISKPROMISE_JOB", "it doesn't name a job, so --job is needed")
-  promises.keep_trying(options.wait, () => promises.extend(records, id, extra))
+  promises.keep_trying(options.wait, left => promises.extend(records.waiting_for(left), id, extra))
 }
 
 fn report(exit_code: u8, message: Str) -> u8 {

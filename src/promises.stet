@@ -17,15 +17,21 @@ const max_pause = 1m
 // How long to rest after measuring for `worked`, so that a huge folder isn't scanned nonstop.
 pub fn pause_after(worked: Duration) -> Duration { min(max(min_pause, worked * 10), max_pause) }
 
-// Repeats `attempt` while it's refused for a reason that may pass, for up to `patience`.
-pub fn keep_trying<T: Owned, E>(patience: Duration, attempt: fn() -> T fails E | Refusal) -> T {
+// Repeats `attempt` while it's refused for a reason that may pass, for up to `patience`. It's given
+// the time that's left.
+pub fn keep_trying<T: Owned, E>(
+  patience: Duration,
+  attempt: fn(Duration) -> T fails E | Refusal,
+) -> T {
   began = Clock.monotonic()
   var has_said_why = false
   loop {
     tried = Clock.monotonic()
 
     // An attempt keeps the record locked while it measures every job.
-    return suspending.put_off_during(attempt) catch Refusal(refusal) {
+    return suspending.put_off_during(
+      () => attempt(patience - (tried - began))
+    ) catch Refusal(refusal) {
       now = Clock.monotonic()
       time_left = patience - (now - began)
       if time_left <= 0s or not refusal.is_worth_waiting_out() { fail refusal }

@@ -65,6 +65,7 @@ pub fn show(records: Store, folder: Path?, units: Units) {
   // shown even if nothing can be saved.
   if book.jobs.any(job => job.state is :dead(_)) {
     records.change((edit latest) => for id in cleared { latest.remove(id) }) catch e {
+      if e is store.Busy(busy) { fail busy }
       say("couldn't update the record: {e}")
     }
   }

@@ -10,7 +10,22 @@ import ./growth { Baseline }
 import ./ledger { Job, JobId, Ledger }
 import ./messages { say }
 
-pub type Store { pub readonly folder: Path }
+const min_patience = 30s
+const silent_wait = 10s
+
+// `patience` is how long to wait for each turn.
+pub type Store { pub readonly folder: Path, patience: Duration = min_patience }
+
+pub data Busy {}
+
+pub Busy is Shown {
+  fn text(self) -> Text { "the record is busy" }
+}
+
+// Even a request that won't wait for room has to outlast the turns of others that ask.
+pub fn Store.waiting_for(self, wait: Duration) -> Store {
+  Store { folder: @folder, patience: max(wait, min_patience) }
+}
 
 pub type Damaged = unreadable(path: Text) | removed(path: Text)
 
@@ -68,7 +83,18 @@ fn Store.open_lock(self, id: JobId, create: Bool) -> io.File {
 fn Store.take_turn(self) -> io.Lock {
   claim never uses files except [io.lock]
 
-  io.lock("{@folder}/")
+  began = Clock.monotonic()
+  var has_said_why = false
+  loop {
+    // An endless wait would log advice of its own, so this takes many short ones.
+    wait = min(max(@patience - (Clock.monotonic() - began), 0s), silent_wait)
+    return io.lock("{@folder}/", wait) catch io.Error { reason: :busy, .. } {
+      if Clock.monotonic() - began >= @patience { fail Busy {} }
+      if not has_said_why { say("waiting: {Busy {}}") }
+      has_said_why = true
+      continue
+    }
+  }
 }
 
 pub fn Store.read(self) -> Ledger {
