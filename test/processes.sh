@@ -124,3 +124,12 @@ for depth in 1 2 3 4; do
   expect_exit 0 "${outer[@]}" "$PROGRAM" run --out outer/apart --size 1M --wait 1s true
   outer+=("$PROGRAM" run --out level$depth --size 1M)
 done
+
+# A job that only the end of its outer job would make room for is refused, unless it's told to wait.
+outer=(timeout 20 "$PROGRAM" run --out outer --size $most "$PROGRAM" run --out inner)
+expect_exit 75 "${outer[@]}" --size $most touch inner/ran
+expect_text err "doesn't fit beside the job that's running it"
+expect_exit 75 "${outer[@]}" --size $most --wait 2s touch inner/ran
+expect_text err 'waiting: only'
+[ ! -e inner/ran ] || fail "a job that was refused ran"
+expect_exit 0 "${outer[@]}" --size 40M true
