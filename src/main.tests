@@ -19,14 +19,18 @@ fn with_tool(scene: fn()) {
 }
 
 // The disk has about 1000K free, and the margin is 100K. The command `export` takes a minute.
+fn set_up_small_disk() {
+  Exec.register("export", Script { steps: [:sleep(1m)] })
+  Exec.register("quick", Script {})
+  Exec.register("broken", Script { steps: [:sleep(10s)], code: 3 })
+  Exec.only_scripts = true
+  expect run_command("margin 100K") == CommandResult {}
+  main_host().edit_disk((edit disk) => disk.free_bytes = 1000 * kib)
+}
+
 fn with_small_disk(scene: fn()) {
   with_tool(() => {
-    Exec.register("export", Script { steps: [:sleep(1m)] })
-    Exec.register("quick", Script {})
-    Exec.register("broken", Script { steps: [:sleep(10s)], code: 3 })
-    Exec.only_scripts = true
-    expect run_command("margin 100K") == CommandResult {}
-    main_host().edit_disk((edit disk) => disk.free_bytes = 1000 * kib)
+    set_up_small_disk()
     scene()
   })
 }
@@ -520,5 +524,33 @@ test "a busy record is waited out by a started job, by a run with no limit, and 
     expect job.wait_for_exit(5s) == 0 and started.wait_for_exit(10s) == 3
     said = if held > 10s { "diskpromise: waiting: the record is busy\n" } else { "" }
     expect job.stderr() == said and started.stderr() == said
+  })
+}
+
+test "a nested job waits exactly if the end of the jobs that it isn't inside could make room" {
+  (outer, room) = each(("", 700), ("2", 600))
+  settings: List<Text> = [
+    "DISKPROMISE_DIR=/tmp/record",
+    "DISKPROMISE_JOB=3",
+    "DISKPROMISE_OUTER_JOBS={outer}",
+  ]
+  scenarios.run(main, autostart: false, settings: settings, () => {
+    set_up_small_disk()
+    other = start_job("-o /c -s 500K broken")
+    _ = start_job("-o /d -s 100K {if outer == "" { "broken" } else { "export" }}")
+    _ = start_job("-o /a -s 200K export")
+    write_kib("/c/part", each(0, 400, 560))
+    write_kib("/a/part", each(0, 100))
+    size = each(room - 20, room + 20)
+    inner = start_job("-o /b -s {size}K quick")
+    if size > room {
+      expect inner.exit_code() == 75 and Exec.calls.size == 3
+      expect inner.stderr()
+        == "diskpromise: refused: it doesn't fit beside the job that's running it\n"
+    } else {
+      expect inner.exit_code() is none
+      remove_file("/c/part")
+      expect other.wait_for_exit(20s) == 3 and inner.wait_for_exit(5s) == 0
+    }
   })
 }
