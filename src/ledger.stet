@@ -26,6 +26,7 @@ pub data Request {
   volume: Volume,
   peak: Size,
   enclosing: List<JobId> = [],  // the jobs that it's made from inside, which can't end before it
+  waits_forever: Bool = false,
 }
 
 // A disk's bytes. `free` is what an ordinary user may take. These aren't Sizes, because some
@@ -33,8 +34,9 @@ pub data Request {
 pub data Space { total: Int, used: Int, free: Int }
 
 // One look at a disk, and at how much each job has written there. It's never saved: a job's files
-// can shrink as well as grow, so an old figure could hide a promise.
-pub data Survey { space: Space, written: Map<Int, Size> }
+// can shrink as well as grow, so an old figure could hide a promise. `doubt` is how
+// much room it may have missed, because the disk was changing.
+pub data Survey { space: Space, written: Map<Int, Size>, doubt: Int = 0 }
 
 // A job that couldn't be measured has spent none of its promise.
 pub fn Survey.written_by(self, id: JobId) -> Size { @written.get(id) else 0 }
@@ -43,6 +45,7 @@ pub type Refusal =
   | no_room(available: Int)
   | folder_in_use(by: JobId)
   | inside_own_job
+  | no_room_beside_own_job
   | larger_than_disk
   | too_large
   | not_running
@@ -56,6 +59,7 @@ pub Refusal is Shown {
       :folder_in_use(other) => "its folder overlaps that of job {other}"
       :inside_own_job =>
         "its folder overlaps that of a job that's running it, so ask for more instead"
+      :no_room_beside_own_job => "it doesn't fit beside the job that's running it"
       :larger_than_disk => "with the safety margin, that's more than the whole disk"
       :too_large => "a promise can't be over 64 PiB"
       :not_running => "that job isn't running"
@@ -64,7 +68,9 @@ pub Refusal is Shown {
   }
 }
 
-pub fn Refusal.is_worth_waiting_out(self) -> Bool { self is :no_room(_) | :folder_in_use(_) }
+pub fn Refusal.may_pass(self) -> Bool {
+  self is :no_room(_) | :no_room_beside_own_job | :folder_in_use(_)
+}
 
 // The part of the job's promise that its files don't occupy yet.
 pub fn Job.unspent(self, written: Size) -> Size {
@@ -163,6 +169,23 @@ fn Ledger.lack_of_room(self, pool: Str, survey: Survey, extra: Size) -> Refusal?
   if extra + @margin > survey.space.total { :larger_than_disk } else { :no_room(available) }
 }
 
+// Whether the request is from inside a job that's running on its disk, and wouldn't fit even if all
+// the other jobs there ended and removed what they had written.
+fn Ledger.is_crowded_out_by_own_jobs(self, request: Request, survey: Survey) -> Bool {
+  var needed = request.peak + @margin - survey.doubt, is_nested = false
+  for job in @jobs {
+    if job.state is not :running or job.volume.pool != request.volume.pool { continue }
+    if request.enclosing.has(job.id) {
+      is_nested = true
+      needed += job.unspent(survey.written_by(job.id))
+    } else {
+      needed -= survey.written_by(job.id)
+    }
+  }
+
+  is_nested and needed > survey.space.free
+}
+
 // `survey` has to be of the request's disk.
 pub fn Ledger.admit(edit self, request: Request, survey: Survey, now: Moment) -> Job {
   claim succeeds
@@ -200,7 +223,16 @@ pub fn Ledger.admit(edit self, request: Request, survey: Survey, now: Moment) ->
     fail Refusal.inside_own_job
   }
 
-  if @lack_of_room(request.volume.pool, survey, request.peak) is some(refusal) { fail refusal }
+  if @lack_of_room(request.volume.pool, survey, request.peak) is some(refusal) {
+    if refusal is :no_room(_)
+        and request.waits_forever
+        and @is_crowded_out_by_own_jobs(request, survey) {
+      fail Refusal.no_room_beside_own_job
+    }
+
+    fail refusal
+  }
+
   if @jobs.first_where(job => job.shares_files_with(request)) is some(other) {
     fail Refusal.folder_in_use(other.id)
   }

@@ -123,8 +123,7 @@ claim never uses files except [
 fn main() -> u8 {
   dispatch() catch failure {
     match failure {
-      Refusal(e) =>
-        report(if e.is_worth_waiting_out() { try_again_later } else { own_failure }, "refused: {e}")
+      Refusal(e) => report(if e.may_pass() { try_again_later } else { own_failure }, "refused: {e}")
       NotStarted(e) => report(e.exit_code, e.message)
       io.Error(e) => report(own_failure, e.unquoted())
       Busy(e) => report(try_again_later, "gave up: {e}")
@@ -164,6 +163,7 @@ fn run_job(records: Store, options: Run, program: Str, arguments: [Text]) -> u8 
     volume: disks.volume_of(folder),
     peak: options.size.bytes,
     enclosing: wrapper.enclosing_jobs(),
+    waits_forever: options.wait is none,
   }
 
   ticket = promises.keep_trying(

@@ -527,6 +527,11 @@ test "a busy record is waited out by a started job, by a run with no limit, and 
   })
 }
 
+// What a test writes itself doesn't change the simulated disk's free space.
+fn set_free_kib(size: Size) {
+  main_host().edit_disk((edit disk) => disk.free_bytes = size * kib)
+}
+
 test "a nested job waits exactly if the end of the jobs that it isn't inside could make room" {
   (outer, room) = each(("", 700), ("2", 600))
   settings: List<Text> = [
@@ -539,8 +544,10 @@ test "a nested job waits exactly if the end of the jobs that it isn't inside cou
     other = start_job("-o /c -s 500K broken")
     _ = start_job("-o /d -s 100K {if outer == "" { "broken" } else { "export" }}")
     _ = start_job("-o /a -s 200K export")
-    write_kib("/c/part", each(0, 400, 560))
-    write_kib("/a/part", each(0, 100))
+    (by_other, by_outer) = (each(0, 400, 560), each(0, 100))
+    write_kib("/c/part", by_other)
+    write_kib("/a/part", by_outer)
+    set_free_kib(1000 - by_other - by_outer)
     size = each(room - 20, room + 20)
     inner = start_job("-o /b -s {size}K quick")
     if size > room {
@@ -550,6 +557,7 @@ test "a nested job waits exactly if the end of the jobs that it isn't inside cou
     } else {
       expect inner.exit_code() is none
       remove_file("/c/part")
+      set_free_kib(1000 - by_outer)
       expect other.wait_for_exit(20s) == 3 and inner.wait_for_exit(5s) == 0
     }
   })

@@ -193,7 +193,11 @@ pub fn survey_jobs(
   // The jobs don't stop meanwhile. Bytes that were counted as written were still free at first if
   // the file grew, and are free again now if it was removed, so only the lower figure is safe.
   last = disks.space(volume)
-  Survey { space: Space { ..last, free: min(first.free, last.free) }, written }
+  Survey {
+    space: Space { ..last, free: min(first.free, last.free) },
+    written,
+    doubt: (first.free - last.free).abs(),
+  }
 }
 
 // A dead job may date from before a restart, which can renumber the disks. Returns none if its disk

@@ -24,7 +24,7 @@ pub fn keep_trying<T: Owned, E>(
   attempt: fn(Duration) -> T fails E | Refusal,
 ) -> T {
   began = Clock.monotonic()
-  var has_said_why = false
+  var has_said_why = false, seemed_hopeless = false
   loop {
     tried = Clock.monotonic()
 
@@ -34,7 +34,14 @@ pub fn keep_trying<T: Owned, E>(
     ) catch Refusal(refusal) {
       now = Clock.monotonic()
       time_left = patience - (now - began)
-      if time_left <= 0s or not refusal.is_worth_waiting_out() { fail refusal }
+      if time_left <= 0s or not refusal.may_pass() { fail refusal }
+
+      // A removed file's name goes before its blocks are free, so one survey can't settle this.
+      is_hopeless = refusal is :no_room_beside_own_job
+      if is_hopeless and (seemed_hopeless or tasks.sleep(min_pause) is not :woke) { fail refusal }
+      seemed_hopeless = is_hopeless
+      if is_hopeless { continue }
+
       if not has_said_why { say("waiting: {refusal}") }
       has_said_why = true
       if tasks.sleep(min(pause_after(now - tried), time_left)) is not :woke { fail refusal }
