@@ -89,7 +89,8 @@ assert exit_code(pid) == 42
 # It can whichever of its standard streams are redirected.
 PROMPT = "echo ready > /dev/tty; read x < /dev/tty; exit $x"
 for streams in itertools.product(["", "< /dev/null"], ["", "> log", "> >(cat)"], ["", "2> err"]):
-    pid, terminal = start(PROMPT, "exec " + " ".join(streams))
+    # Descriptor 9 keeps the terminal open, as a login shell would.
+    pid, terminal = start(PROMPT, "exec 9<&0 " + " ".join(streams))
     os.write(terminal, b"42\n")
     assert try_another_job("10s") == 0, f"a prompt never got its answer: {streams}"
     assert exit_code(pid) == 42
