@@ -1,6 +1,7 @@
 # Notes
 
 ## Open questions
+- **When was a linked-in file made, on a disk that keeps no creation times?** Taken as at its last write, as for one that's moved in. Otherwise a job's own linked files would stay promised there.
 - **Does a `run` that gives up leave its output folder?** Taken as yes: a missing one is made first, as for any refused job.
 - **Is a nested job that's larger than the whole disk refused with 75?** Taken as no: it still gets 125, since trying later can't help.
 

@@ -29,14 +29,16 @@ type Steps = List<Step> where it.size <= 24
 type Running { ticket: Ticket, last: LastLook }
 
 // For each file and place, `blocks` is what that place's writer has put in it under its name there.
-// `fresh` files were made since the last look. `owners` has the one running job, if there was just
-// one, that had a file at its first look.
+// This disk keeps no creation times, so `fresh` files are all that were written since the last
+// look, which found the names in `seen`. `owners` has the running job that a fresh file first
+// turned up in, if no other had it.
 type World {
   records: Store,
   jobs: Map<Place, Running>,
   blocks: Map<(Place, Place), Int> = Map(),
   names: Set<(Place, Place)> = Set(),
   fresh: Set<Place> = Set(),
+  seen: Set<(Place, Place)> = Set(),
   owners: Map<Place, Place> = Map(),
 }
 
@@ -67,7 +69,7 @@ fn World.take_step(edit self, step: Step) {
       has_name = @names.has((file, file))
       if not has_name and @names.any(((other, _)) => other == file) { return }
       if file is not :backup and not @jobs.has(file) { return }
-      if not has_name { @fresh.add(file) }
+      @fresh.add(file)
       @add_block(file, file)
       @names.add((file, file))
     }
@@ -123,10 +125,14 @@ fn World.blocks_given(self, place: Place) -> Int {
 fn World.look(edit self) {
   _ = tasks.sleep(50ms)  // A look can't tell where a file was made in the last clock tick.
   for file in @fresh.keys() {
-    if @places_of(file).filter(place => @jobs.has(place)) is [only] { @owners[file] = only }
+    if @places_of(file).filter(place => @jobs.has(place)) is [only]
+        and not @seen.has((file, only)) {
+      @owners[file] = only
+    }
   }
 
   @fresh = Set()
+  @seen = @names
   for _, edit job in @jobs { _ = follow(@records, job.ticket.job, edit job.last) }
 }
 
@@ -228,6 +234,7 @@ test "a new file that only one running job has at its first look counts for that
   opening: List<Step> = [:write(maker), :touch_folder(maker), :link(maker, other)]
   for step in opening + steps + [Step.look] {
     world.take_step(step)
+    if step is not :look { continue }  // A new link may hide a file until then.
     figures = world.measured_and_true()
     for at, place in world.jobs.keys() {
       owned = Place.all.filter(file => world.owners.get(file) == place)
@@ -244,4 +251,19 @@ test "a file that a look found empty counts once it's written, whenever it was l
   steps.insert(each(1..=3), :link(:p, :backup))
   for step in steps { world.take_step(step) }
   expect world.measured_and_true() == [(1, 1), (0, 0)]
+}
+
+test "with no creation time, a linked file is dated by its last write, as a moved one is" {
+  var world = World.new()
+  for step in [Step.write(:backup), :look, :link(:backup, :p), :write(:backup), :look] {
+    world.take_step(step)
+  }
+
+  var has_creation_times = false
+  _ = disks.scan("/p", Moment.epoch(), none, file => if file.created is not none {
+    has_creation_times = true
+  })
+
+  expect not has_creation_times
+  expect world.measured_and_true() == [(2, 0), (0, 0)]
 }
