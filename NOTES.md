@@ -1,9 +1,8 @@
 # Notes
 
 ## Open questions
-- **When was a linked-in file made, on a disk that keeps no creation times?** Taken as at its last write, as for one that's moved in. Otherwise a job's own linked files would stay promised there.
-- **Does a `run` that gives up leave its output folder?** Taken as yes: a missing one is made first, as for any refused job.
-- **Is a nested job that's larger than the whole disk refused with 75?** Taken as no: it still gets 125, since trying later can't help.
+- **Is the second table printed when jobs only wait?** Taken as no: it's still left out when it would have no rows.
+- **What if the record's disk is full when a waiting job's turn comes?** Taken as before: a `run` whose start can't be saved exits with 125. So does a `cancel` that can't be saved.
 
 ## Rules that must always hold
 1. My job starts, or is given more, only if every unspent promise on its disk and the safety margin still fit.
@@ -13,12 +12,18 @@
 5. A job keeps its promise while any of its processes runs, even if its wrapper is killed, and loses it when it dies, however it dies.
 6. My files are never changed or removed, even if my job dies.
 7. A request that gives up starts nothing and changes no promise.
+8. A later run never takes the room or the folder that my waiting job needs, unless my job is stuck or suspended by Ctrl-Z, or that run is inside a running job.
+9. The line never stalls an idle disk: if nothing runs there, no waiting job is frozen other than by Ctrl-Z, and one that isn't suspended fits, a job starts.
+10. Once `cancel` has succeeded, that job's command never starts.
 
 ## Other rules
 - A file with names in several places is the job's whose folder had it first. If that can't be told and several running jobs have it, rule 1 wins over rule 3: it stays promised, even after one ends. But while they all run, have all its names and remove none, it counts for one of them, which may be the wrong one.
 - A new file that's moved into a job's folder is that job's, so one job can spend another's promise that way.
 - A job that exits with an error is dead. One whose command succeeds isn't, even if what that left running is then killed.
-- Waiting jobs aren't queued or listed. Whichever fits first starts, so small ones can keep a large one waiting.
+- A `run` makes its output folder first, and leaves it even if it's refused, gives up or is canceled.
+- The second table lists each disk's jobs by number, whichever started first.
+- A run that the line stops names the first job ahead whose folder overlaps its own, or else the largest that holds it back.
+- A nested job that's larger than the whole disk gets 125, since trying later can't help.
 - A nested job never uses an outer job's promise. It's refused for lack of room once two surveys, a quarter of a second apart, agree. They go by what the other jobs are measured to have written.
 - A command says that the record is busy after waiting 10 seconds for a turn.
 - A job is on a terminal if it has a controlling terminal, or one of its standard streams is a terminal.
@@ -36,7 +41,8 @@
 - When a job removes files that it wrote, that space is promised to it again.
 - An older file that's written over or moved in counts by its growth from the smallest size that the wrapper saw. The wrapper looks four times a second, and less often in a large folder.
 - A file is seen to come from elsewhere if it was made before a look that didn't find it. A wrapper that finds a new linked file scans the other running jobs' folders for it, so a large one there slows its looks. One that came from elsewhere only counts by what's added once the wrapper has seen its other names gone.
+- On a disk that keeps no creation times, a file that's linked or moved in is taken as made at its last write.
 - A new file counts by the blocks that the file system reports, even if it's a clone that shares them.
 - A dead job is listed until its files are gone or it's forgotten. A file that's written after its death was noticed isn't its own, and nor is one that its wrapper saw come from elsewhere, while that has another name.
-- A damaged record stops every command, and is never overwritten. So does a ledger.json that's removed while jobs run, until they've ended.
-- Removing the record's whole folder drops every promise in it, and the jobs run on.
+- A damaged record stops every command, and is never overwritten. So does a ledger.json that's removed while jobs run or wait, until they've ended.
+- Removing the record's whole folder drops every promise in it, and the jobs run on. Those that were waiting exit with 125.
