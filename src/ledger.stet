@@ -1,6 +1,7 @@
 // The shared record of promises, and the rules for making one. Nothing here touches the system.
 import json { Json }
 import ./folders
+import ./line { Waiter }
 import ./sizes
 
 pub type JobId = Int where it >= 1
@@ -20,6 +21,10 @@ pub data Job {
   state: State,
 }
 
+// How a run finds itself in the line. If the record's whole folder was removed, a new one may have
+// given its id to another job.
+pub data Place { id: JobId, joined: Moment }
+
 pub data Request {
   name: Text,
   folder: Text,
@@ -27,6 +32,7 @@ pub data Request {
   peak: Size,
   enclosing: List<JobId> = [],  // the jobs that it's made from inside, which can't end before it
   waits_forever: Bool = false,
+  place: Place? = none,
 }
 
 // A disk's bytes. `free` is what an ordinary user may take. These aren't Sizes, because some
@@ -44,6 +50,8 @@ pub fn Survey.written_by(self, id: JobId) -> Size { @written.get(id) else 0 }
 pub type Refusal =
   | no_room(available: Int)
   | folder_in_use(by: JobId)
+  | held_back(by: JobId)
+  | canceled
   | inside_own_job
   | no_room_beside_own_job
   | larger_than_disk
@@ -57,6 +65,8 @@ pub Refusal is Shown {
       :no_room(available) if available < 0 => "the disk is {sizes.show(-available)} short already"
       :no_room(available) => "only {sizes.show(available)} is available"
       :folder_in_use(other) => "its folder overlaps that of job {other}"
+      :held_back(other) => "job {other} is ahead of it in line"
+      :canceled => "this job was canceled"
       :inside_own_job =>
         "its folder overlaps that of a job that's running it, so ask for more instead"
       :no_room_beside_own_job => "it doesn't fit beside the job that's running it"
@@ -69,8 +79,10 @@ pub Refusal is Shown {
 }
 
 pub fn Refusal.may_pass(self) -> Bool {
-  self is :no_room(_) | :no_room_beside_own_job | :folder_in_use(_)
+  self is :no_room(_) | :no_room_beside_own_job | :folder_in_use(_) | :held_back(_)
 }
+
+pub fn Job.runs_on(self, pool: Str) -> Bool { @state is :running and @volume.pool == pool }
 
 // The part of the job's promise that its files don't occupy yet.
 pub fn Job.unspent(self, written: Size) -> Size {
@@ -111,9 +123,23 @@ const default_margin = 1 << 30
 pub type Ledger {
   pub margin: Size,  // the bytes to keep free on each disk
   pub readonly jobs: List<Job>,
+  pub readonly line: List<Waiter> = [],  // for all the disks, in the order that they joined
   next_id: JobId,
 }
   claim every job in @jobs { job.id < @next_id }
+  claim every waiter in @line { waiter.id < @next_id }
+
+  // The line is in order of id.
+  // allow(slow-guard): each job in it is a live process, whose lock takes longer to test
+  claim every later in 0..@line.size {
+    every earlier in 0..later { @line[earlier].id < @line[later].id }
+  }
+
+  // A waiting job isn't also running or dead.
+  // allow(slow-guard): a record holds few jobs
+  claim every waiter in @line {
+    every job in @jobs { job.id != waiter.id }
+  }
 
   // No two jobs have one id, and so one lock.
   // allow(slow-guard): a record holds few jobs, and each change compares them all anyway
@@ -129,7 +155,11 @@ pub type Ledger {
     }
   }
 
-pub Ledger is Json { is_saved = true }
+// An empty line is left out, so that a wrapper from before there was one can still read the record.
+pub Ledger is Json {
+  is_saved = true
+  omits_defaults = true
+}
 
 pub fn Ledger.new() -> Ledger { Ledger { margin: default_margin, jobs: [], next_id: 1 } }
 
@@ -137,6 +167,14 @@ pub fn Ledger.new() -> Ledger { Ledger { margin: default_margin, jobs: [], next_
 pub fn Ledger.is_out_of_ids(self) -> Bool { @next_id == Int.max_value() }
 
 pub fn Ledger.job(self, id: JobId) -> read Job? { @jobs.first_where(job => job.id == id) }
+
+pub fn Ledger.runs_any_of(self, ids: [JobId]) -> Bool {
+  @jobs.any(job => job.state is :running and ids.has(job.id))
+}
+
+pub fn Ledger.has_in_line(self, place: Place) -> Bool {
+  @line.any(waiter => waiter.id == place.id and waiter.joined == place.joined)
+}
 
 pub fn Ledger.promised(self, pool: Str, survey: Survey) -> Int {
   @jobs.sum(job => job.promised_on(pool, survey))
@@ -169,21 +207,27 @@ fn Ledger.lack_of_room(self, pool: Str, survey: Survey, extra: Size) -> Refusal?
   if extra + @margin > survey.space.total { :larger_than_disk } else { :no_room(available) }
 }
 
+// Whether `size` would fit if every job but the `enclosing` ones ended and removed what it had
+// written.
+pub fn Ledger.could_fit(self, pool: Str, survey: Survey, size: Size, enclosing: [JobId]) -> Bool {
+  regained = @jobs.sum(job => {
+    if not job.runs_on(pool) { return 0 }
+    written = survey.written_by(job.id)
+    if enclosing.has(job.id) { -job.unspent(written) } else { written }
+  })
+
+  // If nothing is running, no files were measured, and so none were missed.
+  missed = if @is_idle(pool) { 0 } else { survey.doubt }
+  size + @margin - regained - missed <= survey.space.free
+}
+
+pub fn Ledger.is_idle(self, pool: Str) -> Bool { not @jobs.any(job => job.runs_on(pool)) }
+
 // Whether the request is from inside a job that's running on its disk, and wouldn't fit even if all
 // the other jobs there ended and removed what they had written.
 fn Ledger.is_crowded_out_by_own_jobs(self, request: Request, survey: Survey) -> Bool {
-  var needed = request.peak + @margin - survey.doubt, is_nested = false
-  for job in @jobs {
-    if job.state is not :running or job.volume.pool != request.volume.pool { continue }
-    if request.enclosing.has(job.id) {
-      is_nested = true
-      needed += job.unspent(survey.written_by(job.id))
-    } else {
-      needed -= survey.written_by(job.id)
-    }
-  }
-
-  is_nested and needed > survey.space.free
+  @jobs.any(job => job.runs_on(request.volume.pool) and request.enclosing.has(job.id))
+    and not @could_fit(request.volume.pool, survey, request.peak, request.enclosing)
 }
 
 // `survey` has to be of the request's disk.
@@ -219,6 +263,7 @@ pub fn Ledger.admit(edit self, request: Request, survey: Survey, now: Moment) ->
   claim @margin == old @margin
   claim if fails { self == old self }
 
+  if request.place is some(place) and not @has_in_line(place) { fail Refusal.canceled }
   if @jobs.any(job => request.enclosing.has(job.id) and job.shares_files_with(request)) {
     fail Refusal.inside_own_job
   }
@@ -237,12 +282,26 @@ pub fn Ledger.admit(edit self, request: Request, survey: Survey, now: Moment) ->
     fail Refusal.folder_in_use(other.id)
   }
 
-  Request { name, folder, volume, peak, .. } = request
-  admitted = Job { id: @next_id, name, folder, volume, peak, started: now, state: :running }
-  @next_id += 1
+  if line.job_in_the_way(self, request, survey) is some(id) { fail Refusal.held_back(id) }
+
+  Request { name, folder, volume, peak, place, .. } = request
+  id = place?.id else @next_id
+  if place is none { @next_id += 1 } else { @leave_line(id) }
+  admitted = Job { id, name, folder, volume, peak, started: now, state: :running }
   @jobs.push(admitted)
   admitted
 }
+
+// Gives the request its number, and the last place in its disk's line.
+pub fn Ledger.join(edit self, request: Request, now: Moment) -> Place {
+  Request { name, folder, volume, peak, enclosing, .. } = request
+  id = @next_id
+  @next_id += 1
+  @line.push(Waiter { id, name, folder, volume, peak, enclosing, joined: now })
+  Place { id, joined: now }
+}
+
+pub fn Ledger.leave_line(edit self, id: JobId) { @line.retain(waiter => waiter.id != id) }
 
 // Adds `extra` to the unspent part of a job's promise, even if the job has outgrown its peak.
 // `survey` has to be of the disk `pool`.

@@ -1,0 +1,48 @@
+// Decides whom a waiting job holds back. Nothing here touches the system.
+import ./folders
+import ./ledger { JobId, Ledger, Request, Survey, Volume }
+
+// A job in its disk's line. It's promised nothing.
+pub data Waiter {
+  id: JobId,
+  name: Text,
+  folder: Text,
+  volume: Volume,
+  peak: Size,
+  enclosing: List<JobId>,
+  joined: Moment,
+}
+
+// Whether it wouldn't fit even if every running job that it isn't inside ended and removed what it
+// had written.
+pub fn Waiter.is_stuck(self, book: Ledger, survey: Survey) -> Bool {
+  not book.could_fit(@volume.pool, survey, @peak, @enclosing)
+}
+
+// Jobs are numbered as they join, and a request that hasn't joined comes last.
+fn Waiter.is_ahead_of(self, request: Request) -> Bool {
+  @volume.pool == request.volume.pool and not (request.place is some(own) and own.id <= @id)
+}
+
+fn Waiter.holds_back(self, request: Request, book: Ledger, survey: Survey) -> Bool {
+  @is_ahead_of(request) and not book.runs_any_of(request.enclosing) and not @is_stuck(book, survey)
+}
+
+// The bytes that the request has to leave for the jobs ahead of it.
+pub fn set_aside(book: Ledger, request: Request, survey: Survey) -> i128 {
+  book.line.sum(
+    waiter => i128(if waiter.holds_back(request, book, survey) { waiter.peak } else { 0 })
+  )
+}
+
+// Returns a job that the request has to wait for, though it fits beside those that are running.
+pub fn job_in_the_way(book: Ledger, request: Request, survey: Survey) -> JobId? {
+  ahead = book.line.filter(waiter => waiter.holds_back(request, book, survey))
+  if ahead.first_where(waiter => folders.overlap(waiter.folder, request.folder)) is some(waiter) {
+    return waiter.id
+  }
+
+  spare = book.available(request.volume.pool, survey) - request.peak
+  if set_aside(book, request, survey) <= spare { return none }
+  ahead.max_by(waiter => waiter.peak)?.id
+}
