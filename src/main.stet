@@ -11,6 +11,7 @@ import ./promises
 import ./sizes { Amount }
 import ./status
 import ./store { Busy, Damaged, Store }
+import ./waiting
 import ./wrapper
 import ./measuring
 
@@ -166,9 +167,10 @@ fn run_job(records: Store, options: Run, program: Str, arguments: [Text]) -> u8 
     waits_forever: options.wait is none,
   }
 
-  ticket = promises.keep_trying(
+  ticket = waiting.keep_trying(
+    records,
     options.wait else forever,
-    left => promises.admit(records.waiting_for(left), request),
+    (patient, edit wait) => promises.admit(patient, request, edit wait),
   )
   wrapper.run(records.waiting_for(forever), ticket, program, arguments)
 }
@@ -177,7 +179,11 @@ fn ask_for_more(records: Store, extra: Size, options: More) {
   id = options.job
     else wrapper.innermost_job()
     else fail settings.invalid("DISKPROMISE_JOB", "it doesn't name a job, so --job is needed")
-  promises.keep_trying(options.wait, left => promises.extend(records.waiting_for(left), id, extra))
+  waiting.keep_trying(
+    records,
+    options.wait,
+    (patient, edit _wait) => promises.extend(patient, id, extra),
+  )
 }
 
 fn report(exit_code: u8, message: Str) -> u8 {

@@ -562,3 +562,134 @@ test "a nested job waits exactly if the end of the jobs that it isn't inside cou
     }
   })
 }
+
+// The tests of the line have 1000K available, so they use 4K for each MiB of 250. A job's command
+// has the name of its folder, and runs until it's told to end.
+fn with_line(scene: fn()) {
+  with_small_disk(() => {
+    for name in ["a", "b", "c", "d"] { Exec.register(name, Script { steps: [:sleep(24h)] }) }
+    set_available_kib(1000)
+    scene()
+  })
+}
+
+// It adds the margin, and a little for the record.
+fn set_available_kib(size: Size) { set_free_kib(size + 103) }
+
+fn ask(name: Str, size: Size, options: Str = "") -> HostProcess {
+  start_job("-o /{name} -s {size}K {options} {name}")
+}
+
+fn try_size(folder: Str, size: Size) -> CommandResult {
+  run_command("run -o {folder} -s {size}K --wait 0s quick")
+}
+
+fn end_job(job: HostProcess) {
+  job.signal(:term)
+  wait(1s)
+}
+
+fn started() -> Text {
+  Exec.calls.map(words => words[0]).filter(name => name != "quick").join(" ")
+}
+
+// Job 1 runs, job 2 waits for room, and job 3 would fit but for job 2.
+fn three_jobs(options_of_second: Str = "") -> (HostProcess, HostProcess, HostProcess) {
+  (ask("a", 400), ask("b", 800, options_of_second), ask("c", 320))
+}
+
+test "a large job holds back the small ones that come later, on its own disk" {
+  with_line(() => {
+    (first, second, third) = three_jobs()
+    expect third.stderr() == "diskpromise: waiting: job 2 is ahead of it in line\n"
+    expect try_size("/d", 4) == CommandResult {
+      exit_code: 75,
+      stderr: "diskpromise: refused: job 2 is ahead of it in line\n",
+    }
+
+    expect try_size("/tmp/d", 4) == CommandResult {} and started() == "a"
+    end_job(first)
+    expect job_rows() == ["2 running 800.0 KiB 0 B 800.0 KiB b /b"]
+    end_job(second)
+    expect job_rows() == ["3 running 320.0 KiB 0 B 320.0 KiB c /c"]
+  })
+}
+
+test "a waiting job that gives up or is killed leaves the line, and isn't dead" {
+  with_line(() => {
+    (_, second, _) = three_jobs("--wait 5s")
+    write_kib("/b/stranger", 4)
+    expect started() == "a"
+    match each(none, some(SignalKind.kill), some(:term), some(:int)) {
+      some(signal) => second.signal(signal)
+      none => expect second.wait_for_exit(3s) == 75
+    }
+
+    wait(1s)
+    expect started() == "a c" and job_rows().map(row => row[..9]) == ["1 running", "3 running"]
+  })
+}
+
+test "a running job passes the line, with more or with a run of its own" {
+  with_line(() => {
+    _ = three_jobs()
+    for command in ["more 80K", "run -o /d -s 120K quick"] {
+      expect run_command("DISKPROMISE_JOB=1 {command}") == CommandResult {}
+    }
+
+    expect run_command("DISKPROMISE_JOB=1 run -o /d -s 560K quick").exit_code == 75
+    _ = start_job("-o /tmp/d -s 4K d")
+    expect started() == "a d" and job_rows("/tmp")[0].starts_with("5 ")
+  })
+}
+
+test "a waiting job's folder is kept for it, and what's written there meanwhile isn't its own" {
+  with_line(() => {
+    first = start_job("-o /a/x -s 200K export")
+    _ = ask("a", 400)
+    expect try_size("/b", 440).exit_code == 75 and try_size("/a/y", 4).exit_code == 75
+    _ = ask("b", 360, "--wait 0s")
+    write_kib("/a/x/part", 120)
+    expect first.wait_for_exit(1m) == 0
+    wait(1s)
+    expect job_rows()
+      == ["2 running 400.0 KiB 0 B 400.0 KiB a /a", "3 running 360.0 KiB 0 B 360.0 KiB b /b"]
+  })
+}
+
+test "a run whose place can't be saved waits as if last, and joins when it can" {
+  with_line(() => {
+    (_, second) = (ask("a", 400), ask("b", 800))
+    main_host().edit_disk((edit disk) => disk.fullness = :full)
+    third = ask("c", 320)
+    expect third.exit_code() is none and third.stderr().count("can't join the line yet") == 1
+    main_host().edit_disk((edit disk) => disk.fullness = :not_full)
+    wait(1s)
+    expect try_size("/c", 0).stderr.contains("job 3") and started() == "a"
+    end_job(second)
+    expect job_rows()[1] == "3 running 320.0 KiB 0 B 320.0 KiB c /c"
+  })
+}
+
+test "no place in line outlasts a power cut" {
+  with_line(() => {
+    _ = three_jobs()
+    main_host().power_loss()
+    main_host().start()
+    expect try_size("/b", 800) == CommandResult {}
+  })
+}
+
+test "a job from a record that was removed doesn't take the place of the one that has its id" {
+  with_line(() => {
+    (_, stale) = (ask("a", 400), ask("b", 800))
+    stale.signal(:stop)
+    main_host().run_function(() => io.remove_tree("/tmp/record"))
+    expect run_command("margin 100K") == CommandResult {}
+    (first, _) = (ask("c", 400), ask("d", 800))
+    stale.signal(:cont)
+    expect stale.wait_for_exit(1s) == 125
+    end_job(first)
+    expect started() == "a c d"
+  })
+}

@@ -4,6 +4,7 @@ import system { FakeDisk, FakeEnv }
 import tasks
 import ./ledger { Request }
 import ./promises { Ticket }
+import ./waiting
 
 const block = 4096
 
@@ -53,7 +54,8 @@ fn World.new() -> World {
     io.make_folders(system.any_path(folder))
     if place is :backup { continue }
     request = Request { name: "export", folder, volume: disks.volume_of(folder), peak: 99 * block }
-    ticket = promises.admit(records, request)
+    var wait = waiting.Wait.new(0s)
+    ticket = promises.admit(records, request, edit wait)
     last = LastLook.none_since(ticket.job.started)
     jobs[place] = Running { ticket, last }
   }

@@ -12,10 +12,15 @@ fn request_for(folder: Str, blocks: Size) -> Request {
   Request { name: "export", folder, volume: disks.volume_of(folder), peak: blocks * block }
 }
 
+fn admit_now(records: Store, request: Request) -> Ticket {
+  var wait = Wait.new(0s)
+  admit(records, request, edit wait)
+}
+
 fn start(folder: Str, blocks: Size) -> Ticket {
   records = Store.open()
   records.change((edit book) => book.margin = 0)
-  admit(records, request_for(folder, blocks))
+  admit_now(records, request_for(folder, blocks))
 }
 
 fn write(path: Path, blocks: Size) { io.save(path, List.filled(blocks * block, u8(1))) }
@@ -81,7 +86,7 @@ test "a job's first file counts, though the files' clock is a tick behind" {
 
   // The admission's two saves are instant, as on tmpfs, or they'd outlast the tick by themselves.
   for _ in 0..4 { Disk.sync_yielding.answer_next(:done) }
-  _ticket = admit(records, request)
+  _ticket = admit_now(records, request)
   lagging = FileTime.of(Clock.now() - 10ms)
   write("/a/part", 4)
   file_details.set_times("/a/part", lagging, lagging)
@@ -158,7 +163,7 @@ fn is_granted(as_new_job: Bool, blocks: Size, changes: [(Int, Change)]) -> Bool 
   request = request_for("/c", blocks)
   var jobs = BusyJobs { changes }
   granted = with FileInfo = edit jobs {
-    if as_new_job { _ = admit(records, request) } else { extend(records, 2, request.peak) }
+    if as_new_job { _ = admit_now(records, request) } else { extend(records, 2, request.peak) }
     true
   } catch Refusal(_) {
     false

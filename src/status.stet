@@ -101,7 +101,7 @@ fn disk_table(book: Ledger, reports: [DiskReport], units: Units) -> Text {
 fn job_table(reports: [DiskReport], units: Units) -> Text {
   var rows: List<List<Text>> = [["JOB", "STATE", "PEAK", "WRITTEN", "PROMISED", "NAME", "FOLDER"]]
   for disk in reports {
-    for job in disk.jobs {
+    for job in disk.jobs.sorted_by(job => job.id) {
       written = disk.survey.written_by(job.id)
       rows.push([
         "{job.id}",

@@ -162,6 +162,13 @@ fn Store.load(self) -> Ledger {
     if job.state is :running and not @is_alive(job.id) { book.mark_dead(job.id, Clock.now()) }
   }
 
+  for waiter in copy book.line {
+    if not @is_folder_locked(byte_of(waiter.id), 1) {
+      book.leave_line(waiter.id)
+      @remove_files_about(waiter.id)  // It has some if it was stopped as it started.
+    }
+  }
+
   book
 }
 
@@ -188,7 +195,8 @@ pub fn Store.keep_alive(self, id: JobId) -> JobLock {
   JobLock { file, folder: @hold(id) }
 }
 
-// Takes the folder's part of a job's lock, which a keeper holds as well as the wrapper.
+// Takes the folder's part of a job's lock, which a keeper holds as well as the wrapper. A waiting
+// job holds only this part.
 pub fn Store.hold(self, id: JobId) -> io.Folder {
   claim if succeeds { Disk.lock(_, byte_of(id), 1, :shared) returned :done }
 

@@ -12,6 +12,7 @@ import ./processes { Processes }
 import ./promises { Ticket }
 import ./sizes
 import ./store { Store }
+import ./waiting
 
 // The job that this program was started from, if any.
 pub fn innermost_job() -> JobId? { job_named(try Env.get("DISKPROMISE_JOB")) }
@@ -57,7 +58,7 @@ pub fn run(records: Store, ticket: Ticket, program: Str, arguments: [Text]) -> u
 // Measures the job's files until it's canceled. Each warning is given once.
 fn watch(records: Store, job: Job) {
   var given = Set<Text>(), worked = 0s, last = LastLook.none_since(job.started)
-  while tasks.sleep(promises.pause_after(worked)) is :woke {
+  while tasks.sleep(waiting.pause_after(worked)) is :woke {
     began = Clock.monotonic()
     warning = check_growth(records, job, edit last) catch e { some("can't be measured: {e}") }
     worked = Clock.monotonic() - began

@@ -1,0 +1,80 @@
+// Repeats a request until it's granted or gives up, and keeps a run's place in line meanwhile.
+import io
+import tasks
+import ./ledger { Place, Refusal }
+import ./messages { say }
+import ./store { Store }
+import ./suspending
+
+const min_pause = 250ms
+const max_pause = 1m
+
+// How long to rest after measuring for `worked`, so that a huge folder isn't scanned nonstop.
+pub fn pause_after(worked: Duration) -> Duration { min(max(min_pause, worked * 10), max_pause) }
+
+// A job stays in the line for as long as `lock` is open.
+pub data HeldPlace { place: Place, lock: io.Folder }
+
+// What a request carries from one attempt to the next.
+pub type Wait {
+  began: MonotonicTime,
+  patience: Duration,
+  held: HeldPlace? = none,
+  last_refusal: Refusal? = none,
+  has_said_why: Bool = false,
+  has_reported_unsaved_place: Bool = false,
+}
+
+pub fn Wait.new(patience: Duration) -> Wait { Wait { began: Clock.monotonic(), patience } }
+
+fn Wait.time_left(self) -> Duration { @patience - (Clock.monotonic() - @began) }
+
+pub fn Wait.place(self) -> Place? { @held?.place }
+
+pub fn Wait.keep(edit self, take held: HeldPlace) { @held = held }
+
+pub fn Wait.leave_line(edit self) { @held = none }
+
+pub fn Wait.report_unsaved_place(edit self, error: io.Error) {
+  if not @has_reported_unsaved_place { say("can't join the line yet: {error.unquoted()}") }
+  @has_reported_unsaved_place = true
+}
+
+pub fn Wait.gives_up_on(self, refusal: Refusal) -> Bool {
+  // A removed file's name goes before its blocks are free, so one survey can't settle this.
+  is_hopeless = refusal is :no_room_beside_own_job and @last_refusal == refusal
+  is_hopeless or not refusal.may_pass() or @time_left() <= 0s
+}
+
+// Repeats `attempt` while it's refused for a reason that may pass, for up to `patience`. It's given
+// a store that waits no longer for its turn.
+pub fn keep_trying<T: Owned, E>(
+  records: Store,
+  patience: Duration,
+  attempt: fn(Store, edit Wait) -> T fails E | Refusal,
+) -> T {
+  var wait = Wait.new(patience)
+  loop {
+    tried = Clock.monotonic()
+
+    // An attempt keeps the record locked while it measures every job.
+    return suspending.put_off_during(
+      () => attempt(records.waiting_for(wait.time_left()), edit wait)
+    ) catch Refusal(refusal) {
+      pause = wait.pause_for(refusal, worked: Clock.monotonic() - tried) else fail refusal
+      if tasks.sleep(pause) is not :woke { fail refusal }
+      continue
+    }
+  }
+}
+
+// Returns none if it's time to give up. A job that's in the line only does so in an attempt.
+fn Wait.pause_for(edit self, refusal: Refusal, worked: Duration) -> Duration? {
+  if @held is none and @gives_up_on(refusal) { return none }
+  @last_refusal = refusal
+  if refusal is :no_room_beside_own_job { return min_pause }
+
+  if not @has_said_why { say("waiting: {refusal}") }
+  @has_said_why = true
+  min(pause_after(worked), max(@time_left(), 0s))
+}
