@@ -19,6 +19,17 @@ pub fn Waiter.is_stuck(self, book: Ledger, survey: Survey) -> Bool {
   not book.could_fit(@volume.pool, survey, @peak, @enclosing)
 }
 
+pub type Why = stuck | folder | room | turn
+
+pub fn Waiter.why(self, book: Ledger, survey: Survey) -> Why {
+  if @is_stuck(book, survey) { return :stuck }
+  if book.jobs.any(job => job.runs_on(@volume.pool) and folders.overlap(job.folder, @folder)) {
+    return :folder
+  }
+
+  if @peak > book.available(@volume.pool, survey) { :room } else { :turn }
+}
+
 // Jobs are numbered as they join, and a request that hasn't joined comes last.
 fn Waiter.is_ahead_of(self, request: Request) -> Bool {
   @volume.pool == request.volume.pool and not (request.place is some(own) and own.id <= @id)

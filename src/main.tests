@@ -48,12 +48,24 @@ fn write_kib(path: Str, size: Size) {
   wait(1s)
 }
 
-// The rows of the table of jobs, with one space between cells.
-fn job_rows(folder: Str = "") -> List<Text> {
+// The rows of the table that has this column, with one space between cells.
+fn status_rows(column: Str, folder: Str) -> List<Text> {
   shown = run_command("status {folder}")
   expect shown.exit_code == 0 and shown.stderr == ""
-  rows = shown.stdout.cut_text("FOLDER\n").1 else ""
-  rows.lines().map(row => row.words().list().join(" "))
+  rest = shown.stdout.cut_text(column).1 else return []
+  rest.cut_text("\n\n").0.lines()[1..].map(row => row.words().list().join(" "))
+}
+
+fn job_rows(folder: Str = "") -> List<Text> { status_rows("STATE", folder) }
+
+// Each waiting job's number, and why it waits.
+fn line_shown(folder: Str = "") -> Text {
+  status_rows("WAITED", folder)
+    .map(row => {
+      cells = row.words().list()
+      "{cells[0]} {cells[4]}"
+    })
+    .join(", ")
 }
 
 test "of three exports that start together, the one that doesn't fit waits" {
@@ -601,6 +613,7 @@ fn three_jobs(options_of_second: Str = "") -> (HostProcess, HostProcess, HostPro
 test "a large job holds back the small ones that come later, on its own disk" {
   with_line(() => {
     (first, second, third) = three_jobs()
+    expect job_rows().size == 1 and line_shown() == "2 room, 3 turn" and line_shown("/tmp") == ""
     expect third.stderr() == "diskpromise: waiting: job 2 is ahead of it in line\n"
     expect try_size("/d", 4) == CommandResult {
       exit_code: 75,
@@ -609,9 +622,10 @@ test "a large job holds back the small ones that come later, on its own disk" {
 
     expect try_size("/tmp/d", 4) == CommandResult {} and started() == "a"
     end_job(first)
-    expect job_rows() == ["2 running 800.0 KiB 0 B 800.0 KiB b /b"]
+    expect job_rows() == ["2 running 800.0 KiB 0 B 800.0 KiB b /b"] and line_shown() == "3 room"
     end_job(second)
     expect job_rows() == ["3 running 320.0 KiB 0 B 320.0 KiB c /c"]
+    expect not run_command("status").stdout.contains("WAITED")
   })
 }
 
@@ -647,6 +661,7 @@ test "a waiting job's folder is kept for it, and what's written there meanwhile 
   with_line(() => {
     first = start_job("-o /a/x -s 200K export")
     _ = ask("a", 400)
+    expect line_shown() == "2 folder"
     expect try_size("/b", 440).exit_code == 75 and try_size("/a/y", 4).exit_code == 75
     _ = ask("b", 360, "--wait 0s")
     write_kib("/a/x/part", 120)
@@ -666,6 +681,7 @@ test "a run whose place can't be saved waits as if last, and joins when it can" 
     main_host().edit_disk((edit disk) => disk.fullness = :not_full)
     wait(1s)
     expect try_size("/c", 0).stderr.contains("job 3") and started() == "a"
+    expect line_shown() == "2 room, 3 turn"
     end_job(second)
     expect job_rows()[1] == "3 running 320.0 KiB 0 B 320.0 KiB c /c"
   })
@@ -691,5 +707,35 @@ test "a job from a record that was removed doesn't take the place of the one tha
     expect stale.wait_for_exit(1s) == 125
     end_job(first)
     expect started() == "a c d"
+  })
+}
+
+test "a job is stuck while a finished job's files are in its way, and is shown from any disk" {
+  with_line(() => {
+    first = start_job("-o /tmp/a -s 600K export")
+    write_kib("/tmp/a/part", 480)
+    set_available_kib(520)
+    _ = start_job("-o /tmp/b -s 800K b")
+    expect line_shown() == "2 room" and try_size("/tmp/c", 40).exit_code == 75
+    expect first.wait_for_exit(1m) == 0
+    expect line_shown() == "2 stuck" and not run_command("status").stdout.contains("STATE")
+    third = start_job("-o /tmp/c -s 400K {each("", "--wait 0s")} c")
+    expect job_rows() == ["3 running 400.0 KiB 0 B 400.0 KiB c /tmp/c"]
+    remove_file("/tmp/a/part")
+    set_available_kib(1000)
+    expect line_shown() == "2 room" and try_size("/tmp/d", 40).exit_code == 75
+    end_job(third)
+    expect started() == "export c b"
+  })
+}
+
+test "a nested run that has to wait joins the line, and then starts ahead of it" {
+  with_line(() => {
+    (_, other, _) = (ask("a", 400), ask("c", 400), ask("b", 800))
+    _ = start_command("DISKPROMISE_JOB=1 run -o /d -s 400K d")
+    wait(1s)
+    expect line_shown() == "3 room, 4 room"
+    end_job(other)
+    expect started() == "a c d" and line_shown() == "3 room"
   })
 }

@@ -207,12 +207,13 @@ pub fn current_volume(job: Job) -> Volume? {
   disks.volume_of(job.volume.mount_point) catch io.Error { reason: :missing, .. } { return none }
 }
 
-// Returns one volume for each pool that has jobs.
+// Returns one volume for each pool that has jobs, even if they only wait.
 pub fn volumes_in_use(book: Ledger) -> List<Volume> {
   var by_pool = Map<Text, Volume>()
   for job in book.jobs {
     if current_volume(job) is some(volume) { by_pool[volume.pool] = volume }
   }
 
+  for waiter in book.line { _ = by_pool.get_or_insert(waiter.volume.pool, waiter.volume) }
   by_pool.values()
 }

@@ -1,4 +1,4 @@
-// Shows where each disk's space has gone, and then the jobs.
+// Shows where each disk's space has gone, then the jobs, and then the line.
 import io
 import unicode { Align }
 import ./disks
@@ -70,7 +70,7 @@ pub fn show(records: Store, folder: Path?, units: Units) {
     }
   }
 
-  io.with_stdout(add => add(render(book, reports, units)))
+  io.with_stdout(add => add(render(book, reports, units, Clock.now())))
 }
 
 fn volumes_to_show(book: Ledger, folder: Path?) -> List<Volume> {
@@ -78,13 +78,11 @@ fn volumes_to_show(book: Ledger, folder: Path?) -> List<Volume> {
   if in_use.is_empty() { [disks.volume_of(disks.real_path(folder else "."))] } else { in_use }
 }
 
-fn render(book: Ledger, reports: [DiskReport], units: Units) -> Text {
-  summary = disk_table(book, reports, units)
-  if reports.all(disk => disk.jobs.is_empty()) {
-    summary
-  } else {
-    "{summary}\n{job_table(reports, units)}"
-  }
+fn render(book: Ledger, reports: [DiskReport], units: Units, now: Moment) -> Text {
+  var tables: List<Text> = [disk_table(book, reports, units)]
+  if reports.any(disk => not disk.jobs.is_empty()) { tables.push(job_table(reports, units)) }
+  if line_table(book, reports, units, now) is some(waiting) { tables.push(waiting) }
+  tables.join("\n")
 }
 
 fn disk_table(book: Ledger, reports: [DiskReport], units: Units) -> Text {
@@ -117,3 +115,31 @@ fn job_table(reports: [DiskReport], units: Units) -> Text {
 
   unicode.format_table(rows, [:left, :left, :right, :right, :right])
 }
+
+// Returns none if no job waits on these disks.
+fn line_table(book: Ledger, reports: [DiskReport], units: Units, now: Moment) -> Text? {
+  var rows: List<List<Text>> = [["JOB", "SIZE", "WAITED", "WHY", "NAME", "FOLDER"]]
+  for disk in reports {
+    for waiter in book.line {
+      if waiter.volume.pool != disk.volume.pool { continue }
+      rows.push([
+        "{waiter.id}",
+        units.show(waiter.peak),
+        show_wait(max(now - waiter.joined, 0s)),  // The clock may have been set back.
+        waiter.why(book, disk.survey).name,
+        waiter.name,
+        waiter.folder,
+      ])
+    }
+  }
+
+  if rows.size == 1 { none } else { unicode.format_table(rows, [:left, :right, :right]) }
+}
+
+fn show_wait(waited: Duration) -> Text {
+  seconds = waited.seconds()
+  "{seconds / 3600}:{(seconds / 60 % 60).zero_pad(2)}:{(seconds % 60).zero_pad(2)}"
+}
+
+expect show_wait(59.9s) == "0:00:59"
+expect show_wait(100h + 59m + 3s) == "100:59:03"
