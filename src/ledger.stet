@@ -58,6 +58,7 @@ pub type Refusal =
   | too_large
   | not_running
   | not_dead
+  | not_waiting
 
 pub Refusal is Shown {
   fn text(self) -> Text {
@@ -74,6 +75,7 @@ pub Refusal is Shown {
       :too_large => "a promise can't be over 64 PiB"
       :not_running => "that job isn't running"
       :not_dead => "there's no such dead job"
+      :not_waiting => "there's no such waiting job"
     }
   }
 }
@@ -302,6 +304,12 @@ pub fn Ledger.join(edit self, request: Request, now: Moment) -> Place {
 }
 
 pub fn Ledger.leave_line(edit self, id: JobId) { @line.retain(waiter => waiter.id != id) }
+
+// Without its place, the job is never admitted.
+pub fn Ledger.cancel(edit self, id: JobId) {
+  if not @line.any(waiter => waiter.id == id) { fail Refusal.not_waiting }
+  @leave_line(id)
+}
 
 // Adds `extra` to the unspent part of a job's promise, even if the job has outgrown its peak.
 // `survey` has to be of the disk `pool`.

@@ -23,6 +23,8 @@ type Command =
   | more(size: Amount, More)
   // show where the space has gone, on the folder's disk or on each one that has jobs
   | status(folder: cli.File?, Status)
+  // take a waiting job out of the line, so that its command never starts
+  | cancel(job: JobId)
   // take a dead job off the status table, and leave its files where they are
   | forget(job: JobId)
   | margin(size: Amount?)  // show or set the space to keep free on each disk
@@ -147,6 +149,7 @@ fn perform(records: Store, command: Command) -> u8 {
     :more(size, options) => ask_for_more(records, size.bytes, options)
     :status(folder, options) =>
       status.show(records, folder?.path(), if options.bytes { :bytes } else { :rounded })
+    :cancel(id) => records.change((edit book) => book.cancel(id))
     :forget(id) => records.change((edit book) => book.forget(id))
     :margin(some(size)) => records.change((edit book) => book.margin = size.bytes)
     :margin(none) => Console.print(sizes.show(records.read().margin))

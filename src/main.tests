@@ -516,6 +516,7 @@ test "each command that gives up on a busy record says so, and starts and change
       "run -o /b -s 1K --wait 0s quick",
       "more 1K --job 1",
       "status",
+      "cancel 1",
       "forget 1",
       "margin",
       "margin 1K",
@@ -738,4 +739,54 @@ test "a nested run that has to wait joins the line, and then starts ahead of it"
     end_job(other)
     expect started() == "a c d" and line_shown() == "3 room"
   })
+}
+
+test "only a waiting job can be canceled, and it can't be forgotten or given more" {
+  with_line(() => {
+    (_, second, _) = three_jobs()
+    saved = read_file("/tmp/record/ledger.json")
+    for command in ["cancel 1", "cancel 9", "forget 2", "more 1K --job 2"] {
+      expect run_command(command).exit_code == 125 and read_file("/tmp/record/ledger.json") == saved
+    }
+
+    expect run_command("cancel 2") == CommandResult {}
+    expect run_command("cancel 2").exit_code == 125
+    wait(1s)
+    expect second.exit_code() == 125
+    expect second.stderr().lines().last() == "diskpromise: refused: this job was canceled"
+    expect started() == "a c" and line_shown() == "" and job_rows().size == 2
+  })
+}
+
+test "a job that's canceled while it's frozen never starts" {
+  with_line(() => {
+    (first, second, third) = three_jobs()
+    second.signal(:stop)
+    expect run_command("cancel 2") == CommandResult {}
+    wait(1s)
+    for job in [first, third] { end_job(job) }
+    second.signal(:cont)
+    expect second.wait_for_exit(1s) == 125 and started() == "a c"
+  })
+}
+
+test "a job whose turn has come is either canceled or started, wherever one is paused" {
+  set_time_limit(120s)
+  with_line(() => {
+    job = ask("b", 1200)
+    set_available_kib(2000)
+    operation = each(1..=150)
+    (_, early) = sim.pause_at_file_operation(operation, 1m, () => wait(300ms), _ => start_cancel())
+    if operation == 150 { expect early is none }  // So no operation was left out.
+    cancel = early else start_cancel()
+    wait(2s)
+    outcome = (cancel.exit_code(), job.exit_code(), started())
+    expect outcome is (some(0), some(125), "") | (some(125), none, "b")
+  })
+}
+
+fn start_cancel() -> HostProcess {
+  cancel = start_command("cancel 1")
+  wait(100ms)
+  cancel
 }
