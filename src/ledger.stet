@@ -305,6 +305,12 @@ pub fn Ledger.join(edit self, request: Request, now: Moment) -> Place {
 
 pub fn Ledger.leave_line(edit self, id: JobId) { @line.retain(waiter => waiter.id != id) }
 
+pub fn Ledger.set_suspended(edit self, id: JobId, is_suspended: Bool) {
+  for edit waiter in @line {
+    if waiter.id == id { waiter.is_suspended = is_suspended }
+  }
+}
+
 // Without its place, the job is never admitted.
 pub fn Ledger.cancel(edit self, id: JobId) {
   if not @line.any(waiter => waiter.id == id) { fail Refusal.not_waiting }

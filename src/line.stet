@@ -1,4 +1,5 @@
 // Decides whom a waiting job holds back. Nothing here touches the system.
+import json { Json }
 import ./folders
 import ./ledger { JobId, Ledger, Request, Survey, Volume }
 
@@ -11,7 +12,10 @@ pub data Waiter {
   peak: Size,
   enclosing: List<JobId>,
   joined: Moment,
+  is_suspended: Bool = false,  // by Ctrl-Z, as its lock showed when the record was read
 }
+
+pub Waiter is Json { skip is_suspended }
 
 // Whether it wouldn't fit even if every running job that it isn't inside ended and removed what it
 // had written.
@@ -19,9 +23,10 @@ pub fn Waiter.is_stuck(self, book: Ledger, survey: Survey) -> Bool {
   not book.could_fit(@volume.pool, survey, @peak, @enclosing)
 }
 
-pub type Why = stuck | folder | room | turn
+pub type Why = suspended | stuck | folder | room | turn
 
 pub fn Waiter.why(self, book: Ledger, survey: Survey) -> Why {
+  if @is_suspended { return :suspended }
   if @is_stuck(book, survey) { return :stuck }
   if book.jobs.any(job => job.runs_on(@volume.pool) and folders.overlap(job.folder, @folder)) {
     return :folder
@@ -36,7 +41,10 @@ fn Waiter.is_ahead_of(self, request: Request) -> Bool {
 }
 
 fn Waiter.holds_back(self, request: Request, book: Ledger, survey: Survey) -> Bool {
-  @is_ahead_of(request) and not book.runs_any_of(request.enclosing) and not @is_stuck(book, survey)
+  @is_ahead_of(request)
+    and not book.runs_any_of(request.enclosing)
+    and not @is_suspended
+    and not @is_stuck(book, survey)
 }
 
 // The bytes that the request has to leave for the jobs ahead of it.

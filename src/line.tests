@@ -58,6 +58,27 @@ test "a stuck job keeps its place, and holds nobody back meanwhile" {
   expect book.admit(ask("/d", 10), seen(51), now).id == 4
 }
 
+test "a suspended job keeps its place, and holds nobody back until it's resumed" {
+  var book = running(ask("/a", 100))
+  _ = join(edit book, ask("/b", 200))
+  book.set_suspended(2, true)
+  expect book.admit(ask("/b", 80), seen(), now).id == 3
+  fourth = join(edit book, ask("/d", 200))
+  book.set_suspended(2, false)
+  for id in [1, 3] { book.remove(id) }
+  expect book.admit(fourth, seen(), now) fails :held_back(2)
+}
+
+test "the reason for a wait is the first that applies" {
+  var book = running(ask("/a", 100))
+  for (folder, peak) in [("/a", 251), ("/a", 251), ("/a", 250), ("/b", 151), ("/b", 150)] {
+    _ = join(edit book, ask(folder, peak))
+  }
+
+  book.set_suspended(2, true)
+  expect book.line.map(waiter => waiter.why(book, seen())) == Why.all
+}
+
 test "a job isn't stuck for the room that a survey may have missed" {
   var book = running(ask("/a", 100))
   _ = join(edit book, ask("/b", 250))

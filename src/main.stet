@@ -66,7 +66,7 @@ claim before exec.start(_, _) {
 
 // A keeper takes a lock of its own before it starts the command.
 claim before processes.Processes.start_as_keeper(_, _) {
-  keeper.is_this_process returned true and store.Store.hold returned _
+  keeper.is_this_process returned true and store.Store.hold(_, _, store.Sign.alive) returned _
 }
 
 // A job is in the record as it was last saved, and the lock that the command is given is the one

@@ -790,3 +790,12 @@ fn start_cancel() -> HostProcess {
   wait(100ms)
   cancel
 }
+
+test "a job that's frozen, but not by Ctrl-Z, still holds back later runs" {
+  with_line(() => {
+    (first, second, _) = three_jobs()
+    second.signal(:stop)
+    end_job(first)
+    expect started() == "a" and line_shown() == "2 turn, 3 turn"
+  })
+}

@@ -6,6 +6,7 @@ import bytes
 import io
 import json
 import settings
+import system
 import ./growth { Baseline }
 import ./ledger { Job, JobId, Ledger }
 import ./messages { say }
@@ -163,7 +164,9 @@ fn Store.load(self) -> Ledger {
   }
 
   for waiter in copy book.line {
-    if not @is_folder_locked(byte_of(waiter.id), 1) {
+    if @is_folder_locked(byte_of(waiter.id), 1) {
+      book.set_suspended(waiter.id, @is_folder_locked(byte_of(waiter.id, :suspended), 1))
+    } else {
       book.leave_line(waiter.id)
       @remove_files_about(waiter.id)  // It has some if it was stopped as it started.
     }
@@ -179,7 +182,12 @@ pub type JobLock { pub readonly file: io.File, folder: io.Folder }
 
 const lockable_bytes = 1 << 61
 
-fn byte_of(id: JobId) -> Int { id % lockable_bytes }
+// What a locked byte says about its job. Showing one takes no turn and no write.
+pub type Sign = alive | suspended
+
+fn byte_of(id: JobId, sign: Sign = :alive) -> Int {
+  id % lockable_bytes + if sign is :alive { 0 } else { lockable_bytes }
+}
 
 pub fn Store.keep_alive(self, id: JobId) -> JobLock {
   claim if succeeds {
@@ -197,11 +205,11 @@ pub fn Store.keep_alive(self, id: JobId) -> JobLock {
 
 // Takes the folder's part of a job's lock, which a keeper holds as well as the wrapper. A waiting
 // job holds only this part.
-pub fn Store.hold(self, id: JobId) -> io.Folder {
-  claim if succeeds { Disk.lock(_, byte_of(id), 1, :shared) returned :done }
+pub fn Store.hold(self, id: JobId, sign: Sign = :alive) -> io.Folder {
+  claim if succeeds { Disk.lock(_, byte_of(id, sign), 1, :shared) returned :done }
 
   folder = io.Folder.open_to_read(@folder)
-  if Disk.lock(folder.handle, byte_of(id), 1, :shared) is :failed(reason) {
+  if Disk.lock(folder.handle, byte_of(id, sign), 1, :shared) is :failed(reason) {
     fail io.error(@folder, reason)
   }
 

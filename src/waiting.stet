@@ -1,6 +1,5 @@
 // Repeats a request until it's granted or gives up, and keeps a run's place in line meanwhile.
 import io
-import tasks
 import ./ledger { Place, Refusal }
 import ./messages { say }
 import ./store { Store }
@@ -20,6 +19,7 @@ pub type Wait {
   began: MonotonicTime,
   patience: Duration,
   held: HeldPlace? = none,
+  suspension: io.Folder? = none,  // the lock that shows it as suspended
   last_refusal: Refusal? = none,
   has_said_why: Bool = false,
   has_reported_unsaved_place: Bool = false,
@@ -55,16 +55,24 @@ pub fn keep_trying<T: Owned, E>(
 ) -> T {
   var wait = Wait.new(patience)
   loop {
-    tried = Clock.monotonic()
+    // An attempt keeps the record locked while it measures every job, and between attempts the
+    // line has to be told first.
+    granted = suspending.put_off_during(ctrl_z => {
+      wait.suspension = none
+      loop {
+        tried = Clock.monotonic()
+        return some(
+          attempt(records.waiting_for(wait.time_left()), edit wait)
+        ) catch Refusal(refusal) {
+          pause = wait.pause_for(refusal, worked: Clock.monotonic() - tried) else fail refusal
+          if ctrl_z.next(pause) is none { continue }
+          if wait.place() is some(place) { wait.suspension = records.hold(place.id, :suspended) }
+          none
+        }
+      }
+    })
 
-    // An attempt keeps the record locked while it measures every job.
-    return suspending.put_off_during(
-      () => attempt(records.waiting_for(wait.time_left()), edit wait)
-    ) catch Refusal(refusal) {
-      pause = wait.pause_for(refusal, worked: Clock.monotonic() - tried) else fail refusal
-      if tasks.sleep(pause) is not :woke { fail refusal }
-      continue
-    }
+    if take granted is some(answer) { return answer }
   }
 }
 
