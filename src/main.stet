@@ -90,22 +90,29 @@ claim never uses Disk.lock except [store.Store.hold]
 
 // Each promise is decided in a turn at the record, on the ledger and a survey from that same turn.
 claim before ledger.Ledger.admit(book, request, survey, _) inside store.Store.change {
-  is_fresh(book, survey, request.volume.pool, request.peak)
+  is_fresh(book, survey, request.volume.pool, request.peak, request)
 }
 
 claim before ledger.Ledger.extend(book, _, extra, pool, survey) inside store.Store.change {
-  is_fresh(book, survey, pool, extra)
+  is_fresh(book, survey, pool, extra, none)
 }
 
-spec fn is_fresh(book: ledger.Ledger, survey: ledger.Survey, pool: Str, size: Int) -> Bool {
+spec fn is_fresh(
+  book: ledger.Ledger,
+  survey: ledger.Survey,
+  pool: Str,
+  size: Int,
+  run: Request?,
+) -> Bool {
   (after store.Store.take_turn returned _ { store.Store.load returned _ })
     and store.Store.take_turn returned _
     and (last store.Store.load returned loaded and loaded == book)
-    and (last measuring.survey(_, surveyed, volume, wanted) returned found
+    and (last measuring.survey(_, surveyed, volume, wanted, asker) returned found
       and identical(found, survey)
       and surveyed == book
       and volume.pool == pool
-      and wanted == size)
+      and wanted == size
+      and asker == run)
 }
 
 // A user's files are never changed or removed. Apart from making folders, taking locks and running

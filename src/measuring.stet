@@ -2,7 +2,8 @@
 import io
 import ./disks
 import ./growth { Changing, File, FileId, Tally, Verdict }
-import ./ledger { Job, Ledger, Space, Survey, Volume }
+import ./ledger { Job, Ledger, Request, Space, Survey, Volume }
+import ./line
 import ./linking { LastLook, Linked, LinkedFiles }
 import ./store { Store }
 
@@ -118,8 +119,15 @@ fn scan_folder(records: Store, job: Job, visit: fn(File)) -> Text? {
 }
 
 // Measures the free space on a disk, and each job that's running there, to decide whether `wanted`
-// more bytes fit. What can't be measured stays promised, and the job's own wrapper reports it.
-pub fn survey(records: Store, book: Ledger, volume: Volume, wanted: Size) -> Survey {
+// more bytes fit, beside what a `run` has to leave for the line. What can't be measured stays
+// promised, and the job's own wrapper reports it.
+pub fn survey(
+  records: Store,
+  book: Ledger,
+  volume: Volume,
+  wanted: Size,
+  run: Request? = none,
+) -> Survey {
   // The answer is just what its last look at that disk found.
   claim if succeeds {
     last survey_jobs(_, _, surveyed, _, _) returned found
@@ -143,7 +151,8 @@ pub fn survey(records: Store, book: Ledger, volume: Volume, wanted: Size) -> Sur
 
   // If one file grew and another was removed, this has counted blocks that were free at both
   // readings. It can't be out by more than the files that were changing.
-  spare = book.available(volume.pool, first) - wanted
+  set_aside = if run is some(request) { line.set_aside(book, request, first) } else { 0 }
+  spare = book.available(volume.pool, first) - wanted - set_aside
   if spare < 0 or spare >= changing.total() { return first }
 
   // It's a close call, so look again, and count only what was there at the next reading.

@@ -45,7 +45,7 @@ fn admit_or_join(
   edit refused: Refusal?,
 ) -> Outcome {
   records.change((edit book) => {
-    found = survey(records, book, request.volume, request.peak)
+    found = survey(records, book, request.volume, request.peak, request)
     job = book.admit(request, found, Clock.now()) catch refusal {
       refused = refusal
 

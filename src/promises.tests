@@ -220,3 +220,17 @@ test "the folders are only scanned twice in a close call" {
   _ = is_granted(false, blocks, [])
   expect FileInfo.disk_space.calls.size - before == readings
 }
+
+test "files that change during a measurement don't give away a waiting job's room" {
+  set_time_limit(120s)
+  _tickets = start_two_jobs()
+  var wait = Wait.new(1h)
+  expect admit(Store.open(), request_for("/a", 10), edit wait) fails Refusal.folder_in_use(1)
+  grows_at = each(1..=max_looks)
+  changes = [
+    (grows_at, Change.grow("/b", "part")),
+    (each(grows_at..=max_looks), Change.remove("/a", "part")),
+  ]
+
+  expect not is_granted(true, 1, changes) and wait.place()?.id == 3
+}
