@@ -35,16 +35,24 @@ pub fn Waiter.why(self, book: Ledger, survey: Survey) -> Why {
   if @peak > book.available(@volume.pool, survey) { :room } else { :turn }
 }
 
-// Jobs are numbered as they join, and a request that hasn't joined comes last.
-fn Waiter.is_ahead_of(self, request: Request) -> Bool {
-  @volume.pool == request.volume.pool and not (request.place is some(own) and own.id <= @id)
+// Whether it holds back the request, unless it's stuck. Jobs are numbered as they join, and a
+// request that hasn't joined comes last.
+fn Waiter.goes_before(self, request: Request, book: Ledger) -> Bool {
+  @volume.pool == request.volume.pool
+    and not (request.place is some(own) and own.id <= @id)
+    and not @is_suspended
+    and not book.runs_any_of(request.enclosing)
 }
 
 fn Waiter.holds_back(self, request: Request, book: Ledger, survey: Survey) -> Bool {
-  @is_ahead_of(request)
-    and not book.runs_any_of(request.enclosing)
-    and not @is_suspended
-    and not @is_stuck(book, survey)
+  @goes_before(request, book) and not @is_stuck(book, survey)
+}
+
+// Whether the request would pass a job that may only seem stuck, because a running job is removing
+// files.
+pub fn may_pass_wrongly(book: Ledger, request: Request, survey: Survey) -> Bool {
+  not book.is_idle(request.volume.pool)
+    and book.line.any(waiter => waiter.goes_before(request, book) and waiter.is_stuck(book, survey))
 }
 
 // The bytes that the request has to leave for the jobs ahead of it.

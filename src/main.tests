@@ -799,3 +799,19 @@ test "a job that's frozen, but not by Ctrl-Z, still holds back later runs" {
     expect started() == "a" and line_shown() == "2 turn, 3 turn"
   })
 }
+
+test "a job isn't passed as stuck while a removed file's blocks are being freed" {
+  with_line(() => {
+    _ = ask("a", 400)
+    write_kib("/a/part", 240)
+    set_available_kib(760)
+    _ = ask("b", 800)
+    remove_file("/a/part")
+    (option, code) = each(("", none), ("--wait 0s", some(75)))
+    late = start_command("run -o /c -s 320K {option} c")
+    wait(200ms)
+    set_available_kib(1000)
+    wait(1s)
+    expect started() == "a" and late.exit_code() == code and late.stderr().contains("job 2")
+  })
+}

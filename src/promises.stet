@@ -4,6 +4,7 @@ import tasks
 import ./disks
 import ./growth { Baseline }
 import ./ledger { Job, JobId, Refusal, Request }
+import ./line
 import ./measuring { survey }
 import ./store { JobLock, Store }
 import ./waiting { HeldPlace, Wait }
@@ -46,6 +47,7 @@ fn admit_or_join(
 ) -> Outcome {
   records.change((edit book) => {
     found = survey(records, book, request.volume, request.peak, request)
+    is_unsure = line.may_pass_wrongly(book, request, found) and not wait.has_just_seen_stuck_job()
     job = book.admit(request, found, Clock.now()) catch refusal {
       refused = refusal
 
@@ -60,6 +62,7 @@ fn admit_or_join(
       return Outcome.joined(HeldPlace { place, lock: records.hold(place.id) }, refusal)
     }
 
+    if is_unsure { fail Refusal.passing_stuck_job }
     records.save_baseline(job.id, baseline_of(job.folder))
     Outcome.admitted(Ticket { job, lock: records.keep_alive(job.id) })
   })

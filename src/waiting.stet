@@ -40,10 +40,16 @@ pub fn Wait.report_unsaved_place(edit self, error: io.Error) {
   @has_reported_unsaved_place = true
 }
 
+pub fn Wait.has_just_seen_stuck_job(self) -> Bool { @last_refusal is some(:passing_stuck_job) }
+
+// A removed file's name goes before its blocks are free, so it takes two surveys to settle that a
+// job can never fit, whether it's this one or one ahead of it.
 pub fn Wait.gives_up_on(self, refusal: Refusal) -> Bool {
-  // A removed file's name goes before its blocks are free, so one survey can't settle this.
-  is_hopeless = refusal is :no_room_beside_own_job and @last_refusal == refusal
-  is_hopeless or not refusal.may_pass() or @time_left() <= 0s
+  match refusal {
+    :passing_stuck_job => false
+    :no_room_beside_own_job if @last_refusal == refusal => true
+    else => not refusal.may_pass() or @time_left() <= 0s
+  }
 }
 
 // Repeats `attempt` while it's refused for a reason that may pass, for up to `patience`. It's given
@@ -80,7 +86,7 @@ pub fn keep_trying<T: Owned, E>(
 fn Wait.pause_for(edit self, refusal: Refusal, worked: Duration) -> Duration? {
   if @held is none and @gives_up_on(refusal) { return none }
   @last_refusal = refusal
-  if refusal is :no_room_beside_own_job { return min_pause }
+  if refusal is :no_room_beside_own_job | :passing_stuck_job { return min_pause }
 
   if not @has_said_why { say("waiting: {refusal}") }
   @has_said_why = true
