@@ -238,6 +238,30 @@ fn Ledger.is_crowded_out_by_own_jobs(self, request: Request, survey: Survey) -> 
     and not @could_fit(request.volume.pool, survey, request.peak, request.enclosing)
 }
 
+// Returns none if the job can start now.
+pub fn Ledger.refusal_of(self, request: Request, survey: Survey) -> Refusal? {
+  if request.place is some(place) and not @has_in_line(place) { return :canceled }
+  if @jobs.any(job => request.enclosing.has(job.id) and job.shares_files_with(request)) {
+    return :inside_own_job
+  }
+
+  if @lack_of_room(request.volume.pool, survey, request.peak) is some(refusal) {
+    if refusal is :no_room(_)
+        and request.waits_forever
+        and @is_crowded_out_by_own_jobs(request, survey) {
+      return :no_room_beside_own_job
+    }
+
+    return refusal
+  }
+
+  if @jobs.first_where(job => job.shares_files_with(request)) is some(other) {
+    return :folder_in_use(other.id)
+  }
+
+  :held_back(try line.job_in_the_way(self, request, survey))
+}
+
 // `survey` has to be of the request's disk.
 pub fn Ledger.admit(edit self, request: Request, survey: Survey, now: Moment) -> Job {
   claim succeeds
@@ -271,27 +295,7 @@ pub fn Ledger.admit(edit self, request: Request, survey: Survey, now: Moment) ->
   claim @margin == old @margin
   claim if fails { self == old self }
 
-  if request.place is some(place) and not @has_in_line(place) { fail Refusal.canceled }
-  if @jobs.any(job => request.enclosing.has(job.id) and job.shares_files_with(request)) {
-    fail Refusal.inside_own_job
-  }
-
-  if @lack_of_room(request.volume.pool, survey, request.peak) is some(refusal) {
-    if refusal is :no_room(_)
-        and request.waits_forever
-        and @is_crowded_out_by_own_jobs(request, survey) {
-      fail Refusal.no_room_beside_own_job
-    }
-
-    fail refusal
-  }
-
-  if @jobs.first_where(job => job.shares_files_with(request)) is some(other) {
-    fail Refusal.folder_in_use(other.id)
-  }
-
-  if line.job_in_the_way(self, request, survey) is some(id) { fail Refusal.held_back(id) }
-
+  if @refusal_of(request, survey) is some(refusal) { fail refusal }
   Request { name, folder, volume, peak, place, .. } = request
   id = place?.id else @next_id
   if place is none { @next_id += 1 } else { @leave_line(id) }

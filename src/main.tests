@@ -815,3 +815,16 @@ test "a job isn't passed as stuck while a removed file's blocks are being freed"
     expect started() == "a" and late.exit_code() == code and late.stderr().contains("job 2")
   })
 }
+
+test "a job that's resting after a slow turn soon notices that it can start, or is canceled" {
+  with_line(() => {
+    (first, second, _) = three_jobs()
+    _ = with_record_busy("margin", [8s])
+    wait(2s)
+    is_canceled = each(true, false)
+    if is_canceled { _ = run_command("cancel 2") } else { first.signal(each(:term, :kill)) }
+    wait(1s)
+    expect started() == if is_canceled { "a c" } else { "a b" }
+    expect second.exit_code() == if is_canceled { some(125) } else { none }
+  })
+}

@@ -59,7 +59,7 @@ fn admit_or_join(
 
       if request.place is not none or refusal is :no_room_beside_own_job { fail refusal }
       place = book.join(request, Clock.now())
-      return Outcome.joined(HeldPlace { place, lock: records.hold(place.id) }, refusal)
+      return Outcome.joined(HeldPlace { place, request, lock: records.hold(place.id) }, refusal)
     }
 
     if is_unsure { fail Refusal.passing_stuck_job }

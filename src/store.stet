@@ -163,16 +163,40 @@ fn Store.load(self) -> Ledger {
     if job.state is :running and not @is_alive(job.id) { book.mark_dead(job.id, Clock.now()) }
   }
 
-  for waiter in copy book.line {
-    if @is_folder_locked(byte_of(waiter.id), 1) {
-      book.set_suspended(waiter.id, @is_folder_locked(byte_of(waiter.id, :suspended), 1))
-    } else {
-      book.leave_line(waiter.id)
-      @remove_files_about(waiter.id)  // It has some if it was stopped as it started.
+  // A job has files here if it was stopped as it started.
+  for id in @update_line(edit book) { @remove_files_about(id) }
+  book
+}
+
+// The record as it seems without a turn. It only shows when one is worth taking.
+pub fn Store.glimpse(self) -> Ledger {
+  var book = @saved_ledger()
+  for job in copy book.jobs {
+    if job.state is :running and not @is_folder_locked(byte_of(job.id), 1) { book.remove(job.id) }
+  }
+
+  _ = @update_line(edit book)
+  book
+}
+
+// Returns the jobs that have left it.
+fn Store.update_line(self, edit book: Ledger) -> List<JobId> {
+  if book.line.is_empty() { return [] }
+
+  // Each test and each close goes through all the folder's locks, so a long line needs few of them.
+  folder = io.Folder.open_to_read(@folder)
+  has_suspended = @is_locked(folder, lockable_bytes, lockable_bytes)
+  var gone = List<JobId>()
+  for id in book.line.map(waiter => waiter.id) {
+    if not @is_locked(folder, byte_of(id), 1) {
+      book.leave_line(id)
+      gone.push(id)
+    } else if has_suspended {
+      book.set_suspended(id, @is_locked(folder, byte_of(id, :suspended), 1))
     }
   }
 
-  book
+  gone
 }
 
 // A job counts as alive while either part is held. Its processes share `file`, which may outlive
@@ -218,7 +242,10 @@ pub fn Store.hold(self, id: JobId, sign: Sign = :alive) -> io.Folder {
 
 // These locks on ranges of bytes are independent of the one that guards the record.
 fn Store.is_folder_locked(self, at: Int, count: Int) -> Bool {
-  folder = io.Folder.open_to_read(@folder)
+  @is_locked(io.Folder.open_to_read(@folder), at, count)
+}
+
+fn Store.is_locked(self, folder: io.Folder, at: Int, count: Int) -> Bool {
   match Disk.is_locked(folder.handle, at, count) {
     :locked => true
     :unlocked => false

@@ -1,6 +1,8 @@
 // Repeats a request until it's granted or gives up, and keeps a run's place in line meanwhile.
 import io
-import ./ledger { Place, Refusal }
+import sockets { SignalQueue }
+import ./disks
+import ./ledger { Place, Refusal, Request, Survey }
 import ./messages { say }
 import ./store { Store }
 import ./suspending
@@ -12,7 +14,21 @@ const max_pause = 1m
 pub fn pause_after(worked: Duration) -> Duration { min(max(min_pause, worked * 10), max_pause) }
 
 // A job stays in the line for as long as `lock` is open.
-pub data HeldPlace { place: Place, lock: io.Folder }
+pub data HeldPlace { place: Place, request: Request, lock: io.Folder }
+
+// Returns none if it's plain, with no turn taken and no folder scanned, that the job's wait is
+// over. Those far back look less often, or a long line would keep the machine busy.
+fn HeldPlace.time_to_next_glimpse(self, records: Store) -> Duration? {
+  book = records.glimpse()
+  space = disks.space(@request.volume)
+  unmeasured = Survey { space, written: Map(), doubt: space.used }
+  refusal = try book.refusal_of(Request { ..@request, place: @place }, unmeasured)
+  if refusal is :canceled { return none }
+
+  ahead =
+    book.line.count(waiter => waiter.id < @place.id and waiter.volume.pool == @request.volume.pool)
+  max(min_pause, 50ms * ahead)
+}
 
 // What a request carries from one attempt to the next.
 pub type Wait {
@@ -71,7 +87,7 @@ pub fn keep_trying<T: Owned, E>(
           attempt(records.waiting_for(wait.time_left()), edit wait)
         ) catch Refusal(refusal) {
           pause = wait.pause_for(refusal, worked: Clock.monotonic() - tried) else fail refusal
-          if ctrl_z.next(pause) is none { continue }
+          if wait.rest(records, pause, ctrl_z) { continue }
           if wait.place() is some(place) { wait.suspension = records.hold(place.id, :suspended) }
           none
         }
@@ -91,4 +107,17 @@ fn Wait.pause_for(edit self, refusal: Refusal, worked: Duration) -> Duration? {
   if not @has_said_why { say("waiting: {refusal}") }
   @has_said_why = true
   min(pause_after(worked), max(@time_left(), 0s))
+}
+
+// Returns false at a Ctrl-Z. A job in the line cuts a long rest short when it's due, since all
+// those behind it are waiting too.
+fn Wait.rest(self, records: Store, pause: Duration, ctrl_z: SignalQueue) -> Bool {
+  end = Clock.monotonic() + pause
+  var step = min_pause
+  while ctrl_z.next(min(step, max(end - Clock.monotonic(), 0s))) is none {
+    if Clock.monotonic() >= end { return true }
+    if @held is some(held) { step = held.time_to_next_glimpse(records) else return true }
+  }
+
+  false
 }
