@@ -120,3 +120,104 @@ test "a line of the largest jobs can be added up, on a disk that claims to be en
   for _ in 0..130 { _ = join(edit book, ask("/a", 1 << 56)) }
   expect book.admit(ask("/b", 1), endless, now) fails :held_back(2)
 }
+
+// A plain model of the line, from the ticket's words. Sizes are in steps of 50, so that ties are
+// common.
+type Few = Int where 0 <= it <= 5
+
+const model_folders: List<Text> = ["/a", "/a/x", "/a/y", "/b", "/c", "/d"]
+
+type Step =
+  | run(folder: Few, size: Few, inside: Few)
+  | ask_again(Few)
+  | write(Few, size: Few)
+  | end(Few)
+  | remove_left_files
+  | suspend_or_resume(Few)
+  | cancel(Few)
+
+data Modeled { id: JobId, request: Request, written: Size = 0, is_suspended: Bool = false }
+
+data Model {
+  running: List<Modeled> = [],
+  waiting: List<Modeled> = [],
+  left: Int = 0,
+  next: JobId = 1,
+}
+
+fn Model.room_beside(self, jobs: [Modeled]) -> Int {
+  250 - @left - jobs.sum(job => max(job.request.peak, job.written))
+}
+
+fn Model.may_start(self, request: Request, ahead: [Modeled]) -> Bool {
+  is_nested = @running.any(job => request.enclosing.has(job.id))
+  holding = ahead.filter(waiter => {
+    outer = @running.filter(job => waiter.request.enclosing.has(job.id))
+    not is_nested and not waiter.is_suspended and waiter.request.peak <= @room_beside(outer)
+  })
+
+  own = "{request.folder}/"
+  taken = (@running + holding).map(job => "{job.request.folder}/")
+  request.peak + holding.sum(job => job.request.peak) <= @room_beside(@running)
+    and not taken.any(other => other.starts_with(own) or own.starts_with(other))
+}
+
+// Asks the ledger, which has to agree with the model.
+fn Model.is_admitted(self, edit book: Ledger, job: Modeled, ahead: [Modeled]) -> Bool {
+  survey = Survey {
+    ..seen(@left + @running.sum(other => other.written)),
+    written: Map.of(@running, other => (Int(other.id), other.written)),
+  }
+
+  id: JobId? = some(book.admit(job.request, survey, now).id) catch _ { none }
+  expect id == if @may_start(job.request, ahead) { some(job.id) } else { none }
+  id is not none
+}
+
+fn Model.follow(edit self, edit book: Ledger, step: Step) {
+  match step {
+    :run(folder, size, inside) => {
+      enclosing: List<JobId> = if @running.get(inside) is some(outer) { [outer.id] } else { [] }
+      job = Modeled { id: @next, request: ask(model_folders[folder], size * 50, enclosing) }
+      @next += 1
+      if @is_admitted(edit book, job, @waiting) {
+        @running.push(job)
+      } else {
+        @waiting.push(Modeled { ..job, request: join(edit book, job.request) })
+      }
+    }
+    :ask_again(at) => if at < @waiting.size
+        and @is_admitted(edit book, @waiting[at], @waiting[..at]) {
+      @running.push(@waiting.remove(at))
+    }
+    :write(at, size) => if at < @running.size { @running[at].written = size * 50 }
+    :end(at) => if at < @running.size {
+      job = @running.remove(at)
+      @left += job.written
+      book.mark_dead(job.id, now)
+    }
+    :remove_left_files => @left = 0
+    :suspend_or_resume(at) => if edit @waiting.get(at) is some(job) {
+      job.is_suspended = not job.is_suspended
+      book.set_suspended(job.id, job.is_suspended)
+    }
+    :cancel(at) => if at < @waiting.size {
+      job = @waiting.remove(at)
+      book.cancel(job.id)
+      expect book.admit(job.request, seen(), now) fails :canceled
+    }
+  }
+}
+
+test "the line agrees with a plain model" (steps: List<Step>) {
+  var book = Ledger.new(), model = Model {}
+  book.margin = 10
+  for step in steps {
+    model.follow(edit book, step)
+    expect book.line.map(waiter => waiter.id) == model.waiting.map(job => job.id)
+    for at, job in model.waiting {
+      var trial = copy book
+      _ = model.is_admitted(edit trial, job, model.waiting[..at])
+    }
+  }
+}

@@ -828,3 +828,23 @@ test "a job that's resting after a slow turn soon notices that it can start, or 
     expect second.exit_code() == if is_canceled { some(125) } else { none }
   })
 }
+
+test "runs that ask at once each get a place, and start in the order that's shown" {
+  set_time_limit(120s)
+  with_line(() => {
+    first = ask("a", 800)
+    sim.set_max_delay(100ms)
+    jobs = simulate(only: [], () => {
+      asking = ["b", "c", "d"].map(name => start_command("run -o /{name} -s 800K quick /{name}"))
+      wait(1s)
+      asking
+    })
+
+    wait(1s)
+    expect line_shown() == "2 room, 3 room, 4 room"
+    order = status_rows("WAITED", "").map(row => copy row.last_bytes(2))
+    end_job(first)
+    for job in jobs { expect job.wait_for_exit(2s) == 0 }
+    expect Exec.calls[1..].map(words => copy words[1]) == order
+  })
+}

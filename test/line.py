@@ -101,11 +101,23 @@ def jobs_start_in_order():
     assert [int(number) for number in open("log")] == list(range(2, 12))
 
 
+def a_crowd_forms_one_line():
+    first = start("a", 200)
+    expect_shown("1 running")
+    for number in range(100):
+        start(f"job{number}", 200)
+    rest = ", ".join(f"{number} room" for number in range(3, 102))
+    expect_shown(f"1 running, 2 room, {rest}")
+    first.stdin.close()
+    expect_shown(f"2 running, {rest}")
+
+
 for case in [
     a_suspended_job_keeps_its_place,
     a_killed_job_leaves,
     a_suspended_job_can_be_canceled,
     jobs_start_in_order,
+    a_crowd_forms_one_line,
 ]:
     os.mkdir(case.__name__)
     os.chdir(case.__name__)
