@@ -149,6 +149,13 @@ pub type Ledger {
     every job in @jobs { job.id != waiter.id }
   }
 
+  // A job that has left the line never comes back to it.
+  claim every method {
+    @next_id >= old @next_id and every waiter in @line {
+      waiter.id >= old @next_id or any earlier in old @line { earlier.id == waiter.id }
+    }
+  }
+
   // No two jobs have one id, and so one lock.
   // allow(slow-guard): a record holds few jobs, and each change compares them all anyway
   claim every later in 0..@jobs.size {
@@ -217,7 +224,32 @@ fn Ledger.lack_of_room(self, pool: Str, survey: Survey, extra: Size) -> Refusal?
 
 // Whether `size` would fit if every job but the `enclosing` ones ended and removed what it had
 // written.
+pub spec fn Ledger.fits_at_best(
+  self,
+  pool: Str,
+  survey: Survey,
+  size: Int,
+  enclosing: [JobId],
+) -> Bool {
+  size + @margin
+    <= survey.space.free
+      + @jobs.sum(job => job.room_at_best(pool, survey, enclosing))
+      + if @jobs.any(job => job.state is :running and job.volume.pool == pool) {
+        survey.doubt
+      } else {
+        0
+      }
+}
+
+spec fn Job.room_at_best(self, pool: Str, survey: Survey, enclosing: [JobId]) -> Int {
+  if @state is :dead(_) or @volume.pool != pool { return 0 }
+  written = survey.written.get(@id) else 0
+  if enclosing.has(@id) { min(written - @peak, 0) } else { written }
+}
+
 pub fn Ledger.could_fit(self, pool: Str, survey: Survey, size: Size, enclosing: [JobId]) -> Bool {
+  claim result == @fits_at_best(pool, survey, size, enclosing)
+
   regained = @jobs.sum(job => {
     if not job.runs_on(pool) { return 0 }
     written = survey.written_by(job.id)
@@ -236,6 +268,18 @@ pub fn Ledger.is_idle(self, pool: Str) -> Bool { not @jobs.any(job => job.runs_o
 fn Ledger.is_crowded_out_by_own_jobs(self, request: Request, survey: Survey) -> Bool {
   @jobs.any(job => job.runs_on(request.volume.pool) and request.enclosing.has(job.id))
     and not @could_fit(request.volume.pool, survey, request.peak, request.enclosing)
+}
+
+spec fn Ledger.has_dropped(self, request: Request) -> Bool {
+  request.place is some(place)
+    and every waiter in @line { waiter.id != place.id or waiter.joined != place.joined }
+}
+
+pub spec fn Ledger.may_start(self, request: Request, survey: Survey) -> Bool {
+  not @has_dropped(request)
+    and @fits(request.volume.pool, survey, request.peak)
+    and @jobs.all(job => job.leaves_free(request.volume.pool, request.folder))
+    and line.lets_pass(self, request, survey)
 }
 
 // Returns none if the job can start now.
@@ -264,14 +308,12 @@ pub fn Ledger.refusal_of(self, request: Request, survey: Survey) -> Refusal? {
 
 // `survey` has to be of the request's disk.
 pub fn Ledger.admit(edit self, request: Request, survey: Survey, now: Moment) -> Job {
-  claim succeeds
-    == ((old self).fits(request.volume.pool, survey, request.peak)
-      and (old @jobs).all(job => job.leaves_free(request.volume.pool, request.folder)))
+  claim succeeds == (old self).may_start(request, survey)
 
   // It's never left waiting for the folder of a job that it's inside.
   claim every job in old @jobs {
     if request.enclosing.has(job.id) and not job.leaves_free(request.volume.pool, request.folder) {
-      fails :inside_own_job
+      if (old self).has_dropped(request) { fails :canceled } else { fails :inside_own_job }
     }
   }
 
@@ -292,6 +334,22 @@ pub fn Ledger.admit(edit self, request: Request, survey: Survey, now: Moment) ->
     every job in old @jobs { job.id != result.id }
   }
 
+  // No job that was ahead of it has lost the room or the folder that it needs.
+  claim if succeeds {
+    every waiter in old @line {
+      if waiter.has_priority(request, old self, survey) {
+        @fits(request.volume.pool, survey, waiter.peak)
+          and result.leaves_free(waiter.volume.pool, waiter.folder)
+      }
+    }
+  }
+
+  // It keeps its number, and everyone else keeps their place.
+  claim if succeeds {
+    result.id == (request.place?.id else old @next_id)
+      and @line == (old @line).filter(waiter => waiter.id != result.id)
+  }
+
   claim @margin == old @margin
   claim if fails { self == old self }
 
@@ -306,6 +364,10 @@ pub fn Ledger.admit(edit self, request: Request, survey: Survey, now: Moment) ->
 
 // Gives the request its number, and the last place in its disk's line.
 pub fn Ledger.join(edit self, request: Request, now: Moment) -> Place {
+  claim result.id == old @next_id and @has_in_line(result)
+  claim @line.size == old @line.size + 1 and @line[..old @line.size] == old @line
+  claim @jobs == old @jobs and @margin == old @margin
+
   Request { name, folder, volume, peak, enclosing, .. } = request
   id = @next_id
   @next_id += 1
@@ -323,6 +385,18 @@ pub fn Ledger.set_suspended(edit self, id: JobId, is_suspended: Bool) {
 
 // Without its place, the job is never admitted.
 pub fn Ledger.cancel(edit self, id: JobId) {
+  claim succeeds == any waiter in old @line { waiter.id == id }
+  claim @line == (old @line).filter(waiter => waiter.id != id)
+  claim @jobs == old @jobs and @margin == old @margin and @next_id == old @next_id
+  claim every request: Request {
+    if request.place is some(place) and place.id == id { @has_dropped(request) }
+  }
+
+  // A job that has started can't be canceled.
+  claim if succeeds {
+    every job in @jobs { job.id != id }
+  }
+
   if not @line.any(waiter => waiter.id == id) { fail Refusal.not_waiting }
   @leave_line(id)
 }

@@ -17,6 +17,49 @@ pub data Waiter {
 
 pub Waiter is Json { skip is_suspended }
 
+// Whether it's ahead of the request on one disk, and none of the three exceptions applies.
+pub spec fn Waiter.has_priority(self, request: Request, book: Ledger, survey: Survey) -> Bool {
+  @volume.pool == request.volume.pool
+    and (if request.place is some(place) { @id < place.id } else { true })
+    and book.fits_at_best(@volume.pool, survey, @peak, @enclosing)
+    and not @is_suspended
+    and every job in book.jobs { job.state is :dead(_) or not request.enclosing.has(job.id) }
+}
+
+spec fn size_ahead(book: Ledger, request: Request, survey: Survey) -> Int {
+  book.line.sum(waiter => if waiter.has_priority(request, book, survey) { waiter.peak } else { 0 })
+}
+
+pub spec fn lets_pass(book: Ledger, request: Request, survey: Survey) -> Bool {
+  book.fits(request.volume.pool, survey, request.peak + size_ahead(book, request, survey))
+    and every waiter in book.line {
+      if waiter.has_priority(request, book, survey) {
+        folders.are_apart(waiter.folder.bytes, request.folder.bytes)
+      }
+    }
+}
+
+spec fn Waiter.is_ready(self, book: Ledger, pool: Str, survey: Survey) -> Bool {
+  @volume.pool == pool and not @is_suspended and book.fits(pool, survey, @peak)
+}
+
+// If nothing runs on a disk, the first job there that fits and isn't suspended starts when it asks.
+pub proof fn never_stalls_an_idle_disk(
+  book: Ledger,
+  first: Waiter,
+  request: Request,
+  survey: Survey,
+) {
+  require every job in book.jobs {
+    job.state is :dead(_) or job.volume.pool != first.volume.pool
+  }
+
+  require book.line.first_where(waiter => waiter.is_ready(book, first.volume.pool, survey)) == first
+  require request.volume == first.volume and request.peak == first.peak
+  require request.place is some(place) and place.id == first.id and place.joined == first.joined
+  claim book.may_start(request, survey)
+}
+
 // Whether it wouldn't fit even if every running job that it isn't inside ended and removed what it
 // had written.
 pub fn Waiter.is_stuck(self, book: Ledger, survey: Survey) -> Bool {
@@ -45,6 +88,8 @@ fn Waiter.goes_before(self, request: Request, book: Ledger) -> Bool {
 }
 
 fn Waiter.holds_back(self, request: Request, book: Ledger, survey: Survey) -> Bool {
+  claim result == @has_priority(request, book, survey)
+
   @goes_before(request, book) and not @is_stuck(book, survey)
 }
 
@@ -57,6 +102,8 @@ pub fn may_pass_wrongly(book: Ledger, request: Request, survey: Survey) -> Bool 
 
 // The bytes that the request has to leave for the jobs ahead of it.
 pub fn set_aside(book: Ledger, request: Request, survey: Survey) -> i128 {
+  claim result == size_ahead(book, request, survey)
+
   book.line.sum(
     waiter => i128(if waiter.holds_back(request, book, survey) { waiter.peak } else { 0 })
   )
@@ -64,6 +111,16 @@ pub fn set_aside(book: Ledger, request: Request, survey: Survey) -> i128 {
 
 // Returns a job that the request has to wait for, though it fits beside those that are running.
 pub fn job_in_the_way(book: Ledger, request: Request, survey: Survey) -> JobId? {
+  claim if book.fits(request.volume.pool, survey, request.peak) {
+    (result is none) == lets_pass(book, request, survey)
+  }
+
+  claim if result is some(id) {
+    any waiter in book.line {
+      waiter.id == id and waiter.has_priority(request, book, survey)
+    }
+  }
+
   ahead = book.line.filter(waiter => waiter.holds_back(request, book, survey))
   if ahead.first_where(waiter => folders.overlap(waiter.folder, request.folder)) is some(waiter) {
     return waiter.id

@@ -181,6 +181,11 @@ pub fn Store.glimpse(self) -> Ledger {
 
 // Returns the jobs that have left it.
 fn Store.update_line(self, edit book: Ledger) -> List<JobId> {
+  // A job only loses its place here if its lock was just found to be free.
+  claim before Ledger.leave_line(_, id) {
+    last Disk.is_locked(_, byte_of(id), 1) returned :unlocked
+  }
+
   if book.line.is_empty() { return [] }
 
   // Each test and each close goes through all the folder's locks, so a long line needs few of them.
