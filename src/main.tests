@@ -810,6 +810,11 @@ test "a job isn't passed as stuck while a removed file's blocks are being freed"
     (option, code) = each(("", none), ("--wait 0s", some(75)))
     late = start_command("run -o /c -s 320K {option} c")
     wait(200ms)
+    for freed in 1..=each(0, 2) {
+      set_available_kib(760 + 10 * freed)
+      wait(250ms)
+    }
+
     set_available_kib(1000)
     wait(1s)
     expect started() == "a" and late.exit_code() == code and late.stderr().contains("job 2")
@@ -846,5 +851,18 @@ test "runs that ask at once each get a place, and start in the order that's show
     end_job(first)
     for job in jobs { expect job.wait_for_exit(2s) == 0 }
     expect Exec.calls[1..].map(words => copy words[1]) == order
+  })
+}
+
+test "a stuck job is passed within a second, even if the free space keeps changing" {
+  with_line(() => {
+    _ = (ask("a", 400), ask("b", 1200))
+    _ = start_command("run -o /c -s 320K --wait 0s c")
+    for taken in 1..=10 {
+      set_available_kib(1000 - taken)
+      wait(100ms)
+    }
+
+    expect started() == "a c"
   })
 }

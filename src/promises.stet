@@ -47,7 +47,7 @@ fn admit_or_join(
 ) -> Outcome {
   records.change((edit book) => {
     found = survey(records, book, request.volume, request.peak, request)
-    is_unsure = line.may_pass_wrongly(book, request, found) and not wait.has_just_seen_stuck_job()
+    is_unsure = line.may_pass_wrongly(book, request, found)
     job = book.admit(request, found, Clock.now()) catch refusal {
       refused = refusal
 
@@ -62,7 +62,7 @@ fn admit_or_join(
       return Outcome.joined(HeldPlace { place, request, lock: records.hold(place.id) }, refusal)
     }
 
-    if is_unsure { fail Refusal.passing_stuck_job }
+    if is_unsure and not wait.confirm_stuck_job(found.space.free) { fail Refusal.passing_stuck_job }
     records.save_baseline(job.id, baseline_of(job.folder))
     Outcome.admitted(Ticket { job, lock: records.keep_alive(job.id) })
   })

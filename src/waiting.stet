@@ -37,6 +37,7 @@ pub type Wait {
   held: HeldPlace? = none,
   suspension: io.Folder? = none,  // the lock that shows it as suspended
   last_refusal: Refusal? = none,
+  free_while_stuck: List<Int> = [],
   has_said_why: Bool = false,
   has_reported_unsaved_place: Bool = false,
 }
@@ -56,10 +57,18 @@ pub fn Wait.report_unsaved_place(edit self, error: io.Error) {
   @has_reported_unsaved_place = true
 }
 
-pub fn Wait.has_just_seen_stuck_job(self) -> Bool { @last_refusal is some(:passing_stuck_job) }
+// Notes a survey that found `free` bytes, and a job ahead stuck. Returns whether enough of them in
+// a row have. That's two, or four if the free space is changing, as when a job keeps removing
+// files.
+pub fn Wait.confirm_stuck_job(edit self, free: Int) -> Bool {
+  if @last_refusal is not some(:passing_stuck_job) { @free_while_stuck.clear() }
+  is_steady = @free_while_stuck.last() == free
+  @free_while_stuck.push(free)
+  is_steady or @free_while_stuck.size >= 4
+}
 
-// A removed file's name goes before its blocks are free, so it takes two surveys to settle that a
-// job can never fit, whether it's this one or one ahead of it.
+// A removed file's name goes before its blocks are free, so one survey can't settle that a job
+// won't fit, whether it's this one or one ahead of it.
 pub fn Wait.gives_up_on(self, refusal: Refusal) -> Bool {
   match refusal {
     :passing_stuck_job => false
