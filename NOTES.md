@@ -1,8 +1,7 @@
 # Notes
 
 ## Open questions
-- **Is the second table printed when jobs only wait?** Taken as no: it's still left out when it would have no rows.
-- **What if the record's disk is full when a waiting job's turn comes?** Taken as before: a `run` whose start can't be saved exits with 125. So does a `cancel` that can't be saved.
+- **May `--up-to` take the room that a waiting job needs?** The ticket gives a job all that's available, but AVAILABLE sets nothing aside for the line, so that would break rule 8. Taken as no: the extra leaves the sizes of the jobs ahead that hold it back. It leaves nothing for those behind it.
 
 ## Rules that must always hold
 1. My job starts, or is given more, only if every unspent promise on its disk and the safety margin still fit.
@@ -15,13 +14,16 @@
 8. A later run never takes the room or the folder that my waiting job needs, unless my job is stuck or suspended by Ctrl-Z, or that run is inside a running job.
 9. The line never stalls an idle disk: if nothing runs there, no waiting job is frozen other than by Ctrl-Z, and one that isn't suspended fits, a job starts.
 10. Once `cancel` has succeeded, that job's command never starts.
+11. A job starts with at least SIZE and at most MAX, or with exactly SIZE if I gave no MAX.
+12. `DISKPROMISE_SIZE` is exactly the peak that was recorded for the job when it started.
 
 ## Other rules
 - A file with names in several places is the job's whose folder had it first. If that can't be told and several running jobs have it, rule 1 wins over rule 3: it stays promised, even after one ends. But while they all run, have all its names and remove none, it counts for one of them, which may be the wrong one.
 - A new file that's moved into a job's folder is that job's, so one job can spend another's promise that way.
 - A job that exits with an error is dead. One whose command succeeds isn't, even if what that left running is then killed.
 - A `run` makes its output folder first, and leaves it even if it's refused, gives up or is canceled.
-- The second table lists each disk's jobs by number, whichever started first.
+- The second table lists each disk's jobs by number, whichever started first. It's left out when it would have no rows, even if jobs wait.
+- A `run` whose start can't be saved, as when the record's disk is full, exits with 125, even if it has waited its turn. So does a `cancel` that can't be saved.
 - A run that the line stops names the first job ahead whose folder overlaps its own, or else the largest that holds it back.
 - While jobs run on its disk, a run only passes a stuck job once two surveys, a quarter of a second apart, agree, or four if the free space is changing. That holds even with `--wait 0s`, and it takes no place in line for them.
 - A waiting job asks four times a second. After a slow turn it rests for up to a minute, but not once it's canceled, or could start whatever the running jobs have written. One that's far back in a long line takes longer to notice that.
@@ -33,6 +35,8 @@
 - Ctrl-Z on a `run` or `more` that's asking takes effect when its turn at the record ends.
 - `more` doesn't wait by default, since two jobs could each wait for the other's space. It adds to what's unspent, even after an overrun.
 - A request that only fits thanks to files that are changing gets a second look, and they count by the less that the two saw. A file that's emptied and filled again between the looks can still count for too much.
+- The extra that `--up-to` takes gets that second look too, which can lower it but never stops the job.
+- If the record is on a job's disk, what it saves as the job starts can leave AVAILABLE a few blocks below 0. But `--up-to` leaves room for that if a job ahead holds it back.
 - Free space is what an ordinary user may take, even for root. AVAILABLE is negative when promised space or the margin has been eaten.
 - A job lasts until all that its command started has ended, so a daemon that it leaves behind keeps `run` waiting. Children that the wrapper was started with, as by `> >(tee log)`, are no part of the job, though one that they orphan can be taken for the job's.
 - If the wrapper's helper is killed, which is job-keeper on a terminal and otherwise stet-exec, so is the command. The rest of the job keeps its promise until it ends.
