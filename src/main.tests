@@ -160,6 +160,19 @@ test "the command gets its arguments, and gives its exit code" {
   })
 }
 
+// The DISKPROMISE_SIZE of the command that started last.
+fn size_told() -> Int? {
+  variables = (try Exec.start_settings.last()).env
+  (try variables.first_where(variable => variable.name == "DISKPROMISE_SIZE")).value.to_int()
+}
+
+test "the command is told its peak in bytes" {
+  with_small_disk(() => {
+    (size, peak) = each(("0", 0), ("1.5K", 1536))
+    expect run_command("run -o /a -s {size} quick") == CommandResult {} and size_told() == peak
+  })
+}
+
 test "what a job is granted later is kept from others too" {
   with_small_disk(() => {
     _ = start_job("-o /a -s 100K export")

@@ -27,10 +27,11 @@ fn job_named(id: Str) -> JobId? { JobId.of(try id.to_int()) }
 
 // Returns the command's exit code.
 pub fn run(records: Store, ticket: Ticket, program: Str, arguments: [Text]) -> u8 {
-  // With these, the job can ask for more, or run another job, from any working folder.
+  // With these, the job knows its peak, and can ask for more or run another job from any folder.
   outer_jobs = enclosing_jobs().map(id => "{id}").join(" ")
   variables = [
     exec.Variable { name: "DISKPROMISE_JOB", value: "{ticket.job.id}" },
+    exec.Variable { name: "DISKPROMISE_SIZE", value: "{ticket.job.peak}" },
     exec.Variable { name: "DISKPROMISE_OUTER_JOBS", value: outer_jobs },
     exec.Variable { name: "DISKPROMISE_DIR", value: disks.real_path(records.folder) },
   ]

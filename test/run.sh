@@ -12,6 +12,11 @@ expect_text out '1.0 MiB'
 # A job asks for more from inside, even if the record's path was relative.
 DISKPROMISE_DIR=record expect_exit 0 "$PROGRAM" run -o job -s 1M sh -c 'cd job && "$PROGRAM" more 1M'
 
+# A nested job is told its own peak.
+expect_exit 0 "$PROGRAM" run -o job -s 2M sh -c \
+  'printenv DISKPROMISE_SIZE; "$PROGRAM" run -o inner -s 1M printenv DISKPROMISE_SIZE'
+[ "$(cat out)" = $'2097152\n1048576' ] || fail "the jobs were told: $(cat out)"
+
 # Missing folders are made, for the record too, and a command's own --out isn't taken for ours.
 mkdir home
 expect_exit 0 env -u DISKPROMISE_DIR HOME="$PWD/home" "$PROGRAM" margin 0
