@@ -30,6 +30,7 @@ pub data Request {
   folder: Text,
   volume: Volume,
   peak: Size,
+  up_to: Size? = none,          // the most that it takes, if there's room as it starts
   enclosing: List<JobId> = [],  // the jobs that it's made from inside, which can't end before it
   waits_forever: Bool = false,
   place: Place? = none,
@@ -306,6 +307,13 @@ pub fn Ledger.refusal_of(self, request: Request, survey: Survey) -> Refusal? {
   :held_back(try line.job_in_the_way(self, request, survey))
 }
 
+// For a request that can start. Its extra leaves the room that the jobs ahead of it need.
+fn Ledger.starting_peak(self, request: Request, survey: Survey) -> Size {
+  up_to = request.up_to else return request.peak
+  room = @available(request.volume.pool, survey) - line.set_aside(self, request, survey)
+  max(request.peak, Size(min(room, up_to)))
+}
+
 // `survey` has to be of the request's disk.
 pub fn Ledger.admit(edit self, request: Request, survey: Survey, now: Moment) -> Job {
   claim succeeds == (old self).may_start(request, survey)
@@ -322,9 +330,13 @@ pub fn Ledger.admit(edit self, request: Request, survey: Survey, now: Moment) ->
     @fits(request.volume.pool, survey, 0) and @jobs == old @jobs + [result]
   }
 
+  // It starts with at least its size, and with more only up to what it asked for.
   claim if succeeds {
-    result.peak == request.peak
-      and result.folder == request.folder
+    request.peak <= result.peak <= max(request.peak, request.up_to else request.peak)
+  }
+
+  claim if succeeds {
+    result.folder == request.folder
       and result.volume == request.volume
       and result.started == now
       and result.state is :running
@@ -354,7 +366,8 @@ pub fn Ledger.admit(edit self, request: Request, survey: Survey, now: Moment) ->
   claim if fails { self == old self }
 
   if @refusal_of(request, survey) is some(refusal) { fail refusal }
-  Request { name, folder, volume, peak, place, .. } = request
+  Request { name, folder, volume, place, .. } = request
+  peak = @starting_peak(request, survey)
   id = place?.id else @next_id
   if place is none { @next_id += 1 } else { @leave_line(id) }
   admitted = Job { id, name, folder, volume, peak, started: now, state: :running }

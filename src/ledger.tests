@@ -70,6 +70,16 @@ test "an id isn't used again" {
   expect ledger.admit(ask("/a", 1), seen(100), now).id == 2
 }
 
+test "a job takes what's available, up to its most, and is refused as for its size alone" {
+  var ledger = ledger_with_margin(10)
+  _ = ledger.admit(ask("/a", 40), seen(100), now)
+  survey = seen(70, [(1, 30)])
+  (up_to, peak) = each((20, 20), (49, 49), (50, 50), (51, 50), (1 << 56, 50))
+  expect ledger.admit(Request { ..ask("/b", 51), up_to: 1 << 56 }, survey, now) fails :no_room(50)
+  expect ledger.admit(Request { ..ask("/b", 20), up_to }, survey, now).peak == peak
+  expect ledger.available("a", survey) == 50 - peak
+}
+
 test "more is granted up to what's available" {
   var ledger = ledger_with_margin(10)
   for folder in ["/a", "/b"] { _ = ledger.admit(ask(folder, 40), seen(100), now) }
@@ -99,6 +109,7 @@ test "the largest promise fits on a disk that claims to be endless, and can't gr
     written: Map(),
   }
 
-  _ = ledger.admit(ask("/a", 1 << 56), endless, now)
+  request = each(ask("/a", 1 << 56), Request { ..ask("/a", 0), up_to: 1 << 56 })
+  expect ledger.admit(request, endless, now).peak == 1 << 56
   expect ledger.extend(1, 1, "a", endless) fails :too_large
 }

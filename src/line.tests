@@ -108,6 +108,25 @@ test "the line doesn't hold back more, or a run inside a job that's running on a
   expect book.admit(ask("/d", 1, enclosing: [outer, 2, 9]), seen(), now) fails :held_back(2)
 }
 
+fn Request.taking_all(self) -> Request { Request { ..self, up_to: 1000 } }
+
+test "a job's extra leaves the room of those ahead of it, and not of those behind" {
+  var book = running(ask("/a/x", 50))
+  _ = join(edit book, ask("/a", 100).taking_all())
+  third = join(edit book, ask("/b", 10).taking_all())
+  _ = join(edit book, ask("/c", 20))
+  expect book.admit(third, seen(), now).peak == 100
+  expect book.line.map(waiter => waiter.why(book, seen())) == [Why.folder, :turn]
+}
+
+test "a job's extra leaves nothing for a job that doesn't hold it back" {
+  var book = running(ask("/a/x", 50))
+  (size, is_suspended, outer) = each((251, false, 9), (100, true, 9), (100, false, 1))
+  _ = join(edit book, ask("/a", size))
+  book.set_suspended(2, is_suspended)
+  expect book.admit(ask("/b", 10, enclosing: [outer]).taking_all(), seen(), now).peak == 200
+}
+
 test "a record with nobody waiting is saved as it was before there was a line" {
   saved = `{"margin":5,"jobs":[],"next_id":7}`
   expect json.encode(json.decode_saved<Ledger>(saved)) == saved
@@ -128,7 +147,7 @@ type Few = Int where 0 <= it <= 5
 const model_folders: List<Text> = ["/a", "/a/x", "/a/y", "/b", "/c", "/d"]
 
 type Step =
-  | run(folder: Few, size: Few, inside: Few)
+  | run(folder: Few, size: Few, inside: Few, extra: Few?)
   | ask_again(Few)
   | write(Few, size: Few)
   | end(Few)
@@ -149,7 +168,8 @@ fn Model.room_beside(self, jobs: [Modeled]) -> Int {
   250 - @left - jobs.sum(job => max(job.request.peak, job.written))
 }
 
-fn Model.may_start(self, request: Request, ahead: [Modeled]) -> Bool {
+// Returns none if it can't start.
+fn Model.starting_peak(self, request: Request, ahead: [Modeled]) -> Int? {
   is_nested = @running.any(job => request.enclosing.has(job.id))
   holding = ahead.filter(waiter => {
     outer = @running.filter(job => waiter.request.enclosing.has(job.id))
@@ -158,37 +178,49 @@ fn Model.may_start(self, request: Request, ahead: [Modeled]) -> Bool {
 
   own = "{request.folder}/"
   taken = (@running + holding).map(job => "{job.request.folder}/")
-  request.peak + holding.sum(job => job.request.peak) <= @room_beside(@running)
-    and not taken.any(other => other.starts_with(own) or own.starts_with(other))
+  if taken.any(other => other.starts_with(own) or own.starts_with(other)) { return none }
+  for peak in reverse request.peak..=(request.up_to else request.peak) {
+    if peak + holding.sum(job => job.request.peak) <= @room_beside(@running) { return peak }
+  }
+
+  none
 }
 
-// Asks the ledger, which has to agree with the model.
-fn Model.is_admitted(self, edit book: Ledger, job: Modeled, ahead: [Modeled]) -> Bool {
+// Asks the ledger, which has to agree with the model. Returns the job as it runs, if it starts.
+fn Model.admit(self, edit book: Ledger, job: Modeled, ahead: [Modeled]) -> Modeled? {
   survey = Survey {
     ..seen(@left + @running.sum(other => other.written)),
     written: Map.of(@running, other => (Int(other.id), other.written)),
   }
 
-  id: JobId? = some(book.admit(job.request, survey, now).id) catch _ { none }
-  expect id == if @may_start(job.request, ahead) { some(job.id) } else { none }
-  id is not none
+  expected = @starting_peak(job.request, ahead)
+  admitted = book.admit(job.request, survey, now) catch _ {
+    expect expected is none
+    return none
+  }
+
+  expect admitted.id == job.id and expected == admitted.peak
+  Modeled { ..job, request: Request { ..job.request, peak: admitted.peak } }
 }
 
 fn Model.follow(edit self, edit book: Ledger, step: Step) {
   match step {
-    :run(folder, size, inside) => {
+    :run(folder, size, inside, extra) => {
       enclosing: List<JobId> = if @running.get(inside) is some(outer) { [outer.id] } else { [] }
-      job = Modeled { id: @next, request: ask(model_folders[folder], size * 50, enclosing) }
+      up_to = extra.map(steps => Size((size + steps) * 50))
+      request = Request { ..ask(model_folders[folder], size * 50, enclosing), up_to }
+      job = Modeled { id: @next, request }
       @next += 1
-      if @is_admitted(edit book, job, @waiting) {
-        @running.push(job)
+      if @admit(edit book, job, @waiting) is some(started) {
+        @running.push(started)
       } else {
         @waiting.push(Modeled { ..job, request: join(edit book, job.request) })
       }
     }
     :ask_again(at) => if at < @waiting.size
-        and @is_admitted(edit book, @waiting[at], @waiting[..at]) {
-      @running.push(@waiting.remove(at))
+        and @admit(edit book, @waiting[at], @waiting[..at]) is some(started) {
+      @running.push(started)
+      _ = @waiting.remove(at)
     }
     :write(at, size) => if at < @running.size { @running[at].written = size * 50 }
     :end(at) => if at < @running.size {
@@ -217,7 +249,7 @@ test "the line agrees with a plain model" (steps: List<Step>) {
     expect book.line.map(waiter => waiter.id) == model.waiting.map(job => job.id)
     for at, job in model.waiting {
       var trial = copy book
-      _ = model.is_admitted(edit trial, job, model.waiting[..at])
+      _ = model.admit(edit trial, job, model.waiting[..at])
     }
   }
 }
