@@ -48,6 +48,11 @@ pub data Survey { space: Space, written: Map<Int, Size>, doubt: Int = 0 }
 // A job that couldn't be measured has spent none of its promise.
 pub fn Survey.written_by(self, id: JobId) -> Size { @written.get(id) else 0 }
 
+// Takes `bytes` of the free space as unconfirmed. They can't be promised, but make no job stuck.
+pub fn Survey.doubting(self, bytes: Int) -> Survey {
+  Survey { ..self, space: Space { ..@space, free: @space.free - bytes }, doubt: @doubt + bytes }
+}
+
 pub type Refusal =
   | no_room(available: Int)
   | folder_in_use(by: JobId)

@@ -119,8 +119,8 @@ fn scan_folder(records: Store, job: Job, visit: fn(File)) -> Text? {
 }
 
 // Measures the free space on a disk, and each job that's running there, to decide whether `wanted`
-// more bytes fit, beside what a `run` has to leave for the line. What can't be measured stays
-// promised, and the job's own wrapper reports it.
+// more bytes fit, beside what a `run` has to leave for the line, and how much extra it can take.
+// What can't be measured stays promised, and the job's own wrapper reports it.
 pub fn survey(
   records: Store,
   book: Ledger,
@@ -129,10 +129,20 @@ pub fn survey(
   run: Request? = none,
 ) -> Survey {
   // The answer is just what its last look at that disk found.
-  claim if succeeds {
+  claim if succeeds and run?.up_to is none {
     last survey_jobs(_, _, surveyed, _, _) returned found
       and surveyed == volume
       and identical(found, result)
+  }
+
+  // For a run that takes extra, it's what one look found, with some free space perhaps in doubt.
+  claim if succeeds {
+    any survey_jobs(_, _, surveyed, _, _) returned found {
+      surveyed == volume
+        and identical(found.written, result.written)
+        and result.space.free <= found.space.free
+        and result.space.free + result.doubt == found.space.free + found.doubt
+    }
   }
 
   running = book.jobs.filter(job => job.state is :running and job.volume.pool == volume.pool)
@@ -153,11 +163,12 @@ pub fn survey(
   // readings. It can't be out by more than the files that were changing.
   set_aside = if run is some(request) { line.set_aside(book, request, first) } else { 0 }
   spare = book.available(volume.pool, first) - wanted - set_aside
-  if spare < 0 or spare >= changing.total() { return first }
+  extra = (run?.up_to else wanted) - wanted
+  if spare < 0 or max(spare - extra, 0) >= changing.total() { return first }
 
   // It's a close call, so look again, and count only what was there at the next reading.
   resumed = Clock.now() - disks.file_clock_lag
-  survey_jobs(
+  second = survey_jobs(
     records,
     running,
     volume,
@@ -166,6 +177,12 @@ pub fn survey(
       if file.changed < resumed { written } else { changing.confirm(file, written) }
     },
   )
+
+  if spare < changing.total() { return second }
+
+  // Only the extra was in question, so the first look still decides whether the job starts.
+  shortfall = book.available(volume.pool, first) - book.available(volume.pool, second)
+  first.doubting(shortfall.clamp(0, changing.total()))
 }
 
 // A file that several of the jobs have links to goes to the running one that had it first, if any.

@@ -1,5 +1,6 @@
 import file_details
 import io
+import sim
 import system { FakeDisk, FakeEnv, FileTime }
 
 const block = 4096
@@ -233,4 +234,52 @@ test "files that change during a measurement don't give away a waiting job's roo
   ]
 
   expect not is_granted(true, 1, changes) and wait.place()?.id == 3
+}
+
+// Starts a job that takes what it can, and returns its peak in whole blocks.
+fn blocks_taken(least: Size, most: Size, changes: [(Int, Change)] = []) -> Int {
+  request = Request { ..request_for("/c", least), up_to: most * block }
+  var jobs = BusyJobs { changes }
+  ticket = with FileInfo = edit jobs { admit_now(Store.open(), request) }
+  expect jobs.looks <= max_looks
+  ticket.job.peak / block
+}
+
+test "files that change during a measurement don't add to a job's extra" {
+  set_time_limit(120s)
+  _tickets = start_two_jobs()
+  (grown, removed) = each(("/a", "/a"), ("/b", "/a"), ("/b", "/b"))
+  grows_at = each(1..=max_looks)
+  changes = [
+    (grows_at, Change.grow(system.any_path(grown), "part")),
+    (each(grows_at..=max_looks), Change.remove(system.any_path(removed), "part")),
+  ]
+
+  expect blocks_taken(1, 100, changes) <= 10
+}
+
+// Job 1's file counts for nothing in a second look, if it only began to change after the first.
+test "a second look for the extra never stops a job, and costs no more than was changing" {
+  sim.set_max_delay(0ms)  // So job 2's file is still fresh after the looks have been counted.
+  _tickets = start_two_jobs()
+  write("/a/part", 6)
+  _ = tasks.sleep(1s)
+  Change.grow("/b", "part").make()
+  too_large = request_for("/c", 11)
+  var first_look = BusyJobs { changes: [] }
+  with FileInfo = edit first_look {
+    expect admit_now(Store.open(), too_large) fails Refusal.no_room(_)
+  }
+
+  changes = [(first_look.looks + 1, Change.grow("/a", "part"))]
+  expect blocks_taken(each(1, 6), 100, changes) == 6
+}
+
+test "a job's extra is all that's available, and only takes a second look in a close call" {
+  _tickets = start_two_jobs()
+  (is_changing, most, readings) = each((false, 100, 2), (true, 6, 2), (true, 7, 4), (true, 100, 4))
+  if is_changing { Change.grow("/b", "part").make() }
+  before = FileInfo.disk_space.calls.size
+  expect blocks_taken(1, most) == min(most, 10)
+  expect FileInfo.disk_space.calls.size - before == readings
 }
