@@ -32,9 +32,10 @@ type Command =
 data Run {
   out: cli.File,    // the folder that the job writes in, which is made if it's missing
   size: Amount,     // the most that the job's files will occupy there, such as 10G
+  up_to: Amount?,   // take more than SIZE, up to this, if it's available as the job starts
   wait: Duration?,  // give up if it still doesn't fit after this long
   name: Text?,      // what to call the job, if not by its command
-}
+} where size.bytes <= (up_to else size).bytes, "--up-to is less than --size"
 
 data More {
   job: JobId?,          // the job to add to, if not the one that's asking
@@ -49,7 +50,7 @@ Command is cli.Cli
 More is cli.Cli { job as "--job ID" }
 
 Run is cli.Cli {
-  out as "-o --out FOLDER", size as "-s --size SIZE", name as "--name NAME"
+  out as "-o --out FOLDER", size as "-s --size SIZE", up_to as "--up-to MAX", name as "--name NAME"
 }
 
 // This follows env and timeout, whose own exit codes are ones that commands seldom use.
@@ -173,6 +174,7 @@ fn run_job(records: Store, options: Run, program: Str, arguments: [Text]) -> u8 
     folder,
     volume: disks.volume_of(folder),
     peak: options.size.bytes,
+    up_to: options.up_to?.bytes,
     enclosing: wrapper.enclosing_jobs(),
     waits_forever: options.wait is none,
   }

@@ -879,3 +879,140 @@ test "a stuck job is passed within a second, even if the free space keeps changi
     expect started() == "a c"
   })
 }
+
+// The tests of --up-to count every byte, so this adds only the margin.
+fn set_exactly_available_kib(size: Size) { set_free_kib(size + 100) }
+
+fn available_shown() -> Text {
+  run_command("status /").stdout.lines()[1].words().list().last_items(2).join(" ")
+}
+
+// The command that started last was told this size, and it's the peak of the job with this number.
+fn expect_gets_kib(id: Int, size: Size) {
+  peaks = status_rows("STATE", "--bytes").map(row => row.words().list()[..3].join(" "))
+  expect size_told() == size * kib and peaks.has("{id} running {size * kib}")
+}
+
+// Lets `first` succeed, and then has `waiter` find exactly `size` available.
+fn succeed_and_leave_kib(first: HostProcess, waiter: HostProcess, size: Size) {
+  waiter.signal(:stop)
+  expect first.wait_for_exit(1m) == 0
+  set_exactly_available_kib(size)
+  waiter.signal(:cont)
+  wait(1s)
+}
+
+test "a job that runs alone gets what's available, up to its most" {
+  with_line(() => {
+    (option, size) =
+      each(("--up-to 800K", 800), ("--up-to 64P", 1000), ("--up-to 200K", 200), ("", 200))
+    set_exactly_available_kib(1000)
+    _ = ask("a", 200, option)
+    expect_gets_kib(1, size)
+    set_exactly_available_kib(1000)
+    expect available_shown() == sizes.show((1000 - size) * kib)
+  })
+}
+
+test "a job's extra is kept from others, and only more raises its peak" {
+  with_line(() => {
+    first = start_job("-o /a -s 400K export")
+    write_kib("/a/part", 120)
+    set_exactly_available_kib(880)
+    _ = ask("b", 200, "--up-to 800K")
+    expect_gets_kib(2, 600)
+    expect try_size("/c", 4).exit_code == 75 and first.wait_for_exit(1m) == 0
+    wait(1s)
+    set_exactly_available_kib(880)
+    expect_gets_kib(2, 600)
+    expect available_shown() == "280.0 KiB"
+    expect run_command("DISKPROMISE_JOB=2 more 240K") == CommandResult {}
+    expect job_rows() == ["2 running 840.0 KiB 0 B 840.0 KiB b /b"]
+  })
+}
+
+test "a job waits for its size alone, and is warned when it outgrows what it got" {
+  with_line(() => {
+    first = start_job("-o /a -s 880K export")
+    expect run_command("run -o /b -s 200K --up-to 800K --wait 0s b").exit_code == 75
+    second = ask("b", 200, "--up-to 800K")
+    expect line_shown() == "2 room" and status_rows("WAITED", "")[0].starts_with("2 200.0 KiB ")
+    set_available_kib(480)
+    write_kib("/a/part", 520)
+    succeed_and_leave_kib(first, second, 480)
+    expect_gets_kib(2, 480)
+    write_kib("/b/part", 400)
+    expect not second.stderr().contains("outgrown")
+    write_kib("/b/rest", 120)
+    expect second.stderr().lines().last()
+      == "diskpromise: job 2 has outgrown its promise of 480.0 KiB"
+  })
+}
+
+test "a waiting job holds back later runs by its size alone" {
+  with_line(() => {
+    first = start_job("-o /a/x -s 200K export")
+    second = ask("a", 400, "--up-to 4M")
+    expect line_shown() == "2 folder"
+    expect try_size("/b", 360).exit_code == 0 and try_size("/b", 440).exit_code == 75
+    succeed_and_leave_kib(first, second, 1000)
+    expect_gets_kib(2, 1000)
+  })
+}
+
+test "a later run's extra leaves the room that a waiting job needs" {
+  with_line(() => {
+    first = start_job("-o /a/x -s 200K export")
+    _ = ask("a", 400)
+    set_exactly_available_kib(1000)
+    _ = ask("b", 40, "--up-to 4M")
+    expect_gets_kib(3, 400)
+    write_kib("/a/x/part", 200)
+    expect first.wait_for_exit(1m) == 0
+    set_exactly_available_kib(800)
+    wait(1s)
+    expect started() == "export b a"
+  })
+}
+
+test "a nested job gets what its outer job leaves, and is refused as for its size alone" {
+  with_line(() => {
+    _ = ask("a", 400)
+    expect_gets_kib(1, 400)
+    set_exactly_available_kib(1000)
+    inner = start_command("DISKPROMISE_JOB=1 run -o /b -s 40K --up-to 4M export")
+    wait(1s)
+    expect_gets_kib(2, 600)
+    expect inner.wait_for_exit(1m) == 0
+    expect run_command("DISKPROMISE_JOB=1 run -o /b -s 640K {each("--up-to 4M", "")} quick")
+      == CommandResult {
+        exit_code: 75,
+        stderr: "diskpromise: refused: it doesn't fit beside the job that's running it\n",
+      }
+  })
+}
+
+test "a wrong --up-to makes no folder, and takes no job number" {
+  with_line(() => {
+    options = each("-s 200K --up-to 196K", "-s 200K --up-to lots", "--up-to 800K")
+    expect run_command("run -o /b {options} quick").exit_code == 2
+    expect not main_host().run_function(() => io.exists("/b"))
+    _ = ask("a", 200)
+    expect_gets_kib(1, 200)
+  })
+}
+
+test "jobs that take extra at once are never promised the same space" {
+  with_line(() => {
+    sim.set_max_delay(100ms)
+    _ = simulate(only: [], () => {
+      asking =
+        ["a", "b", "c"].map(name => start_command("run -o /{name} -s 100K --up-to 400K {name}"))
+      wait(20s)
+      asking
+    })
+
+    peaks = status_rows("STATE", "--bytes").filter_map(row => row.words().list()[2].to_int())
+    expect peaks.map(peak => peak / (4 * kib)) == [100, 100, 50]
+  })
+}

@@ -4,6 +4,8 @@ set -eu
 
 expect_exit 0 "$PROGRAM" --help
 expect_text out usage
+expect_exit 0 "$PROGRAM" run --help
+expect_text out '--up-to MAX'
 
 expect_exit 0 "$PROGRAM" margin 1M
 expect_exit 0 "$PROGRAM" margin
@@ -16,6 +18,13 @@ DISKPROMISE_DIR=record expect_exit 0 "$PROGRAM" run -o job -s 1M sh -c 'cd job &
 expect_exit 0 "$PROGRAM" run -o job -s 2M sh -c \
   'printenv DISKPROMISE_SIZE; "$PROGRAM" run -o inner -s 1M printenv DISKPROMISE_SIZE'
 [ "$(cat out)" = $'2097152\n1048576' ] || fail "the jobs were told: $(cat out)"
+
+# The largest MAX takes what's there, and the command is told the peak that status shows.
+expect_exit 0 "$PROGRAM" run -o job -s 1M --up-to 64P --name all sh -c \
+  'printenv DISKPROMISE_SIZE; "$PROGRAM" status --bytes'
+told=$(head -1 out)
+[ "$told" -gt 1048576 ] && [ "$told" = "$(awk '$6 == "all" { print $3 }' out)" ] \
+  || fail "the job wasn't told its peak: $(cat out)"
 
 # Missing folders are made, for the record too, and a command's own --out isn't taken for ours.
 mkdir home

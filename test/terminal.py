@@ -55,6 +55,13 @@ def try_another_job(wait):
     return subprocess.run(RUN + ["--wait", wait, "true"], capture_output=True).returncode
 
 
+# The keeper passes on the peak that the job got.
+pid, terminal = pty.fork()
+if pid == 0:
+    os.execv(PROGRAM, RUN + ["--up-to", "2M", "sh", "-c", 'test "$DISKPROMISE_SIZE" = 2097152'])
+assert exit_code(pid) == 0, "a job on a terminal wasn't told its peak"
+os.close(terminal)
+
 # Every exit code that could be taken for a signal, or for one of the wrapper's own, passes through.
 for code in [1, 2, 75, *range(125, 160), 255]:
     pid, terminal = start(f"echo ready; exit {code}")
