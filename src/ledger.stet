@@ -313,14 +313,21 @@ pub fn Ledger.refusal_of(self, request: Request, survey: Survey) -> Refusal? {
 }
 
 // For a request that can start. Its extra leaves the room that the jobs ahead of it need.
-fn Ledger.starting_peak(self, request: Request, survey: Survey) -> Size {
+fn Ledger.starting_peak(self, request: Request, survey: Survey, overhead: Size) -> Size {
   up_to = request.up_to else return request.peak
-  room = @available(request.volume.pool, survey) - line.set_aside(self, request, survey)
-  max(request.peak, Size(min(room, up_to)))
+  kept = line.kept_from_extra(self, request, survey, overhead)
+  room = @available(request.volume.pool, survey) - kept
+  Size(max(min(room, up_to), request.peak))
 }
 
-// `survey` has to be of the request's disk.
-pub fn Ledger.admit(edit self, request: Request, survey: Survey, now: Moment) -> Job {
+// `survey` has to be of the request's disk, and `overhead` is what the record will grow by there.
+pub fn Ledger.admit(
+  edit self,
+  request: Request,
+  survey: Survey,
+  now: Moment,
+  overhead: Size = 0,
+) -> Job {
   claim succeeds == (old self).may_start(request, survey)
 
   // It's never left waiting for the folder of a job that it's inside.
@@ -372,7 +379,7 @@ pub fn Ledger.admit(edit self, request: Request, survey: Survey, now: Moment) ->
 
   if @refusal_of(request, survey) is some(refusal) { fail refusal }
   Request { name, folder, volume, place, .. } = request
-  peak = @starting_peak(request, survey)
+  peak = @starting_peak(request, survey, overhead)
   id = place?.id else @next_id
   if place is none { @next_id += 1 } else { @leave_line(id) }
   admitted = Job { id, name, folder, volume, peak, started: now, state: :running }

@@ -109,6 +109,13 @@ pub fn set_aside(book: Ledger, request: Request, survey: Survey) -> i128 {
   )
 }
 
+// The bytes that the request's extra has to leave. `overhead` is what its start will take from the
+// disk, which mustn't come out of the room of the jobs ahead of it.
+pub fn kept_from_extra(book: Ledger, request: Request, survey: Survey, overhead: Size) -> i128 {
+  if not book.line.any(waiter => waiter.holds_back(request, book, survey)) { return 0 }
+  set_aside(book, request, survey) + overhead
+}
+
 // Returns a job that the request has to wait for, though it fits beside those that are running.
 pub fn job_in_the_way(book: Ledger, request: Request, survey: Survey) -> JobId? {
   claim if book.fits(request.volume.pool, survey, request.peak) {

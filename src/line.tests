@@ -127,6 +127,13 @@ test "a job's extra leaves nothing for a job that doesn't hold it back" {
   expect book.admit(ask("/b", 10, enclosing: [outer]).taking_all(), seen(), now).peak == 200
 }
 
+test "a job's extra leaves room for its own start only if a job is ahead of it" {
+  var book = running(ask("/a/x", 50))
+  (ahead, peak) = each((none, 200), (some(0), 195), (some(100), 95), (some(190), 10))
+  if ahead is some(size) { _ = join(edit book, ask("/a", size)) }
+  expect book.admit(ask("/b", 10).taking_all(), seen(), now, overhead: 5).peak == peak
+}
+
 test "a record with nobody waiting is saved as it was before there was a line" {
   saved = `{"margin":5,"jobs":[],"next_id":7}`
   expect json.encode(json.decode_saved<Ledger>(saved)) == saved

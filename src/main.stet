@@ -73,7 +73,7 @@ claim before processes.Processes.start_as_keeper(_, _) {
 // A job is in the record as it was last saved, and the lock that the command is given is the one
 // that was taken for it. That's still open, since it's lent to the call, and nothing unlocks one.
 claim before processes.Processes.start(_, _, _, lock) {
-  any ledger.Ledger.admit(_, _, _, _) returned job {
+  any ledger.Ledger.admit(_, _, _, _, _) returned job {
     job.state is :running
       and (last store.Store.save(_, book) returned _ and book.jobs.has(job))
       and (any store.Store.keep_alive(_, id) returned held {
@@ -90,7 +90,7 @@ claim never uses FileControl.flock except [io.lock, io.File.lock]
 claim never uses Disk.lock except [store.Store.hold]
 
 // Each promise is decided in a turn at the record, on the ledger and a survey from that same turn.
-claim before ledger.Ledger.admit(book, request, survey, _) inside store.Store.change {
+claim before ledger.Ledger.admit(book, request, survey, _, _) inside store.Store.change {
   is_fresh(book, survey, request.volume.pool, request.peak, request)
 }
 

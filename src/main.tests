@@ -975,6 +975,21 @@ test "a later run's extra leaves the room that a waiting job needs" {
   })
 }
 
+test "what the record saves for a later run with extra doesn't take a waiting job's room" {
+  with_line(() => {
+    for number in 0..each(0, 500) { write_file("/tmp/b/{number}", "") }
+    first = start_job("-o /tmp/a -s 800K a")
+    second = start_job("-o /tmp/c -s 400K c")
+    second.signal(:stop)
+    end_job(first)
+    _ = start_job("-o /tmp/b -s 40K --up-to 4M b")
+    expect line_shown() == "2 turn" and (size_told() else 0) > 550 * kib
+    second.signal(:cont)
+    wait(1s)
+    expect started() == "a b c"
+  })
+}
+
 test "a nested job gets what its outer job leaves, and is refused as for its size alone" {
   with_line(() => {
     _ = ask("a", 400)

@@ -47,8 +47,7 @@ fn admit_or_join(
 ) -> Outcome {
   records.change((edit book) => {
     found = survey(records, book, request.volume, request.peak, request)
-    is_unsure = line.may_pass_wrongly(book, request, found)
-    job = book.admit(request, found, Clock.now()) catch refusal {
+    if book.refusal_of(request, found) is some(refusal) {
       refused = refusal
 
       // It leaves in its turn too, so that `cancel` can't succeed on a job that has given up.
@@ -62,8 +61,14 @@ fn admit_or_join(
       return Outcome.joined(HeldPlace { place, request, lock: records.hold(place.id) }, refusal)
     }
 
+    is_unsure = line.may_pass_wrongly(book, request, found)
     if is_unsure and not wait.confirm_stuck_job(found.space.free) { fail Refusal.passing_stuck_job }
-    records.save_baseline(job.id, baseline_of(job.folder))
+
+    now = Clock.now()
+    baseline = baseline_of(request.folder)
+    overhead = if request.up_to is none { 0 } else { records.growth_on(request.volume, baseline) }
+    job = book.admit(request, found, now, overhead)
+    records.save_baseline(job.id, baseline)
     Outcome.admitted(Ticket { job, lock: records.keep_alive(job.id) })
   })
 }

@@ -7,8 +7,9 @@ import io
 import json
 import settings
 import system
+import ./disks
 import ./growth { Baseline }
-import ./ledger { Job, JobId, Ledger }
+import ./ledger { Job, JobId, Ledger, Volume }
 import ./messages { say }
 
 const min_patience = 30s
@@ -267,6 +268,14 @@ fn Store.is_alive(self, id: JobId) -> Bool {
 
   file.lock(wait: 0s) catch io.Error { reason: :busy, .. } { return true }
   false
+}
+
+const usual_block = 4096
+
+// How much of `volume` the record takes as a job starts: its baseline, and a block of the ledger.
+pub fn Store.growth_on(self, volume: Volume, baseline: Baseline) -> Size {
+  if disks.volume_of(disks.real_path(@folder)).pool != volume.pool { return 0 }
+  bytes.encode(baseline).size.round_up(usual_block) + usual_block
 }
 
 pub fn Store.save_baseline(self, id: JobId, baseline: Baseline) {
