@@ -290,6 +290,19 @@ pub spec fn Ledger.may_start(self, request: Request, survey: Survey) -> Bool {
 
 // Returns none if the job can start now.
 pub fn Ledger.refusal_of(self, request: Request, survey: Survey) -> Refusal? {
+  claim (result is none) == @may_start(request, survey)
+
+  // It's never left waiting for the folder of a job that it's inside.
+  claim every job in @jobs {
+    if request.enclosing.has(job.id) and not job.leaves_free(request.volume.pool, request.folder) {
+      if @has_dropped(request) {
+        result is some(:canceled)
+      } else {
+        result is some(:inside_own_job)
+      }
+    }
+  }
+
   if request.place is some(place) and not @has_in_line(place) { return :canceled }
   if @jobs.any(job => request.enclosing.has(job.id) and job.shares_files_with(request)) {
     return :inside_own_job
@@ -345,6 +358,19 @@ pub fn Ledger.admit(
   // It starts with at least its size, and with more only up to what it asked for.
   claim if succeeds {
     request.peak <= result.peak <= max(request.peak, request.up_to else request.peak)
+  }
+
+  // Its extra leaves room for all the jobs ahead of it together, and another byte wouldn't.
+  claim if succeeds and result.peak > request.peak {
+    @fits(request.volume.pool, survey, line.room_ahead(old self, request, survey, overhead))
+  }
+
+  claim if succeeds and request.up_to is some(most) and result.peak < most {
+    not (old self).fits(
+      request.volume.pool,
+      survey,
+      result.peak + 1 + line.room_ahead(old self, request, survey, overhead),
+    )
   }
 
   claim if succeeds {

@@ -30,6 +30,12 @@ spec fn size_ahead(book: Ledger, request: Request, survey: Survey) -> Int {
   book.line.sum(waiter => if waiter.has_priority(request, book, survey) { waiter.peak } else { 0 })
 }
 
+// What a run with extra leaves: the sizes of the jobs ahead, and if there are any, its `overhead`.
+pub spec fn room_ahead(book: Ledger, request: Request, survey: Survey, overhead: Int) -> Int {
+  size_ahead(book, request, survey)
+    + if book.line.any(waiter => waiter.has_priority(request, book, survey)) { overhead } else { 0 }
+}
+
 pub spec fn lets_pass(book: Ledger, request: Request, survey: Survey) -> Bool {
   book.fits(request.volume.pool, survey, request.peak + size_ahead(book, request, survey))
     and every waiter in book.line {
@@ -112,6 +118,8 @@ pub fn set_aside(book: Ledger, request: Request, survey: Survey) -> i128 {
 // The bytes that the request's extra has to leave. `overhead` is what its start will take from the
 // disk, which mustn't come out of the room of the jobs ahead of it.
 pub fn kept_from_extra(book: Ledger, request: Request, survey: Survey, overhead: Size) -> i128 {
+  claim result == room_ahead(book, request, survey, overhead)
+
   if not book.line.any(waiter => waiter.holds_back(request, book, survey)) { return 0 }
   set_aside(book, request, survey) + overhead
 }

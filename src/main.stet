@@ -82,6 +82,17 @@ claim before processes.Processes.start(_, _, _, lock) {
   }
 }
 
+// The command is told the peak that was saved for its job, and no other.
+claim before processes.Processes.start(_, _, variables, _) {
+  any ledger.Ledger.admit(_, _, _, _, _) returned job {
+    (last store.Store.save(_, book) returned _ and book.jobs.has(job))
+      and variables.any(variable => variable.name == "DISKPROMISE_SIZE")
+      and every variable in variables {
+        if variable.name == "DISKPROMISE_SIZE" { variable.value == "{job.peak}" }
+      }
+  }
+}
+
 claim never uses exec.start except [processes.Processes.start, processes.Processes.start_as_keeper]
 claim never uses exec.start_detached except [processes.Processes.start]
 claim never uses io.File.unlock
@@ -91,29 +102,11 @@ claim never uses Disk.lock except [store.Store.hold]
 
 // Each promise is decided in a turn at the record, on the ledger and a survey from that same turn.
 claim before ledger.Ledger.admit(book, request, survey, _, _) inside store.Store.change {
-  is_fresh(book, survey, request.volume.pool, request.peak, request)
+  promises.is_fresh(book, survey, request.volume.pool, request.peak, request)
 }
 
 claim before ledger.Ledger.extend(book, _, extra, pool, survey) inside store.Store.change {
-  is_fresh(book, survey, pool, extra, none)
-}
-
-spec fn is_fresh(
-  book: ledger.Ledger,
-  survey: ledger.Survey,
-  pool: Str,
-  size: Int,
-  run: Request?,
-) -> Bool {
-  (after store.Store.take_turn returned _ { store.Store.load returned _ })
-    and store.Store.take_turn returned _
-    and (last store.Store.load returned loaded and loaded == book)
-    and (last measuring.survey(_, surveyed, volume, wanted, asker) returned found
-      and identical(found, survey)
-      and surveyed == book
-      and volume.pool == pool
-      and wanted == size
-      and asker == run)
+  promises.is_fresh(book, survey, pool, extra, none)
 }
 
 // A user's files are never changed or removed. Apart from making folders, taking locks and running

@@ -3,7 +3,7 @@ import io
 import tasks
 import ./disks
 import ./growth { Baseline }
-import ./ledger { Job, JobId, Refusal, Request }
+import ./ledger { Job, JobId, Ledger, Refusal, Request, Survey }
 import ./line
 import ./measuring { survey }
 import ./store { JobLock, Store }
@@ -13,6 +13,19 @@ import ./waiting { HeldPlace, Wait }
 pub type Ticket { pub readonly job: Job, pub readonly lock: JobLock }
 
 type Outcome = admitted(Ticket) | joined(HeldPlace, Refusal)
+
+// Whether the ledger and the survey are both from this turn at the record.
+pub spec fn is_fresh(book: Ledger, found: Survey, pool: Str, size: Int, run: Request?) -> Bool {
+  (after Store.take_turn returned _ { Store.load returned _ })
+    and Store.take_turn returned _
+    and (last Store.load returned loaded and loaded == book)
+    and (last survey(_, surveyed, volume, wanted, asker) returned latest
+      and identical(latest, found)
+      and surveyed == book
+      and volume.pool == pool
+      and wanted == size
+      and asker == run)
+}
 
 // Fails with a `Refusal` if the job can't start now.
 pub fn admit(records: Store, request: Request, edit wait: Wait) -> Ticket {
@@ -45,6 +58,10 @@ fn admit_or_join(
   edit wait: Wait,
   edit refused: Refusal?,
 ) -> Outcome {
+  claim before Ledger.refusal_of(book, asked, found) {
+    is_fresh(book, found, asked.volume.pool, asked.peak, asked)
+  }
+
   records.change((edit book) => {
     found = survey(records, book, request.volume, request.peak, request)
     if book.refusal_of(request, found) is some(refusal) {
