@@ -1,7 +1,7 @@
 # Notes
 
 ## Open questions
-- **May `--up-to` take the room that a waiting job needs?** The ticket gives a job all that's available, but AVAILABLE sets nothing aside for the line, so that would break rule 8. Taken as no: the extra leaves the sizes of the jobs ahead that hold it back. It leaves nothing for those behind it.
+None.
 
 ## Rules that must always hold
 1. My job starts, or is given more, only if every unspent promise on its disk and the safety margin still fit.
@@ -35,7 +35,8 @@
 - Ctrl-Z on a `run` or `more` that's asking takes effect when its turn at the record ends.
 - `more` doesn't wait by default, since two jobs could each wait for the other's space. It adds to what's unspent, even after an overrun.
 - A request that only fits thanks to files that are changing gets a second look, and they count by the less that the two saw. A file that's emptied and filled again between the looks can still count for too much.
-- The extra that `--up-to` takes gets that second look too, which can lower it but never stops the job.
+- The extra that `--up-to` takes leaves the sizes of the jobs ahead that hold it back (rule 8), and nothing for those behind it.
+- The extra that `--up-to` takes gets the second look too, which can lower it but never stops the job.
 - If the record is on a job's disk, what it saves as the job starts can leave AVAILABLE a few blocks below 0. But `--up-to` leaves room for that if a job ahead holds it back.
 - Free space is what an ordinary user may take, even for root. AVAILABLE is negative when promised space or the margin has been eaten.
 - A job lasts until all that its command started has ended, so a daemon that it leaves behind keeps `run` waiting. Children that the wrapper was started with, as by `> >(tee log)`, are no part of the job, though one that they orphan can be taken for the job's.
