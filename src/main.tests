@@ -4,6 +4,7 @@ import exec { Script }
 import file_details
 import io
 import sim
+import system
 import unix { SignalKind }
 import server/scenarios {
   CommandResult, HostProcess, check_all_or_nothing, check_concurrent, main_host, read_file,
@@ -1029,5 +1030,39 @@ test "jobs that take extra at once are never promised the same space" {
 
     peaks = status_rows("STATE", "--bytes").filter_map(row => row.words().list()[2].to_int())
     expect peaks.map(peak => peak / (4 * kib)) == [100, 100, 50]
+  })
+}
+
+fn remove_folder(path: Path) { main_host().run_function(() => io.remove_tree(path)) }
+
+fn rename(from: Path, to: Path) { main_host().run_function(() => io.rename(from, to)) }
+
+fn exists(path: Path) -> Bool { main_host().run_function(() => io.exists(path)) }
+
+test "a waiting job runs though the one before it renames or removes its folder" {
+  with_line(() => {
+    first = ask("a", 40)
+    write_file("/a/f", "x")
+    folder = each("/a", "/a/x/y")
+    second = start_job("-o {folder} -s 40K b")
+    is_published = each(true, false)
+    if is_published { rename("/a", "/done") } else { remove_folder("/a") }
+    end_job(first)
+    expect second.exit_code() is none and started() == "a b"
+    expect job_rows() == ["2 running 40.0 KiB 0 B 40.0 KiB b {folder}"]
+    expect main_host().run_function(() => io.list_names(system.any_path(folder))).is_empty()
+    expect not is_published or read_file("/done/f") == "x"
+  })
+}
+
+test "a waiting job exits with 125 if its folder can't be made again" {
+  with_line(() => {
+    first = start_job("-o /a -s 40K export")
+    second = start_job("-o {each("/a", "/a/x")} -s 40K b")
+    remove_folder("/a")
+    write_file("/a", "")
+    expect first.wait_for_exit(1m) == 0
+    expect second.wait_for_exit(1s) == 125 and started() == "export"
+    expect job_rows().is_empty() and line_shown() == ""
   })
 }
