@@ -1066,3 +1066,76 @@ test "a waiting job exits with 125 if its folder can't be made again" {
     expect job_rows().is_empty() and line_shown() == ""
   })
 }
+
+// What a running job can do to /a/x/y, or to the folder that's this many levels above it.
+type Levels = Int where 0 <= it <= 2
+type FolderStep = remove(Levels) | rename(Levels) | make(Levels)
+type FolderSteps = List<FolderStep> where it.size <= 4
+
+const nested_folders: List<Text> = ["/a/x/y", "/a/x", "/a"]
+
+fn folders_there() -> List<Bool> {
+  nested_folders.map(folder => exists(system.any_path(folder)))
+}
+
+fn FolderStep.perform(self, number: Int) {
+  :remove(level) | :rename(level) | :make(level) = self
+  folder = system.any_path(nested_folders[level])
+  match self {
+    :remove(_) => remove_folder(folder)
+    :rename(_) => if exists(folder) { rename(folder, "/done-{number}") }
+    :make(_) => main_host().run_function(() => io.make_folders(folder))
+  }
+}
+
+test "whatever becomes of a waiting job's folder, it's made only as that job starts" (
+  steps: FolderSteps,
+) {
+  set_time_limit(120s)
+  with_line(() => {
+    first = ask("a", 40)
+    second = start_job("-o /a/x/y -s 40K --wait 5s b")
+    var left = folders_there()
+    for number, step in steps {
+      step.perform(number)
+      left = folders_there()
+      wait(500ms)
+      expect folders_there() == left
+    }
+
+    match each("starts", "is canceled", "gives up") {
+      "starts" => {
+        end_job(first)
+        expect started() == "a b" and exists("/a/x/y")
+        return
+      }
+      "is canceled" => expect run_command("cancel 2") == CommandResult {}
+      else => expect second.wait_for_exit(5s) == 75
+    }
+
+    end_job(first)
+    expect started() == "a" and folders_there() == left
+  })
+}
+
+test "a run starts in its turn, wherever it has got to when its folder is published" {
+  set_time_limit(120s)
+  with_line(() => {
+    first = ask("a", 40)
+    operation = each(1..=150)
+    (second, published) = sim.pause_at_file_operation(
+      operation,
+      1m,
+      () => {
+        asking = start_command("run -o /a -s 40K b")
+        wait(100ms)
+        asking
+      },
+      _ => rename("/a", "/done"),
+    )
+
+    if operation == 150 { expect published is none }  // So no operation was left out.
+    end_job(first)
+    expect second.exit_code() is none and started() == "a b" and exists("/a")
+  })
+}
