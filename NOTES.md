@@ -16,12 +16,15 @@ None.
 10. Once `cancel` has succeeded, that job's command never starts.
 11. A job starts with at least SIZE and at most MAX, or with exactly SIZE if I gave no MAX.
 12. `DISKPROMISE_SIZE` is exactly the peak that was recorded for the job when it started.
+13. My waiting job runs when its turn comes, even if its folder was removed or renamed meanwhile.
 
 ## Other rules
 - A file with names in several places is the job's whose folder had it first. If that can't be told and several running jobs have it, rule 1 wins over rule 3: it stays promised, even after one ends. But while they all run, have all its names and remove none, it counts for one of them, which may be the wrong one.
 - A new file that's moved into a job's folder is that job's, so one job can spend another's promise that way.
 - A job that exits with an error is dead. One whose command succeeds isn't, even if what that left running is then killed.
 - A `run` makes its output folder first, and leaves it even if it's refused, gives up or is canceled.
+- A folder that's made again for a waiting job takes its room first (rule 1). If the job then no longer fits, it waits on, and the folder stays.
+- A waiting job exits with 125 if a file or a symbolic link has taken its folder's name, or if the folder would now be made on another disk.
 - The second table lists each disk's jobs by number, whichever started first. It's left out when it would have no rows, even if jobs wait.
 - A `run` whose start can't be saved, as when the record's disk is full, exits with 125, even if it has waited its turn. So does a `cancel` that can't be saved.
 - A run that the line stops names the first job ahead whose folder overlaps its own, or else the largest that holds it back.

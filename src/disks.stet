@@ -43,11 +43,29 @@ pub fn volume_of(folder: Str) -> Volume {
   }
 }
 
+// Makes a real path that was on `volume`, if it has gone since. Returns whether it had.
+pub fn restore_folder(folder: Str, volume: Volume) -> Bool {
+  var nearest = folder
+  while not io.exists(path_of(nearest)) { nearest = parent_of(nearest) else break }
+  if nearest == folder { return false }
+
+  // If its disk was unmounted, the job would write on one where it was promised nothing.
+  if volume_of(real_path(path_of(nearest))).pool != volume.pool {
+    fail io.error(path_of(folder), :missing)
+  }
+
+  io.make_folders(path_of(folder))
+  true
+}
+
+fn parent_of(folder: Str) -> Str? {
+  (above, some(_)) = folder.cut_last('/') else return none
+  if folder == "/" { none } else if above.is_empty() { "/" } else { above }
+}
+
 fn highest_on_device(folder: Str, device: Int) -> Text {
   var highest = folder
-  while highest != "/" {
-    (above, some(_)) = highest.cut_last('/') else break
-    parent = if above.is_empty() { "/" } else { above }
+  while parent_of(highest) is some(parent) {
     if io.stat(path_of(parent))?.device != device { break }
     highest = parent
   }

@@ -4,7 +4,7 @@ import io
 import settings
 import ./disks
 import ./keeper
-import ./ledger { JobId, Refusal, Request }
+import ./ledger { JobId, Refusal, Request, Volume }
 import ./messages { say }
 import ./processes { NotStarted }
 import ./promises
@@ -109,6 +109,16 @@ claim before ledger.Ledger.extend(book, _, extra, pool, survey) inside store.Sto
   promises.is_fresh(book, survey, pool, extra, none)
 }
 
+// A folder is only made again for a job whose turn has come, and before the survey that admits it.
+claim before disks.restore_folder(_, _) inside store.Store.change {
+  last ledger.Ledger.refusal_of(_, _, _) returned none
+}
+
+claim before ledger.Ledger.admit(_, request, _, _, _) inside store.Store.change {
+  disks.restore_folder(request.folder, request.volume) returned _
+    and after disks.restore_folder(_, _) returned true { measuring.survey returned _ }
+}
+
 // A user's files are never changed or removed. Apart from making folders, taking locks and running
 // the command, this program only writes by three functions that keep to the record's own files.
 claim never uses files except [
@@ -160,12 +170,11 @@ fn perform(records: Store, command: Command) -> u8 {
 }
 
 fn run_job(records: Store, options: Run, program: Str, arguments: [Text]) -> u8 {
-  io.make_folders(options.out.path())
-  folder = disks.real_path(options.out.path())
+  (folder, volume) = make_output_folder(options.out.path())
   request = Request {
     name: options.name else program,
     folder,
-    volume: disks.volume_of(folder),
+    volume,
     peak: options.size.bytes,
     up_to: options.up_to?.bytes,
     enclosing: wrapper.enclosing_jobs(),
@@ -178,6 +187,25 @@ fn run_job(records: Store, options: Run, program: Str, arguments: [Text]) -> u8 
     (patient, edit wait) => promises.admit(patient, request, edit wait),
   )
   wrapper.run(records.waiting_for(forever), ticket, program, arguments)
+}
+
+const max_tries_at_folder = 3
+
+// Returns its real path and its disk. A job that's running there may remove it at any moment.
+fn make_output_folder(path: Path) -> (Text, Volume) {
+  var tries = 0
+  loop {
+    tries += 1
+    return ({
+      io.make_folders(path)
+      folder = disks.real_path(path)
+      volume = disks.volume_of(folder)
+      (folder, volume)
+    }) catch e {
+      if e.reason is :missing and tries < max_tries_at_folder { continue }
+      fail e
+    }
+  }
 }
 
 fn ask_for_more(records: Store, extra: Size, options: More) {

@@ -63,7 +63,7 @@ fn admit_or_join(
   }
 
   records.change((edit book) => {
-    found = survey(records, book, request.volume, request.peak, request)
+    var found = survey(records, book, request.volume, request.peak, request)
     if book.refusal_of(request, found) is some(refusal) {
       refused = refusal
 
@@ -80,6 +80,14 @@ fn admit_or_join(
 
     is_unsure = line.may_pass_wrongly(book, request, found)
     if is_unsure and not wait.confirm_stuck_job(found.space.free) { fail Refusal.passing_stuck_job }
+
+    // A folder takes room too, so the job has to fit once it's there.
+    if disks.restore_folder(request.folder, request.volume) {
+      found = survey(records, book, request.volume, request.peak, request)
+      if not is_unsure and line.may_pass_wrongly(book, request, found) {
+        fail Refusal.passing_stuck_job
+      }
+    }
 
     now = Clock.now()
     baseline = baseline_of(request.folder)

@@ -283,3 +283,14 @@ test "a job's extra is all that's available, and only takes a second look in a c
   expect blocks_taken(1, most) == min(most, 10)
   expect FileInfo.disk_space.calls.size - before == readings
 }
+
+test "a job's folder isn't made again on another disk" {
+  request = request_for("/tmp/a", 1)
+  Store.open().change((edit book) => book.margin = 0)
+  expect admit_now(Store.open(), Request { ..request, folder: "/gone/a" }) fails io.Error {
+    reason: :missing,
+    ..,
+  }
+
+  expect not io.exists("/gone")
+}
