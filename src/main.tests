@@ -1139,3 +1139,80 @@ test "a run starts in its turn, wherever it has got to when its folder is publis
     expect second.exit_code() is none and started() == "a b" and exists("/a")
   })
 }
+
+// A run of 100K times `hundreds`, which may be from inside job 1 and may be frozen once it waits.
+data Asker { hundreds: Hundreds, folder: Levels, is_nested: Bool, is_frozen: Bool }
+type Hundreds = Int where 1 <= it <= 12
+type Askers = List<Asker> where it.size <= 5
+
+// Job 1 has written 300K of its 400K, so only a measurement shows what's available.
+fn start_line(askers: [Asker]) -> List<HostProcess> {
+  _ = ask("a", 400)
+  write_kib("/a/part", 300)
+  set_available_kib(150)
+  askers.map(asker => {
+    job = start_command(
+      "{if asker.is_nested { "DISKPROMISE_JOB=1 " } else { "" }}"
+        + "run -o /w{asker.folder} -s {asker.hundreds * 100}K --wait 1h b"
+    )
+
+    wait(300ms)
+    job
+  })
+}
+
+test "jobs that can't start leave the record alone, whatever they wait for" (askers: Askers) {
+  set_time_limit(120s)
+  with_line(() => {
+    jobs = start_line(askers)
+    wait(1s)
+    _ = with_record_busy("margin", [11s])
+    expect jobs.all(job => job.exit_code() is none and not job.stderr().contains("busy"))
+  })
+}
+
+test "every waiting job that may start does, once a measurement would show it" (askers: Askers) {
+  set_time_limit(120s)
+  with_line(() => {
+    jobs = start_line(askers)
+    for at, asker in askers {
+      if asker.is_frozen { jobs[at].signal(:stop) }
+    }
+
+    set_available_kib(each(350, 850))
+    wait(3s)
+    available = run_command("status --bytes /").stdout.lines()[1].words().list()[5].to_int()
+    var ahead = List<Asker>()
+    for row in status_rows("WAITED", "--bytes") {
+      [id, _, _, why, ..] = row.words().list() else panic("a row is too short")
+      asker = askers[(id.to_int() else panic("it's a number")) - 2]
+      needed = (ahead + [asker]).sum(other => other.hundreds * 100 * kib)
+      is_held_back = not asker.is_nested
+        and (needed > (available else 0) or ahead.any(other => other.folder == asker.folder))
+      expect why != "turn" or is_held_back or asker.is_frozen
+      if why != "stuck" { ahead.push(asker) }
+    }
+  })
+}
+
+test "a waiting job gives up on a busy record once its wait and 30 seconds have passed" {
+  with_line(() => {
+    (patience, limit) = each((5s, 30s), (46s, 45s))
+    (_, second) = (ask("a", 400), ask("b", 800, "--wait {patience}"))
+    _lock = main_host().run_function(() => io.lock("/tmp/record/"))
+    wait(limit - 1s)
+    expect second.exit_code() is none and second.wait_for_exit(2s) == 75
+    expect second.stderr().lines().last() == "diskpromise: gave up: the record is busy"
+  })
+}
+
+test "a nested job that's waiting is refused once it can't fit beside its outer job" {
+  with_line(() => {
+    _ = (ask("a", 400), ask("c", 400), ask("b", 800))
+    inner = start_command("DISKPROMISE_JOB=1 run -o /d -s 400K d")
+    wait(2s)
+    expect line_shown() == "3 room, 4 room"
+    set_available_kib(700)
+    expect inner.wait_for_exit(2s) == 75
+  })
+}
