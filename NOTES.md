@@ -29,7 +29,8 @@ None.
 - A `run` whose start can't be saved, as when the record's disk is full, exits with 125, even if it has waited its turn. So does a `cancel` that can't be saved.
 - A run that the line stops names the first job ahead whose folder overlaps its own, or else the largest that holds it back.
 - While jobs run on its disk, a run only passes a stuck job once two surveys, a quarter of a second apart, agree, or four if the free space is changing. That holds even with `--wait 0s`, and it takes no place in line for them.
-- A waiting job asks four times a second. After a slow turn it rests for up to a minute, but not once it's canceled, or could start whatever the running jobs have written. One that's far back in a long line takes longer to notice that.
+- A waiting job checks four times a second whether it's canceled, or could start whatever the running jobs have written. One that's far back in a very long line checks less often.
+- One waiting job at a time measures the running ones for its whole line, with the record unlocked, and then none does for nine times as long, up to a minute. A job in the line only asks for a turn when it seems that it can start or will be refused, or in the last 30 seconds of its `--wait`. Only then does it notice a busy record.
 - A nested job that's larger than the whole disk gets 125, since trying later can't help.
 - A nested job never uses an outer job's promise. It's refused for lack of room once two surveys, a quarter of a second apart, agree. They go by what the other jobs are measured to have written.
 - A command says that the record is busy after waiting 10 seconds for a turn.

@@ -1,7 +1,7 @@
 // Decides whom a waiting job holds back. Nothing here touches the system.
 import json { Json }
 import ./folders
-import ./ledger { JobId, Ledger, Request, Survey, Volume }
+import ./ledger { JobId, Ledger, Place, Request, Survey, Volume }
 
 // A job in its disk's line. It's promised nothing.
 pub data Waiter {
@@ -16,6 +16,20 @@ pub data Waiter {
 }
 
 pub Waiter is Json { skip is_suspended }
+
+// What it would ask, if it has no limit on its wait.
+pub fn Waiter.as_request(self) -> Request {
+  Waiter { id, name, folder, volume, peak, enclosing, joined, .. } = self
+  Request {
+    name,
+    folder,
+    volume,
+    peak,
+    enclosing,
+    waits_forever: true,
+    place: Place { id, joined },
+  }
+}
 
 // Whether it's ahead of the request on one disk, and none of the three exceptions applies.
 pub spec fn Waiter.has_priority(self, request: Request, book: Ledger, survey: Survey) -> Bool {
@@ -84,13 +98,14 @@ pub fn Waiter.why(self, book: Ledger, survey: Survey) -> Why {
   if @peak > book.available(@volume.pool, survey) { :room } else { :turn }
 }
 
-// Whether it holds back the request, unless it's stuck. Jobs are numbered as they join, and a
-// request that hasn't joined comes last.
+// Jobs are numbered as they join, and a request that hasn't joined comes last.
+pub fn Waiter.is_ahead_of(self, request: Request) -> Bool {
+  @volume.pool == request.volume.pool and not (request.place is some(own) and own.id <= @id)
+}
+
+// Whether it holds back the request, unless it's stuck.
 fn Waiter.goes_before(self, request: Request, book: Ledger) -> Bool {
-  @volume.pool == request.volume.pool
-    and not (request.place is some(own) and own.id <= @id)
-    and not @is_suspended
-    and not book.runs_any_of(request.enclosing)
+  @is_ahead_of(request) and not @is_suspended and not book.runs_any_of(request.enclosing)
 }
 
 fn Waiter.holds_back(self, request: Request, book: Ledger, survey: Survey) -> Bool {

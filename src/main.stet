@@ -98,7 +98,7 @@ claim never uses exec.start_detached except [processes.Processes.start]
 claim never uses io.File.unlock
 claim never uses FileControl.flock except [io.lock, io.File.lock]
 
-claim never uses Disk.lock except [store.Store.hold]
+claim never uses Disk.lock except [store.Store.lock_bytes]
 
 // Each promise is decided in a turn at the record, on the ledger and a survey from that same turn.
 claim before ledger.Ledger.admit(book, request, survey, _, _) inside store.Store.change {

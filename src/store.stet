@@ -12,7 +12,7 @@ import ./growth { Baseline }
 import ./ledger { Job, JobId, Ledger, Volume }
 import ./messages { say }
 
-const min_patience = 30s
+pub const min_patience = 30s
 const silent_wait = 10s
 
 // `patience` is how long to wait for each turn.
@@ -98,6 +98,9 @@ fn Store.take_turn(self) -> io.Lock {
     }
   }
 }
+
+// Fails as a turn would, if the record stays busy.
+pub fn Store.wait_until_free(self) { _turn = @take_turn() }
 
 pub fn Store.read(self) -> Ledger {
   _turn = @take_turn()
@@ -191,7 +194,7 @@ fn Store.update_line(self, edit book: Ledger) -> List<JobId> {
 
   // Each test and each close goes through all the folder's locks, so a long line needs few of them.
   folder = io.Folder.open_to_read(@folder)
-  has_suspended = @is_locked(folder, lockable_bytes, lockable_bytes)
+  has_suspended = @is_locked(folder, lockable_bytes, bytes_per_sign)
   var gone = List<JobId>()
   for id in book.line.map(waiter => waiter.id) {
     if not @is_locked(folder, byte_of(id), 1) {
@@ -212,11 +215,25 @@ pub type JobLock { pub readonly file: io.File, folder: io.Folder }
 
 const lockable_bytes = 1 << 61
 
-// What a locked byte says about its job. Showing one takes no turn and no write.
-pub type Sign = alive | suspended
+// What a locked byte says about its job. Showing one takes no turn and no write. The last two are
+// shown by the line's lookout, for a waiting job that it would start or refuse.
+pub type Sign = alive | suspended | due | crowded_out
+
+// Each sign but the first has this many of the bytes that follow `lockable_bytes`.
+const bytes_per_sign = 1 << 58
 
 fn byte_of(id: JobId, sign: Sign = :alive) -> Int {
-  id % lockable_bytes + if sign is :alive { 0 } else { lockable_bytes }
+  if sign is :alive { return id % lockable_bytes }
+  lockable_bytes + (Int(sign) - 1) * bytes_per_sign + id % bytes_per_sign
+}
+
+// After the signs, each job has a byte for every millisecond. So a lock on a range of them runs out
+// by itself, even if its holder is frozen.
+fn byte_for_now(id: JobId) -> Int {
+  lockable_bytes
+    + 4 * bytes_per_sign
+    + ((id % (1 << 19)) << 41)
+    + Clock.now().ms().floor_mod(1 << 40)
 }
 
 pub fn Store.keep_alive(self, id: JobId) -> JobLock {
@@ -239,11 +256,33 @@ pub fn Store.hold(self, id: JobId, sign: Sign = :alive) -> io.Folder {
   claim if succeeds { Disk.lock(_, byte_of(id, sign), 1, :shared) returned :done }
 
   folder = io.Folder.open_to_read(@folder)
-  if Disk.lock(folder.handle, byte_of(id, sign), 1, :shared) is :failed(reason) {
+  @lock_bytes(folder, byte_of(id, sign), 1)
+  folder
+}
+
+pub fn Store.hold_all(self, signs: [(JobId, Sign)]) -> io.Folder {
+  folder = io.Folder.open_to_read(@folder)
+  for (id, sign) in signs { @lock_bytes(folder, byte_of(id, sign), 1) }
+  folder
+}
+
+pub fn Store.shows(self, id: JobId, sign: Sign) -> Bool { @is_folder_locked(byte_of(id, sign), 1) }
+
+// Shows that the disk where job `id` runs needs no other look for this long.
+pub fn Store.hold_look(self, id: JobId, time: Duration) -> io.Folder {
+  folder = io.Folder.open_to_read(@folder)
+  @lock_bytes(folder, byte_for_now(id), time.ms() + 1)
+  folder
+}
+
+pub fn Store.has_fresh_look(self, id: JobId) -> Bool { @is_folder_locked(byte_for_now(id), 1) }
+
+fn Store.lock_bytes(self, folder: io.Folder, at: Int, count: Int) {
+  claim before Disk.lock(_, _, _, mode) { mode is :shared }
+
+  if Disk.lock(folder.handle, at, count, :shared) is :failed(reason) {
     fail io.error(@folder, reason)
   }
-
-  folder
 }
 
 // These locks on ranges of bytes are independent of the one that guards the record.

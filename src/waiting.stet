@@ -1,8 +1,8 @@
 // Repeats a request until it's granted or gives up, and keeps a run's place in line meanwhile.
 import io
 import sockets { SignalQueue }
-import ./disks
-import ./ledger { Place, Refusal, Request, Survey }
+import ./ledger { Ledger, Place, Refusal, Request }
+import ./lookout { Lookout }
 import ./messages { say }
 import ./store { Store }
 import ./suspending
@@ -16,18 +16,13 @@ pub fn pause_after(worked: Duration) -> Duration { min(max(min_pause, worked * 1
 // A job stays in the line for as long as `lock` is open.
 pub data HeldPlace { place: Place, request: Request, lock: io.Folder }
 
-// Returns none if it's plain, with no turn taken and no folder scanned, that the job's wait is
-// over. Those far back look less often, or a long line would keep the machine busy.
-fn HeldPlace.time_to_next_glimpse(self, records: Store) -> Duration? {
-  book = records.glimpse()
-  space = disks.space(@request.volume)
-  unmeasured = Survey { space, written: Map(), doubt: space.used }
-  refusal = try book.refusal_of(Request { ..@request, place: @place }, unmeasured)
-  if refusal is :canceled { return none }
+fn HeldPlace.placed_request(self) -> Request { Request { ..@request, place: @place } }
 
-  ahead =
-    book.line.count(waiter => waiter.id < @place.id and waiter.volume.pool == @request.volume.pool)
-  max(min_pause, 50ms * ahead)
+// Those far back look less often once a glimpse is slow, or a long line would keep the machine
+// busy.
+fn time_to_next_glimpse(book: Ledger, request: Request, took: Duration) -> Duration {
+  ahead = book.line.count(waiter => waiter.is_ahead_of(request))
+  max(min_pause, min(50ms * ahead, took * book.line.size))
 }
 
 // What a request carries from one attempt to the next.
@@ -36,6 +31,8 @@ pub type Wait {
   patience: Duration,
   held: HeldPlace? = none,
   suspension: io.Folder? = none,  // the lock that shows it as suspended
+  lookout: Lookout = Lookout.new(),
+  was_called: Bool = false,  // by a lookout, to its last attempt
   last_refusal: Refusal? = none,
   free_while_stuck: List<Int> = [],
   has_said_why: Bool = false,
@@ -97,6 +94,7 @@ pub fn keep_trying<T: Owned, E>(
         ) catch Refusal(refusal) {
           pause = wait.pause_for(refusal, worked: Clock.monotonic() - tried) else fail refusal
           if wait.rest(records, pause, ctrl_z) { continue }
+          wait.lookout = Lookout.new()
           if wait.place() is some(place) { wait.suspension = records.hold(place.id, :suspended) }
           none
         }
@@ -111,21 +109,38 @@ pub fn keep_trying<T: Owned, E>(
 fn Wait.pause_for(edit self, refusal: Refusal, worked: Duration) -> Duration? {
   if @held is none and @gives_up_on(refusal) { return none }
   @last_refusal = refusal
-  if refusal is :no_room_beside_own_job | :passing_stuck_job { return min_pause }
+  if @awaits_second_survey() { return min_pause }
 
   if not @has_said_why { say("waiting: {refusal}") }
   @has_said_why = true
   min(pause_after(worked), max(@time_left(), 0s))
 }
 
-// Returns false at a Ctrl-Z. A job in the line cuts a long rest short when it's due, since all
-// those behind it are waiting too.
-fn Wait.rest(self, records: Store, pause: Duration, ctrl_z: SignalQueue) -> Bool {
-  end = Clock.monotonic() + pause
+fn Wait.awaits_second_survey(self) -> Bool {
+  @last_refusal is some(:no_room_beside_own_job | :passing_stuck_job)
+}
+
+// Returns false at a Ctrl-Z. A job in the line rests until its wait seems to be over, however long
+// that is, and any other request for `pause`.
+fn Wait.rest(edit self, records: Store, pause: Duration, ctrl_z: SignalQueue) -> Bool {
+  in_line = if @awaits_second_survey() { none } else { @held.map(held => held.placed_request()) }
+  request = in_line else return ctrl_z.next(pause) is none
+
+  // A call that came to nothing may still be standing.
+  heeds_calls_at = Clock.monotonic() + if replace(edit @was_called, false) { pause } else { 0s }
   var step = min_pause
-  while ctrl_z.next(min(step, max(end - Clock.monotonic(), 0s))) is none {
-    if Clock.monotonic() >= end { return true }
-    if @held is some(held) { step = held.time_to_next_glimpse(records) else return true }
+  while ctrl_z.next(min(step, max(@time_left(), 0s))) is none {
+    if @time_left() <= 0s { return true }
+
+    // If the record stays locked from now on, it's too busy by the time that the wait has passed.
+    if @time_left() <= store.min_patience { records.waiting_for(0s).wait_until_free() }
+
+    began = Clock.monotonic()
+    book = records.glimpse()
+    if lookout.is_plainly_over(book, request) { return true }
+    step = time_to_next_glimpse(book, request, took: Clock.monotonic() - began)
+    @was_called = began >= heeds_calls_at and @lookout.is_called(records, book, request)
+    if @was_called { return true }
   }
 
   false

@@ -1,0 +1,70 @@
+// Tells a waiting job when a turn at the record is worth taking, since a turn keeps the record
+// locked while it measures every running job. Only that turn decides whether the job starts.
+//
+// Any job in the line can be its lookout, which measures the disk with the record unlocked, and
+// calls those that could start. The others don't measure until that look is stale, so a long line
+// scans no more than a short one. It's all said by locks, which work on a full disk too.
+import io
+import ./disks
+import ./ledger { Job, JobId, Ledger, Request, Survey, Volume }
+import ./measuring
+import ./store { Sign, Store }
+
+const max_freshness = 1m
+
+// A look's calls stand for as long as its `locks` are open.
+type Look { stale_at: MonotonicTime, locks: List<io.Folder> }
+
+pub type Lookout { latest: Look? = none }
+
+pub fn Lookout.new() -> Lookout { Lookout {} }
+
+// Whether the request's wait is over, whatever the running jobs have written.
+pub fn is_plainly_over(book: Ledger, request: Request) -> Bool {
+  space = disks.space(request.volume)
+  unmeasured = Survey { space, written: Map(), doubt: space.used }
+  refusal = book.refusal_of(request, unmeasured) else return true
+  not refusal.may_pass()
+}
+
+// Takes a look first, if no job's is fresh.
+pub fn Lookout.is_called(edit self, records: Store, book: Ledger, request: Request) -> Bool {
+  claim never uses Store.take_turn
+
+  if @latest is some(look) and look.stale_at <= Clock.monotonic() { @latest = none }
+  id = request.place?.id else return false
+
+  // The oldest running job stands for the disk. With none, there's nothing to measure.
+  running = book.jobs.filter(job => job.runs_on(request.volume.pool))
+  oldest = running.first()?.id else return false
+  if not records.has_fresh_look(oldest) {
+    @latest = none
+    @latest = look_for_line(records, running, request.volume, oldest)
+  }
+
+  records.shows(id, :due) or (request.waits_forever and records.shows(id, :crowded_out))
+}
+
+fn look_for_line(records: Store, running: [Job], volume: Volume, oldest: JobId) -> Look {
+  began = Clock.monotonic()
+  _while_looking = records.hold_look(oldest, max_freshness)
+  found = measuring.survey_jobs(records, running, volume, (_, _) => {}, measuring.in_full)
+
+  book = records.glimpse()
+  var calls = List<(JobId, Sign)>()
+  for waiter in book.line {
+    if waiter.volume.pool != volume.pool { continue }
+    match book.refusal_of(waiter.as_request(), found) {
+      none => calls.push((waiter.id, :due))
+      some(:no_room_beside_own_job) => calls.push((waiter.id, :crowded_out))
+      else => {}
+    }
+  }
+
+  // So a tenth of the time is spent looking.
+  fresh_for = min((Clock.monotonic() - began) * 9, max_freshness)
+  Look {
+    stale_at: Clock.monotonic() + fresh_for,
+    locks: [records.hold_look(oldest, fresh_for), records.hold_all(calls)],
+  }
+}
