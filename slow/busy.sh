@@ -10,9 +10,13 @@ eventually test -e ready
 for job in $(seq 60); do
   "$PROGRAM" run -o "w$job" -s 100M touch "w$job/ran" 2>> "$DISKPROMISE_DIR/log" &
 done
-until [ "$(grep -c 'waiting: only' "$DISKPROMISE_DIR/log")" = 60 ]; do sleep 1; done
+until [ "$(grep -c 'waiting: only' "$DISKPROMISE_DIR/log")" = 60 ]; do
+  expect_quick_exit 0 "$PROGRAM" run -o "$DISKPROMISE_DIR/other" -s 0 --wait 0s true
+  expect_quick_exit 0 "$PROGRAM" status
+  sleep 2
+done
 
-expect_quick_exit 0 "$PROGRAM" cancel 3
+expect_quick_exit 0 "$PROGRAM" cancel "$(awk '$5 == "room" && ++n == 2 { print $1 }' out)"
 for _ in $(seq 12); do
   expect_quick_exit 0 "$PROGRAM" more 1M --job 1
   expect_quick_exit 75 "$PROGRAM" more 60M --job 1

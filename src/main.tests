@@ -7,8 +7,8 @@ import sim
 import system
 import unix { SignalKind }
 import server/scenarios {
-  CommandResult, HostProcess, check_all_or_nothing, check_concurrent, main_host, read_file,
-  read_file_bytes, remove_file, run_command, start_command, wait, write_file,
+  CommandResult, HostProcess, becomes_true, check_all_or_nothing, check_concurrent, main_host,
+  read_file, read_file_bytes, remove_file, run_command, start_command, wait, write_file,
 }
 
 const kib = 1024
@@ -1214,5 +1214,51 @@ test "a nested job that's waiting is refused once it can't fit beside its outer 
     expect line_shown() == "3 room, 4 room"
     set_available_kib(700)
     expect inner.wait_for_exit(2s) == 75
+  })
+}
+
+// Jobs 2 to 5 may start, and two new runs ask, but the record is locked until `scene` ends.
+fn with_crowd_at_record(scene: fn() -> HostProcess) -> HostProcess {
+  _ = (ask("a", 400), ask("b", 800))
+  for number in 3..=5 { _ = start_job("-o /c{number} -s 4K c") }
+  lock = main_host().run_function(() => io.lock("/tmp/record/"))
+  main_host().edit_disk((edit disk) => disk.free_bytes *= 2)
+  for number in 6..=7 { _ = start_job("-o /c{number} -s 4K c") }
+  command = scene()
+  _ = take lock
+  command
+}
+
+test "runs that will measure a disk let any other command have the record first" {
+  with_line(() => {
+    arguments =
+      each("status", "cancel 2", "more 4K --job 1", "margin 1K", "run -o /tmp/d -s 4K --wait 0s d")
+    command = with_crowd_at_record(() => {
+      asking = start_command(arguments)
+      wait(5s)
+      asking
+    })
+
+    wait(120ms)  // It tries for the record every 64 ms.
+    if arguments.starts_with("run") {
+      expect started() == "a d"
+    } else {
+      expect command.exit_code() == 0 and started() == "a"
+    }
+
+    expect becomes_true(3s, () => started().count("c") == 5)
+  })
+}
+
+test "a command that's frozen as it waits for the record doesn't stop the line" {
+  with_line(() => {
+    _ = with_crowd_at_record(() => {
+      command = start_command("status")
+      wait(1s)
+      command.signal(:stop)
+      command
+    })
+
+    expect becomes_true(3s, () => started().count("c") == 5)
   })
 }
