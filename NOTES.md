@@ -33,6 +33,7 @@ None.
 - One waiting job at a time measures the running ones for its whole line, with the record unlocked, and then none does for nine times as long, up to a minute. A job in the line only asks for a turn when it seems that it can start or will be refused, or in the last 30 seconds of its `--wait`. Only then does it notice a busy record.
 - A nested job that's larger than the whole disk gets 125, since trying later can't help.
 - A nested job never uses an outer job's promise. It's refused for lack of room once two surveys, a quarter of a second apart, agree. They go by what the other jobs are measured to have written.
+- A `run` that's in the line, or whose disk has running jobs, lets other commands that are waiting for the record go first.
 - A command says that the record is busy after waiting 10 seconds for a turn.
 - A job is on a terminal if it has a controlling terminal, or one of its standard streams is a terminal.
 - A job is refused without a wait if it and the margin exceed the whole disk, or if its folder overlaps that of any job that it was started from, however far up. `DISKPROMISE_JOB` and `DISKPROMISE_OUTER_JOBS` name those.

@@ -1222,7 +1222,7 @@ fn with_crowd_at_record(scene: fn() -> HostProcess) -> HostProcess {
   _ = (ask("a", 400), ask("b", 800))
   for number in 3..=5 { _ = start_job("-o /c{number} -s 4K c") }
   lock = main_host().run_function(() => io.lock("/tmp/record/"))
-  main_host().edit_disk((edit disk) => disk.free_bytes *= 2)
+  set_available_kib(2000)
   for number in 6..=7 { _ = start_job("-o /c{number} -s 4K c") }
   command = scene()
   _ = take lock
@@ -1232,21 +1232,19 @@ fn with_crowd_at_record(scene: fn() -> HostProcess) -> HostProcess {
 test "runs that will measure a disk let any other command have the record first" {
   with_line(() => {
     arguments =
-      each("status", "cancel 2", "more 4K --job 1", "margin 1K", "run -o /tmp/d -s 4K --wait 0s d")
+      each("status", "cancel 2", "cancel 5", "more 1600K --job 1", "run -o /tmp/d -s 4K d")
     command = with_crowd_at_record(() => {
       asking = start_command(arguments)
       wait(5s)
       asking
     })
 
-    wait(120ms)  // It tries for the record every 64 ms.
-    if arguments.starts_with("run") {
-      expect started() == "a d"
-    } else {
-      expect command.exit_code() == 0 and started() == "a"
+    wait(1s)
+    match arguments.cut(' ').0 {
+      "run" => expect job_rows("/tmp")[0].starts_with("6 running")
+      "status" => expect command.stdout().count("running") == 1
+      else => expect command.exit_code() == 0
     }
-
-    expect becomes_true(3s, () => started().count("c") == 5)
   })
 }
 

@@ -31,7 +31,8 @@ pub spec fn is_fresh(book: Ledger, found: Survey, pool: Str, size: Int, run: Req
 pub fn admit(records: Store, request: Request, edit wait: Wait) -> Ticket {
   placed = Request { ..request, place: wait.place() }
   var refused: Refusal? = none
-  outcome = admit_or_join(records, placed, edit wait, edit refused) catch io.Error(e) {
+  asker = if may_measure_others(records, placed) { records.giving_way() } else { records }
+  outcome = admit_or_join(asker, placed, edit wait, edit refused) catch io.Error(e) {
     refusal = refused else fail e
     wait.report_unsaved_place(e)
     fail refusal
@@ -48,6 +49,13 @@ pub fn admit(records: Store, request: Request, edit wait: Wait) -> Ticket {
       fail refusal
     }
   }
+}
+
+// If the record can't be read, the turn itself says why.
+fn may_measure_others(records: Store, request: Request) -> Bool {
+  if request.place is not none { return true }
+  running = records.running_jobs() catch _ { return false }
+  running.any(job => job.volume.pool == request.volume.pool)
 }
 
 // A job that has to wait joins the line in the turn that refuses it, so no later run can come

@@ -7,6 +7,7 @@ import io
 import json
 import settings
 import system
+import tasks
 import ./disks
 import ./growth { Baseline }
 import ./ledger { Job, JobId, Ledger, Volume }
@@ -15,8 +16,15 @@ import ./messages { say }
 pub const min_patience = 30s
 const silent_wait = 10s
 
-// `patience` is how long to wait for each turn.
-pub type Store { pub readonly folder: Path, patience: Duration = min_patience }
+// Long enough for a command that's waiting for a turn to try again, which it does every 64 ms.
+const head_start = 150ms
+
+// `patience` is how long to wait for each turn. If it `gives_way`, other commands go first.
+pub type Store {
+  pub readonly folder: Path,
+  patience: Duration = min_patience,
+  gives_way: Bool = false,
+}
 
 pub data Busy {}
 
@@ -26,8 +34,11 @@ pub Busy is Shown {
 
 // Even a request that won't wait for room has to outlast the turns of others that ask.
 pub fn Store.waiting_for(self, wait: Duration) -> Store {
-  Store { folder: @folder, patience: max(wait, min_patience) }
+  Store { ..self, patience: max(wait, min_patience) }
 }
+
+// For a run whose turn measures other jobs. A crowd of those would keep the record from the rest.
+pub fn Store.giving_way(self) -> Store { Store { ..self, gives_way: true } }
 
 pub type Damaged = unreadable(path: Text) | removed(path: Text)
 
@@ -83,20 +94,35 @@ fn Store.open_lock(self, id: JobId, create: Bool) -> io.File {
 }
 
 fn Store.take_turn(self) -> io.Lock {
-  claim never uses files except [io.lock]
+  claim never uses files except [io.lock, files.read, Store.lock_bytes]
 
+  _asking = if @gives_way { none } else { some(@hold_bytes(asking_byte, 1)) }
   began = Clock.monotonic()
   var has_said_why = false
   loop {
     // An endless wait would log advice of its own, so this takes many short ones.
     wait = min(max(@patience - (Clock.monotonic() - began), 0s), silent_wait)
-    return io.lock("{@folder}/", wait) catch io.Error { reason: :busy, .. } {
-      if Clock.monotonic() - began >= @patience { fail Busy {} }
-      if not has_said_why { say("waiting: {Busy {}}") }
-      has_said_why = true
+    return @lock_record(wait) catch io.Error { reason: :busy, .. } {
+      waited = Clock.monotonic() - began
+      if waited >= @patience { fail Busy {} }
+      if waited >= silent_wait and not has_said_why {
+        say("waiting: {Busy {}}")
+        has_said_why = true
+      }
+
       continue
     }
   }
+}
+
+fn Store.lock_record(self, wait: Duration) -> io.Lock {
+  turn = io.lock("{@folder}/", wait)
+  if not @gives_way or not @is_folder_locked(asking_byte, 1) { return turn }
+
+  // If the record is still free after this, whoever is asking has had a turn or is frozen.
+  _ = take turn
+  _ = tasks.sleep(head_start)
+  io.lock("{@folder}/", 0s)
 }
 
 // Fails as a turn would, if the record stays busy.
@@ -227,7 +253,10 @@ fn byte_of(id: JobId, sign: Sign = :alive) -> Int {
   lockable_bytes + (Int(sign) - 1) * bytes_per_sign + id % bytes_per_sign
 }
 
-// After the signs, each job has a byte for every millisecond. So a lock on a range of them runs out
+// Held by each command that's waiting for a turn, unless it gives way.
+const asking_byte = lockable_bytes + 3 * bytes_per_sign
+
+// After those, each job has a byte for every millisecond. So a lock on a range of them runs out
 // by itself, even if its holder is frozen.
 fn byte_for_now(id: JobId) -> Int {
   lockable_bytes
@@ -255,9 +284,7 @@ pub fn Store.keep_alive(self, id: JobId) -> JobLock {
 pub fn Store.hold(self, id: JobId, sign: Sign = :alive) -> io.Folder {
   claim if succeeds { Disk.lock(_, byte_of(id, sign), 1, :shared) returned :done }
 
-  folder = io.Folder.open_to_read(@folder)
-  @lock_bytes(folder, byte_of(id, sign), 1)
-  folder
+  @hold_bytes(byte_of(id, sign), 1)
 }
 
 pub fn Store.hold_all(self, signs: [(JobId, Sign)]) -> io.Folder {
@@ -270,12 +297,16 @@ pub fn Store.shows(self, id: JobId, sign: Sign) -> Bool { @is_folder_locked(byte
 
 // Shows that the disk where job `id` runs needs no other look for this long.
 pub fn Store.hold_look(self, id: JobId, time: Duration) -> io.Folder {
-  folder = io.Folder.open_to_read(@folder)
-  @lock_bytes(folder, byte_for_now(id), time.ms() + 1)
-  folder
+  @hold_bytes(byte_for_now(id), time.ms() + 1)
 }
 
 pub fn Store.has_fresh_look(self, id: JobId) -> Bool { @is_folder_locked(byte_for_now(id), 1) }
+
+fn Store.hold_bytes(self, at: Int, count: Int) -> io.Folder {
+  folder = io.Folder.open_to_read(@folder)
+  @lock_bytes(folder, at, count)
+  folder
+}
 
 fn Store.lock_bytes(self, folder: io.Folder, at: Int, count: Int) {
   claim before Disk.lock(_, _, _, mode) { mode is :shared }
