@@ -1260,3 +1260,28 @@ test "a command that's frozen as it waits for the record doesn't stop the line" 
     expect becomes_true(3s, () => started().count("c") == 5)
   })
 }
+
+test "what a job adds to an older file counts, though a backup has linked the file" {
+  with_line(() => {
+    for name in ["db", "log"] { write_kib("/a/{name}", 4) }
+    job = ask("a", 400)
+    main_host().run_function(() => {
+      io.make_folders("/backup")
+      for name in ["db", "log"] { file_details.make_hard_link("/a/{name}", "/backup/{name}") }
+    })
+
+    wait(1s)
+    append_kib("/a/db", 320)
+    set_exactly_available_kib(680)
+    expect job_rows() == ["1 running 400.0 KiB 320.0 KiB 80.0 KiB a /a"]
+    expect available_shown() == "600.0 KiB"
+    expect try_size("/b", 560).exit_code == 0 and try_size("/b", 640).exit_code == 75
+    append_kib("/a/db", 320)
+    expect job.stderr() == "diskpromise: job 1 has outgrown its promise of 400.0 KiB\n"
+  })
+}
+
+fn append_kib(path: Path, size: Size) {
+  main_host().run_function(() => io.open_to_write(path).add(List.filled(size * kib, u8(1))))
+  wait(1s)
+}

@@ -62,3 +62,17 @@ write_mib p/whole 50
 ln p/whole pub
 touch p/done
 eventually has_written p 100
+
+# So does what it adds to an older file, which a backup links while it runs.
+mkdir s
+for name in db log; do
+  echo x > s/$name
+  sleep 0.05
+done
+start_idle_job s 10M
+eventually test -e s.ready
+cp -al s backup
+write_mib s/db 8
+expect_written s 8
+write_mib s/db 8
+eventually grep -q 'has outgrown its promise of 10.0 MiB' s.log
