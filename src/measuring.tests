@@ -269,3 +269,63 @@ test "with no creation time, a linked file is dated by its last write, as a move
   expect not has_creation_times
   expect world.measured_and_true() == [(2, 0), (0, 0)]
 }
+
+// What can happen to a file that's older than job 1, and stays in its folder.
+type OlderStep = append | empty | link(Place) | unlink(Place) | touch_folder | look
+type OlderSteps = List<OlderStep> where it.size <= 12
+
+// Returns how many blocks the job has now added to it, given how many it had.
+fn World.take_older_step(edit self, step: OlderStep, added: Int) -> Int {
+  _ = tasks.sleep(50ms)
+  match step {
+    :append => {
+      io.open_to_write("/p/db").add(List.filled(block, u8(1)))
+      return added + 1
+    }
+    :empty => {
+      io.open_to_write("/p/db").resize(0)
+      @look()
+      return 0
+    }
+    :link(place) => if not io.exists("/{place.name}/link") {
+      file_details.make_hard_link("/p/db", "/{place.name}/link")
+    }
+    :unlink(place) => io.remove("/{place.name}/link")
+    :touch_folder => @take_step(:touch_folder(:p))
+    :look => @look()
+  }
+
+  added
+}
+
+fn make_older_file(path: Path) {
+  for folder in ["/p", "/backup"] { io.make_folders(system.any_path(folder)) }
+  io.save(path, List.filled(2 * block, u8(1)))
+}
+
+test "an older file that was seen with no name elsewhere counts by its growth, however it's linked" (
+  steps: OlderSteps,
+) {
+  set_time_limit(120s)
+  history = each("there", "there twice", "moved in", "its backup removed")
+  make_older_file(if history == "moved in" { "/backup/db" } else { "/p/db" })
+  if history == "there twice" { file_details.make_hard_link("/p/db", "/p/link") }
+  if history == "its backup removed" { file_details.make_hard_link("/p/db", "/backup/db") }
+  var world = World.new(), added = 0
+  if history == "moved in" { io.rename("/backup/db", "/p/db") } else { io.remove("/backup/db") }
+  if not history.starts_with("there") { world.look() }
+  for step in steps + [OlderStep.append] {
+    added = world.take_older_step(step, added)
+    expect world.measured_and_true().map(figure => figure.0) == [added, 0]
+  }
+}
+
+test "an older file that has always had a name elsewhere spends no promise" (steps: OlderSteps) {
+  make_older_file("/backup/db")
+  file_details.make_hard_link("/backup/db", "/p/db")
+  var world = World.new()
+  for step in steps {
+    _ = world.take_older_step(step, 0)
+    expect world.measured_and_true().map(figure => figure.0) == [0, 0]
+  }
+}
