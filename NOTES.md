@@ -1,7 +1,7 @@
 # Notes
 
 ## Open questions
-None.
+- **What of an older file that had a name elsewhere when the job began, but has since been seen with none?** The ticket says both that such a file counts by its growth, and that its growth may stay promised. Taken as the first (rule 3), as when last night's backup is removed and tonight's is made. But if it had grown while it was shared, it only counts while it has no name elsewhere.
 
 ## Rules that must always hold
 1. My job starts, or is given more, only if every unspent promise on its disk and the safety margin still fit.
@@ -52,6 +52,7 @@ None.
 - Only files below the folder and on its disk count as written, and symbolic links aren't followed. The record's folder is left out if it's below the job's. What can't be seen, such as an unreadable folder, an open file that was removed or an output folder that was renamed, stays promised.
 - When a job removes files that it wrote, that space is promised to it again.
 - An older file that's written over or moved in counts by its growth from the smallest size that the wrapper saw. The wrapper looks four times a second, and less often in a large folder.
+- An older file that the wrapper has seen with no name elsewhere counts by its growth for that job, wherever it's linked later and whoever adds to it.
 - A file is seen to come from elsewhere if it was made before a look that didn't find it. A wrapper that finds a new linked file scans the other running jobs' folders for it, so a large one there slows its looks. One that came from elsewhere only counts by what's added once the wrapper has seen its other names gone.
 - On a disk that keeps no creation times, a file that's linked or moved in is taken as made at its last write.
 - A new file counts by the blocks that the file system reports, even if it's a clone that shares them.

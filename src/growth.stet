@@ -27,7 +27,8 @@ pub fn File.was_written_after(self, time: Moment) -> Bool {
   @last_written() > time or (@created is some(created) and created > time)
 }
 
-pub data Earlier { allocated: Size, changed: Moment }
+// `was_alone` says that the file has been seen with no name outside the job's folder.
+pub data Earlier { allocated: Size, changed: Moment, was_alone: Bool = false }
 
 // Where a file with several names was first. If that's unknown, it was here by `named_by`, and it
 // has had as many as `links` names.
@@ -43,7 +44,31 @@ pub data Baseline { files: Map<Int, Earlier> = Map(), verdicts: Map<Int, Verdict
 pub Baseline is Bytes { is_saved = true }
 
 pub fn Baseline.add(edit self, file: File) {
-  @files[file.id.inode] = Earlier { allocated: file.allocated, changed: file.changed }
+  was_alone = @files.get(file.id.inode)?.was_alone else false
+  @files[file.id.inode] = Earlier { allocated: file.allocated, changed: file.changed, was_alone }
+}
+
+// How many of each file's names one scan has met. A rename or a link changes the file, so a name
+// that moves during the scan isn't taken for two.
+pub data NamesMet { counts: Map<(FileId, Moment), Int> = Map() }
+
+// Notes an older file whose names have all been met. Returns whether the baseline changed.
+pub fn Baseline.meet_name(edit self, file: File, edit met: NamesMet) -> Bool {
+  edit earlier = @files.get(file.id.inode) else return false
+  if earlier.was_alone { return false }
+  if file.links > 1 {
+    edit count = met.counts.get_or_insert((file.id, file.changed), 0)
+    count += 1
+    if count < file.links { return false }
+  }
+
+  earlier.was_alone = true
+  true
+}
+
+// Whether the file is older than the job, and its folder had it before any other that has it now.
+pub fn Baseline.had_first(self, file: File, started: Moment) -> Bool {
+  @files.get(file.id.inode)?.was_alone == true and not @is_new(file, started)
 }
 
 pub fn Baseline.verdict_on(self, file: File) -> Verdict? {

@@ -36,6 +36,7 @@ pub fn Linked.origin(self, baseline: Baseline, started: Moment, last: LastLook) 
   // Nor is a file known to be the job's own when it first turns up, with a name that's newer than
   // the file and others elsewhere.
   claim if baseline.origin_of(@file) is none
+      and baseline.files.get(@file.id.inode)?.was_alone != true
       and not last.own.has(@file.id)
       and not last.own_empty.has(@file.id)
       and @names_here < @file.links
@@ -46,6 +47,13 @@ pub fn Linked.origin(self, baseline: Baseline, started: Moment, last: LastLook) 
   // A file whose names are all in the folder is the job's own.
   claim if baseline.origin_of(@file) is none and @names_here >= @file.links { result is :here }
 
+  // So is an older file that was seen that way, whatever names it has been given since.
+  claim if baseline.origin_of(@file) is none
+      and baseline.files.get(@file.id.inode)?.was_alone == true
+      and (@file.created else started) <= started {
+    result is :here
+  }
+
   match baseline.origin_of(@file) {
     // The name that has gone may have been the writer's.
     some(:unknown(_, links)) if @file.links < links => return :elsewhere
@@ -55,6 +63,7 @@ pub fn Linked.origin(self, baseline: Baseline, started: Moment, last: LastLook) 
   }
 
   if not @has_names_elsewhere() or @was_created_here() or last.counted(@file) { return :here }
+  if baseline.had_first(@file, started) { return :here }
   if started < @file.existed_by() < last.began {
     :elsewhere
   } else {

@@ -1,7 +1,7 @@
 // Finds out what jobs have written, by looking at their folders.
 import io
 import ./disks
-import ./growth { Changing, File, FileId, Tally, Verdict }
+import ./growth { Changing, File, FileId, NamesMet, Tally, Verdict }
 import ./ledger { Job, Ledger, Request, Space, Survey, Volume }
 import ./line
 import ./linking { LastLook, Linked, LinkedFiles }
@@ -55,8 +55,10 @@ pub fn follow(records: Store, job: Job, edit last: LastLook) -> Measurement {
   began = Clock.now() - disks.file_clock_lag
   var baseline = records.baseline(job.id), own = Tally.new(), has_changed = false
   var written: Size = 0, linked_files = LinkedFiles.new(), own_empty = Set<FileId>()
+  var names = NamesMet {}
   problem = scan_folder(records, job, file => {
     if baseline.follow(file, job.started) { has_changed = true }
+    if baseline.meet_name(file, edit names) { has_changed = true }
     size = baseline.written(file, job.started)
     if size == 0 and not baseline.is_new(file, job.started) { return }
     if linked_files.set_aside(file, size, baseline) { return }

@@ -2,7 +2,7 @@
 import io
 import tasks
 import ./disks
-import ./growth { Baseline }
+import ./growth { Baseline, NamesMet }
 import ./ledger { Job, JobId, Ledger, Refusal, Request, Survey }
 import ./line
 import ./measuring { survey }
@@ -115,9 +115,13 @@ pub fn extend(records: Store, id: JobId, extra: Size) {
 }
 
 fn baseline_of(folder: Str) -> Baseline {
-  var baseline = Baseline {}
+  var baseline = Baseline {}, names = NamesMet {}
 
   // A file that can't be read now does no harm if it turns up later, since its age gives it away.
-  _ = disks.scan(folder, none, none, file => baseline.add(file))
+  _ = disks.scan(folder, none, none, file => {
+    baseline.add(file)
+    _ = baseline.meet_name(file, edit names)
+  })
+
   baseline
 }
