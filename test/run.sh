@@ -38,3 +38,19 @@ test -d new/deep/folder
 ln -s job alias
 expect_exit 125 "$PROGRAM" run -o job -s 1M "$PROGRAM" run -o alias -s 1M true
 expect_text err overlaps
+
+# An overrun is reported once, however soon the job ends, and its exit code is its own.
+dump='dd if=/dev/zero of=over/dump bs=1M status=none'
+expect_overruns() {
+  rm -rf over
+  expect_exit "$2" "$PROGRAM" run -o over -s 1M --name over sh -c "$3"
+  [ "$(grep -c 'has outgrown its promise of 1.0 MiB$' err)" = "$1" ] && [ "$(wc -l < err)" = "$1" ] \
+    || fail "$3: expected $1 warnings, but got: $(cat err)"
+}
+
+expect_overruns 1 0 "$dump count=8"
+expect_overruns 1 0 "$dump count=8; sleep 1"
+expect_overruns 0 0 "$dump count=1"
+expect_overruns 0 0 "\"\$PROGRAM\" more 9M; $dump count=8"
+expect_overruns 1 3 "$dump count=8; exit 3"
+expect_written over 8
