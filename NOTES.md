@@ -17,10 +17,12 @@
 11. A job starts with at least SIZE and at most MAX, or with exactly SIZE if I gave no MAX.
 12. `DISKPROMISE_SIZE` is exactly the peak that was recorded for the job when it started.
 13. My waiting job runs when its turn comes, even if its folder was removed or renamed meanwhile.
+14. If my job ends with more measured as written than its peak, I've been warned, unless its wrapper was killed.
 
 ## Other rules
 - A file with names in several places is the job's whose folder had it first. If that can't be told and several running jobs have it, rule 1 wins over rule 3: it stays promised, even after one ends. But while they all run, have all its names and remove none, it counts for one of them, which may be the wrong one.
 - A new file that's moved into a job's folder is that job's, so one job can spend another's promise that way.
+- A job keeps its promise and its folder until its wrapper's last look is over. That look only reports an overrun, and none if the job's peak can't be read from the record.
 - A job that exits with an error is dead. One whose command succeeds isn't, even if what that left running is then killed.
 - A `run` makes its output folder first, and leaves it even if it's refused, gives up or is canceled.
 - A folder that's made again for a waiting job takes its room first (rule 1). If the job then no longer fits, it waits on, and the folder stays.

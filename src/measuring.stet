@@ -90,7 +90,11 @@ pub fn follow(records: Store, job: Job, edit last: LastLook) -> Measurement {
   last = LastLook { began, ended: Clock.now(), own, own_empty }
   if has_changed or verdicts != baseline.verdicts {
     baseline.verdicts = verdicts
-    records.save_baseline(job.id, baseline)
+
+    // A job that has filled the disk still needs its figure.
+    records.save_baseline(job.id, baseline) catch e {
+      return Measurement { written, problem: problem else e.unquoted() }
+    }
   }
 
   Measurement { written, problem }

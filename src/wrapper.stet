@@ -36,16 +36,20 @@ pub fn run(records: Store, ticket: Ticket, program: Str, arguments: [Text]) -> u
     exec.Variable { name: "DISKPROMISE_DIR", value: disks.real_path(records.folder) },
   ]
 
-  ending = sockets.receive_signals(processes.forwarded_signals, signals => {
+  var (ending, watched) = sockets.receive_signals(processes.forwarded_signals, signals => {
     var running = Processes.start(program, arguments, variables, ticket.lock.file)
-    tasks.race(() => running.wait(signals), () => watch(records, ticket.job)).0
+    var (ended, seen) = tasks.race(() => running.wait(signals), () => watch(records, ticket.job))
+
+    // This look is only for an overrun, so it doesn't say what it couldn't measure.
+    _ = seen.look(records) catch _ { none }
+    (ended, seen)
   }) catch not_started {
-    record_end(records, ticket.job, died: false)
+    _ = record_end(records, ticket.job, died: false)
     fail not_started
   }
 
   died = ending.exit_code != 0
-  record_end(records, ticket.job, died)
+  if record_end(records, ticket.job, died) is some(peak) { watched.warn_if_over(peak) }
   if died {
     forget_cleared_jobs(records, ticket.job.folder) catch e {
       say("couldn't update the record: {e}")
@@ -56,43 +60,74 @@ pub fn run(records: Store, ticket: Ticket, program: Str, arguments: [Text]) -> u
   ending.exit_code
 }
 
-// Measures the job's files until it's canceled. Each warning is given once.
-fn watch(records: Store, job: Job) {
-  var given = Set<Text>(), worked = 0s, last = LastLook.none_since(job.started)
+// What a wrapper has seen of its job's files, and said about them.
+type Watch {
+  job: Job,
+  last: LastLook,
+  written: Size = 0,
+  outgrown_peaks: Set<Int> = Set(),
+  problems: Set<Text> = Set(),
+}
+
+// Measures the job's files until it's canceled.
+fn watch(records: Store, job: Job) -> Watch {
+  var watched = Watch { job, last: LastLook.none_since(job.started) }, worked = 0s
   while tasks.sleep(waiting.pause_after(worked)) is :woke {
     began = Clock.monotonic()
-    warning = check_growth(records, job, edit last) catch e { some("can't be measured: {e}") }
+    watched.check_growth(records) catch e { watched.report("can't be measured: {e}") }
     worked = Clock.monotonic() - began
-    if warning is some(text) and not given.has(text) and not tasks.is_canceled() {
-      say("job {job.id} {text}")
-      given.add(text)
-    }
   }
+
+  watched
 }
 
-fn check_growth(records: Store, job: Job, edit last: LastLook) -> Text? {
-  measured = measuring.follow(records, job, edit last)
+// Returns what kept it from measuring in full, if anything did.
+fn Watch.look(edit self, records: Store) -> Text? {
+  @written = 0
+
+  // The next look goes by what this one found, so it isn't cut short when the job ends.
+  measured = tasks.uncanceled(forever, () => measuring.follow(records, @job, edit @last))
+  @written = measured.written
+  measured.problem
+}
+
+fn Watch.check_growth(edit self, records: Store) {
+  problem = @look(records)
 
   // A peak only rises, so the record isn't needed until the first one has been passed.
-  if measured.written > job.peak {
-    book = records.read()
-    if book.job(job.id) is some(latest) and measured.written > latest.peak {
-      return "has outgrown its promise of {sizes.show(latest.peak)}"
-    }
+  if @written > @job.peak and records.read().job(@job.id)?.peak is some(peak) {
+    @warn_if_over(peak)
   }
 
-  measured.problem.map(problem => "can't be measured in full: {problem}")
+  if problem is some(text) { @report("can't be measured in full: {text}") }
 }
 
-// The promise ends with its lock even if this fails, so the caller still gets the command's code.
-fn record_end(records: Store, job: Job, died: Bool) {
+fn Watch.warn_if_over(edit self, peak: Size) {
+  if @written <= peak or @outgrown_peaks.has(peak) { return }
+  say("job {@job.id} has outgrown its promise of {sizes.show(peak)}")
+  @outgrown_peaks.add(peak)
+}
+
+fn Watch.report(edit self, problem: Str) {
+  if @problems.has(problem) or tasks.is_canceled() { return }
+  say("job {@job.id} {problem}")
+  @problems.add(problem)
+}
+
+// Returns the job's latest peak, if it's still in the record. The promise ends with its lock even
+// if this fails, so the caller still gets the command's code.
+fn record_end(records: Store, job: Job, died: Bool) -> Size? {
+  var peak: Size? = none
   records.change((edit book) => {
     // If the record's whole folder was removed, a new one may have given this id to another job.
     if book.job(job.id)?.started != job.started { return }
+    peak = book.job(job.id)?.peak
     if died { book.mark_dead(job.id, Clock.now()) } else { book.remove(job.id) }
   }) catch e {
     say("job {job.id} will be listed as dead, because its end couldn't be recorded: {e}")
   }
+
+  peak
 }
 
 // Drops the folder's dead jobs that have no files left, so that a job that's tried again and again
