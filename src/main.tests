@@ -1352,3 +1352,29 @@ test "a job that has filled the disk is warned, though the record can't be saved
     expect job.stderr().count("has outgrown its promise of 40.0 KiB") == 1
   })
 }
+
+fn baseline_bytes(id: Int) -> Int {
+  read_file_bytes("/tmp/record/job-{id}.baseline")?.size else 0
+}
+
+test "the record keeps nothing of the files that a dead job never wrote" {
+  with_line(() => {
+    for number in 0..50 { write_file("/a/{number}", "old") }
+    job = ask("a", 40)
+    write_kib("/a/log", 4)
+    match each("fails", "is killed", "is killed and tried again") {
+      "fails" => end_job(job)
+      "is killed" => {
+        job.signal(:kill)
+        _ = job_rows()
+      }
+      else => {
+        job.signal(:kill)
+        _ = ask("a", 40)
+      }
+    }
+
+    expect baseline_bytes(1) < 50
+    expect job_rows()[0] == "1 dead 40.0 KiB 4.0 KiB 0 B a /a"
+  })
+}
