@@ -1378,3 +1378,89 @@ test "the record keeps nothing of the files that a dead job never wrote" {
     expect job_rows()[0] == "1 dead 40.0 KiB 4.0 KiB 0 B a /a"
   })
 }
+
+// A run that changes some of four files, and how it ends. The last two files are there at first.
+data Try { is_in_subfolder: Bool, edits: FileEdits, ending: TryEnding }
+type FileEdit = grow(FileNumber) | write_over(FileNumber) | remove(FileNumber)
+type FileEdits = List<FileEdit> where it.size <= 3
+type FileNumber = Int where 0 <= it <= 3
+type TryEnding = failure | kill | kill_then_status | success
+type Tries = List<Try> where it.size <= 4
+
+const tried_files: List<Text> = ["/a/0", "/a/x/1", "/a/2", "/a/x/3"]
+const bystanders = 30
+
+// Returns each file's last writer, and how many blocks that job added to it.
+fn play_tries(tries: [Try]) -> Map<Int, (Int, Int)> {
+  Exec.register("brief", Script { steps: [:sleep(3s)] })
+  for number in 0..bystanders { write_file("/a/x/other{number}", "old") }
+  for path in tried_files[2..] { write_kib(path, 8) }
+  var writers = Map<Int, (Int, Int)>()
+  for at, attempt in tries {
+    job = start_job("-o {if attempt.is_in_subfolder { "/a/x" } else { "/a" }} -s 40K brief")
+
+    // This disk keeps no creation times, so a file that got a removed one's inode would seem old.
+    for change in attempt.edits.sorted_by(change => change is :remove(_)) {
+      :grow(file) | :write_over(file) | :remove(file) = change
+      if attempt.is_in_subfolder and file % 2 == 0 { continue }
+      path = system.any_path(tried_files[file])
+      added = if writers.get(file) is some((id, blocks)) and id == at + 1 { blocks } else { 0 }
+      main_host().run_function(() => match change {
+        :grow(_) => {
+          io.open_to_write(path).add(List.filled(4 * kib, u8(1)))
+          writers[file] = (at + 1, added + 1)
+        }
+        :write_over(_) => if io.exists(path) {
+          io.open_to_write(path).write_at(0, "x")
+          writers[file] = (at + 1, added)
+        }
+        :remove(_) => {
+          io.remove(path)
+          _ = writers.swap_remove(file)
+        }
+      })
+    }
+
+    wait(100ms)
+    if attempt.ending is not :success {
+      job.signal(if attempt.ending is :failure { :term } else { :kill })
+    }
+
+    expect job.wait_for_exit(3s) is not none
+    if attempt.ending is :kill_then_status { _ = job_rows() }
+  }
+
+  writers
+}
+
+test "dead jobs are listed with what they wrote, for one scan of each folder and a small record" (
+  tries: Tries,
+) {
+  set_time_limit(120s)
+  with_line(() => {
+    nightly = Try { is_in_subfolder: false, edits: [:grow(each(0, 2))], ending: :failure }
+    history = [nightly] + tries + [Try { ..nightly, edits: [:grow(1)], ending: :kill }]
+    writers = play_tries(history)
+    var expected = List<Text>()
+    for at, attempt in history {
+      blocks = writers.values().sum(((id, added)) => if id == at + 1 { added } else { 0 })
+      if attempt.ending is not :success and blocks > 0 {
+        expected.push("{at + 1} {blocks * 4 * kib}")
+      }
+    }
+
+    // The first status may leave less in the record for the second.
+    for _ in 0..2 {
+      examined = FileInfo.stat.calls.size
+      shown = status_rows("STATE", "--bytes").map(row => {
+        cells = row.words().list()
+        "{cells[0]} {cells[3]}"
+      })
+
+      expect shown == expected
+      folders = if tries.any(attempt => attempt.is_in_subfolder) { 2 } else { 1 }
+      expect FileInfo.stat.calls.size - examined < (folders + 1) * bystanders + 5 * history.size
+      for id in 1..=history.size { expect baseline_bytes(id) < 150 }
+    }
+  })
+}
