@@ -27,6 +27,11 @@ pub fn File.was_written_after(self, time: Moment) -> Bool {
   @last_written() > time or (@created is some(created) and created > time)
 }
 
+// As a scan for a job that began at `started` finds it, which only dates what has changed since.
+pub fn File.as_seen_since(self, started: Moment) -> File {
+  File { ..self, created: if @changed > started { @created } else { none } }
+}
+
 // `was_alone` says that the file has been seen with no name outside the job's folder.
 pub data Earlier { allocated: Size, changed: Moment, was_alone: Bool = false }
 
@@ -39,7 +44,12 @@ pub data Verdict { origin: Origin, created: Moment?, inherited: Size? = none }
 
 // The files that a job found in its folder, and what its wrapper made of those with names
 // elsewhere. They're kept by inode alone, since a device's number may change at a restart.
-pub data Baseline { files: Map<Int, Earlier> = Map(), verdicts: Map<Int, Verdict> = Map() }
+// Once it `is_trimmed`, the job is dead, and `files` only has those that it wrote.
+pub data Baseline {
+  files: Map<Int, Earlier> = Map(),
+  verdicts: Map<Int, Verdict> = Map(),
+  is_trimmed: Bool = false,
+}
 
 pub Baseline is Bytes { is_saved = true }
 
@@ -110,6 +120,23 @@ pub fn Baseline.written(self, file: File, started: Moment) -> Size {
   if @is_new(file, started) { return file.allocated }
   earlier = @files.get(file.id.inode) else return 0
   max(file.allocated - earlier.allocated, 0)
+}
+
+// Whether a job that died at `since` still needs this file's entry. Some file systems report a
+// write's blocks late, so it's kept for any older file that the job wrote.
+pub fn Baseline.is_needed_for(self, file: File, started: Moment, since: Moment) -> Bool {
+  // Without one that isn't needed, the file counts for just as much.
+  claim if not result and not file.was_written_after(since) {
+    every other: Baseline {
+      if not other.files.has(file.id.inode) {
+        other.written(file, started) == @written(file, started)
+      }
+    }
+  }
+
+  not file.was_written_after(since)
+    and not @is_new(file, started)
+    and (file.was_written_after(started) or @written(file, started) > 0)
 }
 
 // Notes an old file that has shrunk or been moved in, so that what's added to it from now on counts

@@ -1,24 +1,31 @@
 // Finds out what jobs have written, by looking at their folders.
 import io
 import ./disks
-import ./growth { Changing, File, FileId, NamesMet, Tally, Verdict }
+import ./growth { Baseline, Changing, File, FileId, NamesMet, Tally, Verdict }
 import ./ledger { Job, Ledger, Request, Space, Survey, Volume }
+import ./leftovers
 import ./line
 import ./linking { LastLook, Linked, LinkedFiles }
 import ./store { Store }
 
 // If there's a problem, `written` covers only what could be read. It leaves out the `unsure`
-// files, which the job may have written or may only have links to.
-pub data Measurement { written: Size = 0, unsure: List<Linked> = [], problem: Text? = none }
+// files, which the job may have written or may only have links to. A dead job's baseline can be
+// replaced by the `trimmed` one.
+pub data Measurement {
+  written: Size = 0,
+  unsure: List<Linked> = [],
+  problem: Text? = none,
+  trimmed: Baseline? = none,
+}
 
 pub fn Measurement.is_surely_empty(self) -> Bool { @written == 0 and @problem is none }
 
 // For a caller that takes each file's figure as it is.
 pub fn in_full(_file: File, written: Size) -> Size { written }
 
-// Files in `tally` are left out, and this job's are added to it. `trusted` is given what was
-// written of each file, and says how much of that to count.
-pub fn measure(
+// For a running job. Files in `tally` are left out, and this job's are added to it. `trusted` is
+// given what was written of each file, and says how much of that to count.
+fn measure(
   records: Store,
   job: Job,
   edit tally: Tally,
@@ -27,16 +34,8 @@ pub fn measure(
   baseline = records.baseline(job.id) catch e { return Measurement { problem: "{e}" } }
   var written: Size = 0, linked_files = LinkedFiles.new(), unsure = List<Linked>()
   problem = scan_folder(records, job, file => {
-    if job.state is :dead(since) and file.was_written_after(since) { return }
     size = trusted(file, baseline.written(file, job.started))
-
-    // A dead job has no promise to spend, so it takes any file that no running job has counted,
-    // unless that's known to be another's and still has another name.
-    if job.state is :dead(_) and file.links > 1 and baseline.is_borrowed(file) { return }
-    if job.state is :running and size > 0 and linked_files.set_aside(file, size, baseline) {
-      return
-    }
-
+    if size > 0 and linked_files.set_aside(file, size, baseline) { return }
     written += tally.count(file.id, size)
   })
 
@@ -110,7 +109,7 @@ fn drop_other_jobs_files(records: Store, job: Job, edit files: Set<FileId>) {
 }
 
 // Returns what kept it from visiting all of the job's files, if anything did.
-fn scan_folder(records: Store, job: Job, visit: fn(File)) -> Text? {
+pub fn scan_folder(records: Store, job: Job, visit: fn(File)) -> Text? {
   {
     if disks.volume_of(job.folder).mount_point != job.volume.mount_point {
       return "{job.folder} is on another disk now"
@@ -200,9 +199,9 @@ pub fn survey_jobs(
   trusted: fn(File, Size) -> Size,
 ) -> Survey {
   // The free space is read before and after the jobs' files, and is no more than either reading.
-  claim before measure { disks.space(volume) returned _ }
+  claim before scan_folder { disks.space(volume) returned _ }
   claim if succeeds {
-    after measure returned _ { disks.space(volume) returned _ }
+    after scan_folder returned _ { disks.space(volume) returned _ }
   }
 
   claim if succeeds {
@@ -211,11 +210,17 @@ pub fn survey_jobs(
 
   first = disks.space(volume)
   var written = Map<Int, Size>(), tally = Tally.new(), unsure = List<(Int, Linked)>()
-  for job in jobs.sorted_by(job => job.state is :dead(_)) {
+  for job in jobs.filter(job => job.state is :running) {
     measured = measure(records, job, edit tally, trusted)
     written[job.id] = measured.written
     on_measured(job, measured)
     for linked in measured.unsure { unsure.push((job.id, linked)) }
+  }
+
+  dead = jobs.filter(job => job.state is :dead(_))
+  for (job, measured) in leftovers.measure(records, dead, edit tally) {
+    written[job.id] = measured.written
+    on_measured(job, measured)
   }
 
   for (id, linked) in linking.award(unsure) {

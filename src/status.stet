@@ -2,8 +2,9 @@
 import io
 import unicode { Align }
 import ./disks
-import ./ledger { Job, JobId, Ledger, Survey, Volume }
-import ./measuring
+import ./ledger { Job, Ledger, Survey, Volume }
+import ./leftovers
+import ./measuring { Measurement }
 import ./messages { say }
 import ./sizes
 import ./store { Store }
@@ -46,15 +47,18 @@ fn shares_of(book: Ledger, disk: DiskReport) -> Shares {
 // Prints the tables for the disk that `folder` is on, or else for each disk that has jobs.
 pub fn show(records: Store, folder: Path?, units: Units) {
   book = records.read()
-  var reports = List<DiskReport>(), cleared = List<JobId>()
+  var reports = List<DiskReport>(), dead = List<(Job, Measurement)>()
   for volume in volumes_to_show(book, folder) {
     var jobs = book.jobs.filter(job => measuring.current_volume(job)?.pool == volume.pool)
+    var cleared = Set<Int>()
     survey = measuring.survey_jobs(records, jobs, volume, (job, measured) => {
       if measured.problem is some(problem) {
         say("job {job.id} can't be measured in full: {problem}")
       }
 
-      if job.state is :dead(_) and measured.is_surely_empty() { cleared.push(job.id) }
+      if job.state is :running { return }
+      if measured.is_surely_empty() { cleared.add(job.id) }
+      dead.push((job, measured))
     }, measuring.in_full)
 
     jobs.retain(job => not cleared.has(job.id))
@@ -64,7 +68,7 @@ pub fn show(records: Store, folder: Path?, units: Units) {
   // This also saves when each death was noticed. The table matters most on a full disk, so it's
   // shown even if nothing can be saved.
   if book.jobs.any(job => job.state is :dead(_)) {
-    records.change((edit latest) => for id in cleared { latest.remove(id) }) catch e {
+    leftovers.tidy(records, dead) catch e {
       if e is store.Busy(busy) { fail busy }
       say("couldn't update the record: {e}")
     }

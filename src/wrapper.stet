@@ -3,8 +3,8 @@ import exec
 import sockets
 import tasks
 import ./disks
-import ./growth { Tally }
 import ./ledger { Job, JobId }
+import ./leftovers
 import ./linking { LastLook }
 import ./measuring
 import ./messages { say }
@@ -51,7 +51,7 @@ pub fn run(records: Store, ticket: Ticket, program: Str, arguments: [Text]) -> u
   died = ending.exit_code != 0
   if record_end(records, ticket.job, died) is some(peak) { watched.warn_if_over(peak) }
   if died {
-    forget_cleared_jobs(records, ticket.job.folder) catch e {
+    leftovers.tidy_folder(records, ticket.job.folder) catch e {
       say("couldn't update the record: {e}")
     }
   }
@@ -72,6 +72,7 @@ type Watch {
 // Measures the job's files until it's canceled.
 fn watch(records: Store, job: Job) -> Watch {
   var watched = Watch { job, last: LastLook.none_since(job.started) }, worked = 0s
+  tidy_after_killed_job(records, job.folder)
   while tasks.sleep(waiting.pause_after(worked)) is :woke {
     began = Clock.monotonic()
     watched.check_growth(records) catch e { watched.report("can't be measured: {e}") }
@@ -79,6 +80,15 @@ fn watch(records: Store, job: Job) -> Watch {
   }
 
   watched
+}
+
+// A wrapper that's killed can't tidy up after its job, so the next one in its folder does.
+fn tidy_after_killed_job(records: Store, folder: Str) {
+  {
+    if leftovers.is_untidy(records, folder) { leftovers.tidy_folder(records, folder) }
+  } catch e {
+    if not tasks.is_canceled() { say("couldn't update the record: {e}") }
+  }
 }
 
 // Returns what kept it from measuring in full, if anything did.
@@ -128,17 +138,4 @@ fn record_end(records: Store, job: Job, died: Bool) -> Size? {
   }
 
   peak
-}
-
-// Drops the folder's dead jobs that have no files left, so that a job that's tried again and again
-// doesn't fill the record.
-fn forget_cleared_jobs(records: Store, folder: Str) {
-  book = records.read()
-  var tally = Tally.new()
-  for job in book.jobs {
-    if job.state is :running or job.folder != folder { continue }
-    if measuring.measure(records, job, edit tally, measuring.in_full).is_surely_empty() {
-      records.change((edit latest) => latest.remove(job.id))
-    }
-  }
 }
