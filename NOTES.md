@@ -59,6 +59,6 @@
 - On a disk that keeps no creation times, a file that's linked or moved in is taken as made at its last write.
 - A new file counts by the blocks that the file system reports, even if it's a clone that shares them.
 - A dead job is listed until its files are gone or it's forgotten. A file that's written after its death was noticed isn't its own, and nor is one that its wrapper saw come from elsewhere, while that has another name.
-- The record only keeps a dead job's older files if it wrote them. The rest are dropped as it fails, or if its wrapper was killed, by `status` or the next job in its folder. So an older file that it grew, but that's out of the folder at that moment, isn't its own if it comes back.
+- The record only keeps a dead job's older files if it wrote them. The rest are dropped as it fails, or if its wrapper was killed, by `status` or before the next command starts in its folder. So an older file that it grew, but that's out of the folder at that moment, isn't its own if it comes back.
 - A damaged record stops every command, and is never overwritten. So does a ledger.json that's removed while jobs run or wait, until they've ended.
 - Removing the record's whole folder drops every promise in it, and the jobs run on. Those that were waiting exit with 125.

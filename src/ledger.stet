@@ -189,6 +189,9 @@ pub fn Ledger.is_out_of_ids(self) -> Bool { @next_id == Int.max_value() }
 
 pub fn Ledger.job(self, id: JobId) -> read Job? { @jobs.first_where(job => job.id == id) }
 
+// If the record's whole folder was removed, a new one may have given the job's id to another.
+pub fn Ledger.has(self, job: Job) -> Bool { @job(job.id)?.started == job.started }
+
 pub fn Ledger.runs_any_of(self, ids: [JobId]) -> Bool {
   @jobs.any(job => job.state is :running and ids.has(job.id))
 }

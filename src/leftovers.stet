@@ -86,33 +86,38 @@ pub fn measure(records: Store, dead: [Job], edit tally: Tally) -> List<(Job, Mea
 pub fn tidy(records: Store, measured: [(Job, Measurement)]) {
   records.change(
     (edit book) => for (job, found) in measured {
-      // It may have been forgotten meanwhile, and a new record may have given its id to another
-      // job.
-      if book.job(job.id)?.started != job.started { continue }
-      if found.is_surely_empty() {
-        book.remove(job.id)
-      } else if found.trimmed is some(baseline) {
-        records.save_baseline(job.id, baseline)
-      }
+      if found.is_surely_empty() and book.has(job) { book.remove(job.id) }
     }
   )
+
+  trim(records, measured)
+}
+
+fn trim(records: Store, measured: [(Job, Measurement)]) {
+  trimmed = measured.filter_map(((job, found)) => (job, try found.trimmed))
+  if not trimmed.is_empty() { records.replace_baselines(trimmed) }
 }
 
 pub fn tidy_folder(records: Store, folder: Str) {
   var tally = Tally.new()
   measured = measure(records, dead_in(records.read(), folder), edit tally)
-  if measured.any(((_, found)) => found.is_surely_empty() or found.trimmed is not none) {
+  if measured.any(((_, found)) => found.is_surely_empty()) {
     tidy(records, measured)
+  } else {
+    trim(records, measured)
   }
 }
 
-// Whether the last job to die in the folder was never tidied up, as when its wrapper was killed.
-pub fn is_untidy(records: Store, folder: Str) -> Bool {
-  latest = dead_in(records.glimpse(), folder).last()?.id else return false
+// A wrapper that's killed can't trim its job's baseline, so the next one in its folder does.
+pub fn trim_after_killed_job(records: Store, folder: Str) {
+  dead = dead_in(records.glimpse(), folder)
+  latest = dead.last()?.id else return
 
   // One that can't be read can't be trimmed either, and status reports it.
-  baseline = records.baseline(latest) catch _ { return false }
-  not baseline.is_trimmed
+  baseline = records.baseline(latest) catch _ { return }
+  if baseline.is_trimmed { return }
+  var tally = Tally.new()
+  trim(records, measure(records, dead, edit tally))
 }
 
 fn dead_in(book: Ledger, folder: Str) -> List<Job> {

@@ -352,6 +352,15 @@ pub fn Store.save_baseline(self, id: JobId, baseline: Baseline) {
   @write(:baseline(id), bytes.encode(baseline))
 }
 
+// For dead jobs, which may have left the record since they were measured.
+pub fn Store.replace_baselines(self, replacements: [(Job, Baseline)]) {
+  _turn = @take_turn()
+  book = @saved_ledger()
+  for (job, baseline) in replacements {
+    if book.has(job) { @save_baseline(job.id, baseline) }
+  }
+}
+
 pub fn Store.baseline(self, id: JobId) -> Baseline {
   path = @path_of(:baseline(id))
   bytes.try_decode<Baseline>(io.read(path)) else fail Damaged.unreadable(path.display())

@@ -27,6 +27,10 @@ fn job_named(id: Str) -> JobId? { JobId.of(try id.to_int()) }
 
 // Returns the command's exit code.
 pub fn run(records: Store, ticket: Ticket, program: Str, arguments: [Text]) -> u8 {
+  leftovers.trim_after_killed_job(records, ticket.job.folder) catch e {
+    say("couldn't update the record: {e}")
+  }
+
   // With these, the job knows its peak, and can ask for more or run another job from any folder.
   outer_jobs = enclosing_jobs().map(id => "{id}").join(" ")
   variables = [
@@ -72,7 +76,6 @@ type Watch {
 // Measures the job's files until it's canceled.
 fn watch(records: Store, job: Job) -> Watch {
   var watched = Watch { job, last: LastLook.none_since(job.started) }, worked = 0s
-  tidy_after_killed_job(records, job.folder)
   while tasks.sleep(waiting.pause_after(worked)) is :woke {
     began = Clock.monotonic()
     watched.check_growth(records) catch e { watched.report("can't be measured: {e}") }
@@ -80,15 +83,6 @@ fn watch(records: Store, job: Job) -> Watch {
   }
 
   watched
-}
-
-// A wrapper that's killed can't tidy up after its job, so the next one in its folder does.
-fn tidy_after_killed_job(records: Store, folder: Str) {
-  {
-    if leftovers.is_untidy(records, folder) { leftovers.tidy_folder(records, folder) }
-  } catch e {
-    if not tasks.is_canceled() { say("couldn't update the record: {e}") }
-  }
 }
 
 // Returns what kept it from measuring in full, if anything did.
@@ -129,8 +123,7 @@ fn Watch.report(edit self, problem: Str) {
 fn record_end(records: Store, job: Job, died: Bool) -> Size? {
   var peak: Size? = none
   records.change((edit book) => {
-    // If the record's whole folder was removed, a new one may have given this id to another job.
-    if book.job(job.id)?.started != job.started { return }
+    if not book.has(job) { return }
     peak = book.job(job.id)?.peak
     if died { book.mark_dead(job.id, Clock.now()) } else { book.remove(job.id) }
   }) catch e {

@@ -19,3 +19,13 @@ start_idle_job large 10M
 eventually test -e large.ready
 head -c 2M /dev/urandom > large/old/25000
 expect_written large 2
+
+# Wrappers that are killed as soon as their jobs start don't each leave a list of those files.
+kill $(jobs -p)
+wait
+for run in $(seq 4); do
+  "$PROGRAM" run --out large --size 1M sh -c "echo x > large/log$run; exec sleep 300" &
+  eventually test -s "large/log$run"
+  kill -9 $!
+done
+[ "$(find record -name '*.baseline' -size +100k | wc -l)" = 1 ] || fail "$(ls -l record)"
