@@ -4,8 +4,6 @@ set -eu
 . "$(dirname "$0")/helpers.sh"
 "$PROGRAM" margin 0
 
-append_mib() { head -c "$2M" /dev/urandom >> "$1"; }
-
 mkdir a
 append_mib a/replaced 3
 append_mib a/rewritten 2

@@ -27,6 +27,8 @@ eventually() {
   fail "never became true: $*"
 }
 
+append_mib() { head -c "$2M" /dev/urandom >> "$1"; }
+
 is_gone() { ! kill -0 "$1" 2> /dev/null; }
 
 trap 'kill -9 $(jobs -p) 2> /dev/null || true; wait' EXIT

@@ -4,8 +4,6 @@ set -eu
 . "$(dirname "$0")/helpers.sh"
 "$PROGRAM" margin 0
 
-write_mib() { head -c "$2M" /dev/urandom >> "$1"; }
-
 # Waits for a job's wrapper to note what it made of a link, which the given command makes.
 noted_by() {
   local baseline=record/job-$1.baseline
@@ -23,12 +21,12 @@ writer=$!
 eventually test -e q.ready
 
 # The link comes at once, so the wrappers probably haven't seen the file without it.
-write_mib q/part 8
+append_mib q/part 8
 noted_by 1 ln q/part p/link
 expect_written p 0
 expect_written q 8
 
-write_mib q/part 2
+append_mib q/part 2
 expect_written p 0
 expect_written q 10
 
@@ -52,13 +50,13 @@ expect_written p 0
 # A job's own files count though they're at once linked to a backup.
 mkdir pub
 for part in $(seq 10); do
-  write_mib p/$part 5
+  append_mib p/$part 5
   ln p/$part pub
 done
 eventually has_written p 50
 [ "$(job_mib p PROMISED)" = 50 ] || fail "written bytes are still promised"
 
-write_mib p/whole 50
+append_mib p/whole 50
 ln p/whole pub
 touch p/done
 eventually has_written p 100
@@ -72,7 +70,7 @@ done
 start_idle_job s 10M
 eventually test -e s.ready
 cp -al s backup
-write_mib s/db 8
+append_mib s/db 8
 expect_written s 8
-write_mib s/db 8
+append_mib s/db 8
 eventually grep -q 'has outgrown its promise of 10.0 MiB' s.log
