@@ -6,10 +6,13 @@ scratch=$(mktemp -d -p "${QUIET_DISK:-/dev/shm}")
 cd "$scratch"
 trap 'kill -9 $(jobs -p) 2> /dev/null || true; wait 2> /dev/null; rm -rf "$scratch" "$DISKPROMISE_DIR"' EXIT
 
-# Empties the record and the working folder, and leaves 250 MiB available.
+# Sets the margin so that this much is available.
+leave_250_mib() { "$PROGRAM" margin $(($(df --output=avail -B1 . | tail -1) - (250 << 20))); }
+
+# Empties the record and the working folder.
 start_afresh() {
   rm -rf "${DISKPROMISE_DIR:?}"/* ./*
-  "$PROGRAM" margin $(($(df --output=avail -B1 . | tail -1) - (250 << 20)))
+  leave_250_mib
 }
 
 # Like expect_exit, for a command that has to end within 10 seconds.

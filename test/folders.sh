@@ -28,5 +28,8 @@ done
 after_first_job 'rm -rf a; sleep 1; mkdir a && touch a/f' 0 "$PROGRAM" run -o a -s 10M ls a
 expect_text out f
 
-after_first_job 'rm -rf a; touch a' 125 "$PROGRAM" run -o a -s 10M touch ran
-[ ! -e ran ] && ! "$PROGRAM" status | grep -q JOB || fail "a job without a folder was started"
+# A file takes the folder's name, or a link does, which leads nowhere or to another folder.
+for usurper in 'touch a' 'ln -s other a' 'mkdir other; ln -s other a'; do
+  after_first_job "rm -rf a; $usurper" 125 "$PROGRAM" run -o a -s 10M touch ran
+  [ ! -e ran ] && ! "$PROGRAM" status | grep -q JOB || fail "a job was started after $usurper"
+done
