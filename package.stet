@@ -5,6 +5,6 @@ limits src/main.stet
   may edit $DISKPROMISE_DIR, $HOME/.local/state/diskpromise, $--out
   may read anything
   may run anything
-  only src/main, src/store, src/disks may use files except files.read
+  only src/main, src/store, src/signs, src/disks may use files except files.read
   only src/disks may use system.any_path
   only src/processes may use exec.any_program

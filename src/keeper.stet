@@ -6,6 +6,7 @@ import exec
 import sockets { SignalQueue }
 import unix { SignalKind }
 import ./processes { Processes, forwarded_signals }
+import ./signs
 import ./store { Store }
 import ./wrapper
 
@@ -36,9 +37,10 @@ pub fn run(records: Store) -> u8 {
   words = Env.args().map(word => "{word}")
   [_, number, program, ..] = words else panic("only a wrapper starts a keeper")
   parent = number.to_int() else panic("only a wrapper starts a keeper")
-  _lock = records.hold(wrapper.innermost_job() else panic("only a wrapper starts a keeper"))
+  id = wrapper.innermost_job() else panic("only a wrapper starts a keeper")
+  _alive = signs.hold(records.folder, :alive(id))
 
-  // The job may have been found dead before that lock was taken.
+  // The job may have been found dead before that sign was held.
   if has_lost(parent) { return SignalKind.kill.exit_code() }
 
   ending = sockets.receive_signals(forwarded_signals + stand_ins, signals => {

@@ -4,16 +4,16 @@
 // Any job in the line can be its lookout, which measures the disk with the record unlocked, and
 // calls those that could start. The others don't measure until that look is stale, so a long line
 // scans no more than a short one. It's all said by locks, which work on a full disk too.
-import io
 import ./disks
 import ./ledger { Job, JobId, Ledger, Request, Survey, Volume }
 import ./measuring
-import ./store { Sign, Store }
+import ./signs { Sign }
+import ./store { Store }
 
 const max_freshness = 1m
 
 // A look's calls stand for as long as its `locks` are open.
-type Look { stale_at: MonotonicTime, locks: List<io.Folder> }
+type Look { stale_at: MonotonicTime, locks: List<signs.Held> }
 
 pub type Lookout { latest: Look? = none }
 
@@ -37,26 +37,27 @@ pub fn Lookout.is_called(edit self, records: Store, book: Ledger, request: Reque
   // The oldest running job stands for the disk. With none, there's nothing to measure.
   running = book.jobs.filter(job => job.runs_on(request.volume.pool))
   oldest = running.first()?.id else return false
-  if not records.has_fresh_look(oldest) {
+  reader = signs.Reader(records.folder)
+  if not reader.sees_fresh_survey(oldest) {
     @latest = none
     @latest = look_for_line(records, running, request.volume, oldest)
   }
 
-  records.shows(id, :due) or (request.waits_forever and records.shows(id, :crowded_out))
+  reader.sees(:due(id)) or (request.waits_forever and reader.sees(:crowded_out(id)))
 }
 
 fn look_for_line(records: Store, running: [Job], volume: Volume, oldest: JobId) -> Look {
   began = Clock.monotonic()
-  _while_looking = records.hold_look(oldest, max_freshness)
+  _while_looking = signs.hold_fresh_survey(records.folder, oldest, max_freshness)
   found = measuring.survey_jobs(records, running, volume, (_, _) => {}, measuring.in_full)
 
   book = records.glimpse()
-  var calls = List<(JobId, Sign)>()
+  var calls = List<Sign>()
   for waiter in book.line {
     if waiter.volume.pool != volume.pool { continue }
     match book.refusal_of(waiter.as_request(), found) {
-      none => calls.push((waiter.id, :due))
-      some(:no_room_beside_own_job) => calls.push((waiter.id, :crowded_out))
+      none => calls.push(:due(waiter.id))
+      some(:no_room_beside_own_job) => calls.push(:crowded_out(waiter.id))
       else => {}
     }
   }
@@ -65,6 +66,9 @@ fn look_for_line(records: Store, running: [Job], volume: Volume, oldest: JobId) 
   fresh_for = min((Clock.monotonic() - began) * 9, max_freshness)
   Look {
     stale_at: Clock.monotonic() + fresh_for,
-    locks: [records.hold_look(oldest, fresh_for), records.hold_all(calls)],
+    locks: [
+      signs.hold_fresh_survey(records.folder, oldest, fresh_for),
+      signs.hold_all(records.folder, calls),
+    ],
   }
 }

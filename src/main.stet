@@ -5,15 +5,16 @@ import settings
 import ./disks
 import ./keeper
 import ./ledger { JobId, Refusal, Request, Volume }
+import ./measuring
 import ./messages { say }
 import ./processes { NotStarted }
 import ./promises
+import ./signs
 import ./sizes { Amount }
 import ./status
 import ./store { Busy, Damaged, Store }
 import ./waiting
 import ./wrapper
-import ./measuring
 
 // Keeps jobs that run at the same time from all counting on the same free disk space.
 type Command =
@@ -67,7 +68,7 @@ claim before exec.start(_, _) {
 
 // A keeper takes a lock of its own before it starts the command.
 claim before processes.Processes.start_as_keeper(_, _) {
-  keeper.is_this_process returned true and store.Store.hold(_, _, store.Sign.alive) returned _
+  keeper.is_this_process returned true and any signs.hold(_, sign) returned _ { sign is :alive(_) }
 }
 
 // A job is in the record as it was last saved, and the lock that the command is given is the one
@@ -98,7 +99,7 @@ claim never uses exec.start_detached except [processes.Processes.start]
 claim never uses io.File.unlock
 claim never uses FileControl.flock except [io.lock, io.File.lock]
 
-claim never uses Disk.lock except [store.Store.lock_bytes]
+claim never uses Disk.lock except [signs.lock_bytes]
 
 // Each promise is decided in a turn at the record, on the ledger and a survey from that same turn.
 claim before ledger.Ledger.admit(book, request, survey, _, _) inside store.Store.change {

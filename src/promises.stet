@@ -6,6 +6,7 @@ import ./growth { Baseline, NamesMet }
 import ./ledger { Job, JobId, Ledger, Refusal, Request, Survey }
 import ./line
 import ./measuring { survey }
+import ./signs
 import ./store { JobLock, Store }
 import ./waiting { HeldPlace, Wait }
 
@@ -83,7 +84,8 @@ fn admit_or_join(
 
       if request.place is not none or refusal is :no_room_beside_own_job { fail refusal }
       place = book.join(request, Clock.now())
-      return Outcome.joined(HeldPlace { place, request, lock: records.hold(place.id) }, refusal)
+      lock = signs.hold(records.folder, :alive(place.id))
+      return Outcome.joined(HeldPlace { place, request, lock }, refusal)
     }
 
     is_unsure = line.may_pass_wrongly(book, request, found)

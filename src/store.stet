@@ -12,6 +12,7 @@ import ./disks
 import ./growth { Baseline }
 import ./ledger { Job, JobId, Ledger, Volume }
 import ./messages { say }
+import ./signs { Sign }
 
 pub const min_patience = 30s
 const silent_wait = 10s
@@ -94,9 +95,9 @@ fn Store.open_lock(self, id: JobId, create: Bool) -> io.File {
 }
 
 fn Store.take_turn(self) -> io.Lock {
-  claim never uses files except [io.lock, files.read, Store.lock_bytes]
+  claim never uses files except [io.lock, files.read, signs.lock_bytes]
 
-  _asking = if @gives_way { none } else { some(@hold_bytes(asking_byte, 1)) }
+  _asking = if @gives_way { none } else { some(signs.hold(@folder, :asking_for_turn)) }
   began = Clock.monotonic()
   var has_said_why = false
   loop {
@@ -117,7 +118,7 @@ fn Store.take_turn(self) -> io.Lock {
 
 fn Store.lock_record(self, wait: Duration) -> io.Lock {
   turn = io.lock("{@folder}/", wait)
-  if not @gives_way or not @is_folder_locked(asking_byte, 1) { return turn }
+  if not @gives_way or not signs.Reader(@folder).sees(:asking_for_turn) { return turn }
 
   // If the record is still free after this, whoever is asking has had a turn or is frozen.
   _ = take turn
@@ -158,7 +159,7 @@ fn Store.save(self, book: Ledger) {
 
 fn Store.saved_ledger(self) -> Ledger {
   saved = io.read(@path_of(:ledger)) catch io.Error { reason: :missing, .. } {
-    if @is_folder_locked(0, lockable_bytes) { fail Damaged.removed(@path_of(:ledger).display()) }
+    if signs.Reader(@folder).sees_any_alive() { fail Damaged.removed(@path_of(:ledger).display()) }
     return Ledger.new()
   }
 
@@ -174,7 +175,7 @@ fn Store.saved_ledger(self) -> Ledger {
 // whole.
 pub fn Store.running_jobs(self) -> List<Job> {
   @saved_ledger().jobs
-    .filter(job => job.state is :running and @is_folder_locked(byte_of(job.id), 1))
+    .filter(job => job.state is :running and signs.Reader(@folder).sees(:alive(job.id)))
 }
 
 fn Store.load(self) -> Ledger {
@@ -202,7 +203,9 @@ fn Store.load(self) -> Ledger {
 pub fn Store.glimpse(self) -> Ledger {
   var book = @saved_ledger()
   for job in copy book.jobs {
-    if job.state is :running and not @is_folder_locked(byte_of(job.id), 1) { book.remove(job.id) }
+    if job.state is :running and not signs.Reader(@folder).sees(:alive(job.id)) {
+      book.remove(job.id)
+    }
   }
 
   _ = @update_line(edit book)
@@ -213,21 +216,20 @@ pub fn Store.glimpse(self) -> Ledger {
 fn Store.update_line(self, edit book: Ledger) -> List<JobId> {
   // A job only loses its place here if its lock was just found to be free.
   claim before Ledger.leave_line(_, id) {
-    last Disk.is_locked(_, byte_of(id), 1) returned :unlocked
+    last Disk.is_locked(_, Sign.alive(id).byte(), 1) returned :unlocked
   }
 
   if book.line.is_empty() { return [] }
 
-  // Each test and each close goes through all the folder's locks, so a long line needs few of them.
-  folder = io.Folder.open_to_read(@folder)
-  has_suspended = @is_locked(folder, lockable_bytes, bytes_per_sign)
+  reader = signs.Reader(@folder)
+  has_suspended = reader.sees_any_suspended()
   var gone = List<JobId>()
   for id in book.line.map(waiter => waiter.id) {
-    if not @is_locked(folder, byte_of(id), 1) {
+    if not reader.sees(:alive(id)) {
       book.leave_line(id)
       gone.push(id)
     } else if has_suspended {
-      book.set_suspended(id, @is_locked(folder, byte_of(id, :suspended), 1))
+      book.set_suspended(id, reader.sees(:suspended(id)))
     }
   }
 
@@ -235,35 +237,9 @@ fn Store.update_line(self, edit book: Ledger) -> List<JobId> {
 }
 
 // A job counts as alive while either part is held. Its processes share `file`, which may outlive
-// the wrapper. But a file can be removed, so the wrapper also locks a byte of the record's folder.
-// That isn't shared too, because a wrapper inside the job couldn't pass on a folder's descriptor.
-pub type JobLock { pub readonly file: io.File, folder: io.Folder }
-
-const lockable_bytes = 1 << 61
-
-// What a locked byte says about its job. Showing one takes no turn and no write. The last two are
-// shown by the line's lookout, for a waiting job that it would start or refuse.
-pub type Sign = alive | suspended | due | crowded_out
-
-// Each sign but the first has this many of the bytes that follow `lockable_bytes`.
-const bytes_per_sign = 1 << 58
-
-fn byte_of(id: JobId, sign: Sign = :alive) -> Int {
-  if sign is :alive { return id % lockable_bytes }
-  lockable_bytes + (Int(sign) - 1) * bytes_per_sign + id % bytes_per_sign
-}
-
-// Held by each command that's waiting for a turn, unless it gives way.
-const asking_byte = lockable_bytes + 3 * bytes_per_sign
-
-// After those, each job has a byte for every millisecond. So a lock on a range of them runs out
-// by itself, even if its holder is frozen.
-fn byte_for_now(id: JobId) -> Int {
-  lockable_bytes
-    + 4 * bytes_per_sign
-    + ((id % (1 << 19)) << 41)
-    + Clock.now().ms().floor_mod(1 << 40)
-}
+// the wrapper. But a file can be removed, so the wrapper also holds a sign. That isn't shared too,
+// because a wrapper inside the job couldn't pass on a folder's descriptor.
+pub type JobLock { pub readonly file: io.File, sign: signs.Held }
 
 pub fn Store.keep_alive(self, id: JobId) -> JobLock {
   claim if succeeds {
@@ -271,69 +247,21 @@ pub fn Store.keep_alive(self, id: JobId) -> JobLock {
       and (last io.File.lock(file, _, is_shared) returned _
         and file.handle == result.file.handle
         and not is_shared)
-      and Disk.lock(_, byte_of(id), 1, :shared) returned :done
+      and Disk.lock(_, Sign.alive(id).byte(), 1, :shared) returned :done
   }
 
   file = @open_lock(id, create: true)
   file.lock(wait: 0s)
-  JobLock { file, folder: @hold(id) }
-}
-
-// Takes the folder's part of a job's lock, which a keeper holds as well as the wrapper. A waiting
-// job holds only this part.
-pub fn Store.hold(self, id: JobId, sign: Sign = :alive) -> io.Folder {
-  claim if succeeds { Disk.lock(_, byte_of(id, sign), 1, :shared) returned :done }
-
-  @hold_bytes(byte_of(id, sign), 1)
-}
-
-pub fn Store.hold_all(self, signs: [(JobId, Sign)]) -> io.Folder {
-  folder = io.Folder.open_to_read(@folder)
-  for (id, sign) in signs { @lock_bytes(folder, byte_of(id, sign), 1) }
-  folder
-}
-
-pub fn Store.shows(self, id: JobId, sign: Sign) -> Bool { @is_folder_locked(byte_of(id, sign), 1) }
-
-// Shows that the disk where job `id` runs needs no other look for this long.
-pub fn Store.hold_look(self, id: JobId, time: Duration) -> io.Folder {
-  @hold_bytes(byte_for_now(id), time.ms() + 1)
-}
-
-pub fn Store.has_fresh_look(self, id: JobId) -> Bool { @is_folder_locked(byte_for_now(id), 1) }
-
-fn Store.hold_bytes(self, at: Int, count: Int) -> io.Folder {
-  folder = io.Folder.open_to_read(@folder)
-  @lock_bytes(folder, at, count)
-  folder
-}
-
-fn Store.lock_bytes(self, folder: io.Folder, at: Int, count: Int) {
-  claim before Disk.lock(_, _, _, mode) { mode is :shared }
-
-  if Disk.lock(folder.handle, at, count, :shared) is :failed(reason) {
-    fail io.error(@folder, reason)
-  }
-}
-
-// These locks on ranges of bytes are independent of the one that guards the record.
-fn Store.is_folder_locked(self, at: Int, count: Int) -> Bool {
-  @is_locked(io.Folder.open_to_read(@folder), at, count)
-}
-
-fn Store.is_locked(self, folder: io.Folder, at: Int, count: Int) -> Bool {
-  match Disk.is_locked(folder.handle, at, count) {
-    :locked => true
-    :unlocked => false
-    :failed(reason) => fail io.error(@folder, reason)
-  }
+  JobLock { file, sign: signs.hold(@folder, :alive(id)) }
 }
 
 fn Store.is_alive(self, id: JobId) -> Bool {
   // A missing lock file isn't enough to count as dead.
-  claim if succeeds and not result { Disk.is_locked(_, byte_of(id), 1) returned :unlocked }
+  claim if succeeds and not result {
+    Disk.is_locked(_, Sign.alive(id).byte(), 1) returned :unlocked
+  }
 
-  if @is_folder_locked(byte_of(id), 1) { return true }
+  if signs.Reader(@folder).sees(:alive(id)) { return true }
   file = @open_lock(id, create: false) catch io.Error { reason: :missing, .. } { return false }
 
   file.lock(wait: 0s) catch io.Error { reason: :busy, .. } { return true }

@@ -4,6 +4,7 @@ import sockets { SignalQueue }
 import ./ledger { Ledger, Place, Refusal, Request }
 import ./lookout { Lookout }
 import ./messages { say }
+import ./signs
 import ./store { Store }
 import ./suspending
 
@@ -14,7 +15,7 @@ const max_pause = 1m
 pub fn pause_after(worked: Duration) -> Duration { min(max(min_pause, worked * 10), max_pause) }
 
 // A job stays in the line for as long as `lock` is open.
-pub data HeldPlace { place: Place, request: Request, lock: io.Folder }
+pub data HeldPlace { place: Place, request: Request, lock: signs.Held }
 
 fn HeldPlace.placed_request(self) -> Request { Request { ..@request, place: @place } }
 
@@ -30,7 +31,7 @@ pub type Wait {
   began: MonotonicTime,
   patience: Duration,
   held: HeldPlace? = none,
-  suspension: io.Folder? = none,  // the lock that shows it as suspended
+  suspension: signs.Held? = none,  // the lock that shows it as suspended
   lookout: Lookout = Lookout.new(),
   was_called: Bool = false,  // by a lookout, to its last attempt
   last_refusal: Refusal? = none,
@@ -95,7 +96,10 @@ pub fn keep_trying<T: Owned, E>(
           pause = wait.pause_for(refusal, worked: Clock.monotonic() - tried) else fail refusal
           if wait.rest(records, pause, ctrl_z) { continue }
           wait.lookout = Lookout.new()
-          if wait.place() is some(place) { wait.suspension = records.hold(place.id, :suspended) }
+          if wait.place() is some(place) {
+            wait.suspension = signs.hold(records.folder, :suspended(place.id))
+          }
+
           none
         }
       }
