@@ -110,7 +110,7 @@ pub fn tidy_folder(records: Store, folder: Str) {
 
 // A wrapper that's killed can't trim its job's baseline, so the next one in its folder does.
 pub fn trim_after_killed_job(records: Store, folder: Str) {
-  dead = dead_in(records.glimpse(), folder)
+  dead = dead_in(records.peek(), folder)
   latest = dead.last()?.id else return
 
   // One that can't be read can't be trimmed either, and status reports it.

@@ -51,7 +51,7 @@ fn look_for_line(records: Store, running: [Job], volume: Volume, oldest: JobId) 
   _while_looking = signs.hold_fresh_survey(records.folder, oldest, max_freshness)
   found = measuring.survey_jobs(records, running, volume, (_, _) => {}, measuring.in_full)
 
-  book = records.glimpse()
+  book = records.peek()
   var calls = List<Sign>()
   for waiter in book.line {
     if waiter.volume.pool != volume.pool { continue }

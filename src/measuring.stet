@@ -102,7 +102,7 @@ pub fn follow(records: Store, job: Job, edit last: LastLook) -> Measurement {
 // Removes from `files` those that are seen in another running job's folder.
 fn drop_other_jobs_files(records: Store, job: Job, edit files: Set<FileId>) {
   if files.is_empty() { return }
-  for other in records.running_jobs() {
+  for other in records.peek_at_running_jobs() {
     if other.id == job.id or other.volume.pool != job.volume.pool { continue }
     _ = disks.scan(other.folder, none, none, file => _ = files.swap_remove(file.id))
   }

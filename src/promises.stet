@@ -55,7 +55,7 @@ pub fn admit(records: Store, request: Request, edit wait: Wait) -> Ticket {
 // If the record can't be read, the turn itself says why.
 fn may_measure_others(records: Store, request: Request) -> Bool {
   if request.place is not none { return true }
-  running = records.running_jobs() catch _ { return false }
+  running = records.peek_at_running_jobs() catch _ { return false }
   running.any(job => job.volume.pool == request.volume.pool)
 }
 

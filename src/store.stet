@@ -171,13 +171,7 @@ fn Store.saved_ledger(self) -> Ledger {
   book
 }
 
-// This takes no turn, so a busy record can't hold up a wrapper's look. A save replaces the ledger
-// whole.
-pub fn Store.running_jobs(self) -> List<Job> {
-  @saved_ledger().jobs
-    .filter(job => job.state is :running and signs.Reader(@folder).sees(:alive(job.id)))
-}
-
+// The record as it is, for a command that has the turn.
 fn Store.load(self) -> Ledger {
   // A job only loses its promise here if its lock was just found to be free.
   claim before Ledger.mark_dead(_, id, _) { last Store.is_alive(_, id) returned false }
@@ -199,20 +193,24 @@ fn Store.load(self) -> Ledger {
   book
 }
 
-// The record as it seems without a turn. It only shows when one is worth taking.
-pub fn Store.glimpse(self) -> Ledger {
+// The record as it seems without a turn, which is safe to read since a save replaces the ledger
+// whole. Only a turn can settle that a job is dead, so one that seems to be is just left out.
+pub fn Store.peek(self) -> Ledger {
   var book = @saved_ledger()
   for job in copy book.jobs {
-    if job.state is :running and not signs.Reader(@folder).sees(:alive(job.id)) {
-      book.remove(job.id)
-    }
+    if job.state is :running and not @seems_alive(job.id) { book.remove(job.id) }
   }
 
   _ = @update_line(edit book)
   book
 }
 
-// Returns the jobs that have left it.
+// The running jobs that `peek` would show, without the cost of testing the whole line.
+pub fn Store.peek_at_running_jobs(self) -> List<Job> {
+  @saved_ledger().jobs.filter(job => job.state is :running and @seems_alive(job.id))
+}
+
+// Returns the jobs that have left it. A waiting job has no processes yet, so its sign settles that.
 fn Store.update_line(self, edit book: Ledger) -> List<JobId> {
   // A job only loses its place here if its lock was just found to be free.
   claim before Ledger.leave_line(_, id) {
@@ -255,13 +253,18 @@ pub fn Store.keep_alive(self, id: JobId) -> JobLock {
   JobLock { file, sign: signs.hold(@folder, :alive(id)) }
 }
 
+// All that can be told without a turn. It misses a job whose processes have outlived its wrapper.
+fn Store.seems_alive(self, id: JobId) -> Bool { signs.Reader(@folder).sees(:alive(id)) }
+
+// Only call this in a turn. The lock file is tested by taking its lock for a moment, so another
+// command that tested it just then would take a dead job for a live one.
 fn Store.is_alive(self, id: JobId) -> Bool {
   // A missing lock file isn't enough to count as dead.
   claim if succeeds and not result {
     Disk.is_locked(_, Sign.alive(id).byte(), 1) returned :unlocked
   }
 
-  if signs.Reader(@folder).sees(:alive(id)) { return true }
+  if @seems_alive(id) { return true }
   file = @open_lock(id, create: false) catch io.Error { reason: :missing, .. } { return false }
 
   file.lock(wait: 0s) catch io.Error { reason: :busy, .. } { return true }

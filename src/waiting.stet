@@ -19,9 +19,9 @@ pub data HeldPlace { place: Place, request: Request, lock: signs.Held }
 
 fn HeldPlace.placed_request(self) -> Request { Request { ..@request, place: @place } }
 
-// Those far back look less often once a glimpse is slow, or a long line would keep the machine
+// Those far back peek less often once that is slow, or a long line would keep the machine
 // busy.
-fn time_to_next_glimpse(book: Ledger, request: Request, took: Duration) -> Duration {
+fn time_to_next_peek(book: Ledger, request: Request, took: Duration) -> Duration {
   ahead = book.line.count(waiter => waiter.is_ahead_of(request))
   max(min_pause, min(50ms * ahead, took * book.line.size))
 }
@@ -140,9 +140,9 @@ fn Wait.rest(edit self, records: Store, pause: Duration, ctrl_z: SignalQueue) ->
     if @time_left() <= store.min_patience { records.waiting_for(0s).wait_until_free() }
 
     began = Clock.monotonic()
-    book = records.glimpse()
+    book = records.peek()
     if lookout.is_plainly_over(book, request) { return true }
-    step = time_to_next_glimpse(book, request, took: Clock.monotonic() - began)
+    step = time_to_next_peek(book, request, took: Clock.monotonic() - began)
     @was_called = began >= heeds_calls_at and @lookout.is_called(records, book, request)
     if @was_called { return true }
   }
