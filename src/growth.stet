@@ -176,22 +176,22 @@ pub fn Tally.count(edit self, id: FileId, written: Size) -> Size {
   written
 }
 
-data Glimpse { written: Size, created: Moment? }
+data Sighting { written: Size, created: Moment? }
 
-// What one look counted of the files that were changing as it looked.
-pub type Changing { files: Map<FileId, Glimpse> }
+// What a survey's first pass counted of the files that were changing meanwhile.
+pub type Changing { files: Map<FileId, Sighting> }
 
 pub fn Changing.new() -> Changing { Changing { files: Map() } }
 
 // A file with several names is added once for each.
 pub fn Changing.add(edit self, file: File, written: Size) {
   most = max(written, @files.get(file.id)?.written else 0)
-  @files[file.id] = Glimpse { written: most, created: file.created }
+  @files[file.id] = Sighting { written: most, created: file.created }
 }
 
-pub fn Changing.total(self) -> Int { @files.values().sum(glimpse => glimpse.written) }
+pub fn Changing.total(self) -> Int { @files.values().sum(seen => seen.written) }
 
-// How much of a file was there at both that look and a later one, and so in between.
+// How much of a file was there at both that pass and a later one, and so in between.
 pub fn Changing.confirm(self, file: File, written: Size) -> Size {
   claim result <= written and result <= (@files.get(file.id)?.written else 0)
 

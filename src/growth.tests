@@ -75,7 +75,7 @@ test "a job that wrote none of a file leaves it for the one that did" {
   expect tally.count(id, 9) == 9
 }
 
-test "a changing file counts by the less that two looks saw, unless its inode was used again" {
+test "a changing file counts by the less that two passes saw, unless its inode was used again" {
   var changing = Changing.new()
   changing.add(file(2, 30, after), 30)
   expect changing.confirm(file(2, 40, after), 40) == 30

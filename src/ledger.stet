@@ -40,9 +40,9 @@ pub data Request {
 // network disks report 8 EiB.
 pub data Space { total: Int, used: Int, free: Int }
 
-// One look at a disk, and at how much each job has written there. It's never saved: a job's files
-// can shrink as well as grow, so an old figure could hide a promise. `doubt` is how
-// much room it may have missed, because the disk was changing.
+// One measurement of a disk, and of how much each job has written there. It's never saved: a job's
+// files can shrink as well as grow, so an old figure could hide a promise. `doubt` is how much room
+// it may have missed, because the disk was changing.
 pub data Survey { space: Space, written: Map<Int, Size>, doubt: Int = 0 }
 
 // A job that couldn't be measured has spent none of its promise.
@@ -150,7 +150,7 @@ pub type Ledger {
   }
 
   // A waiting job isn't also running or dead.
-  // allow(slow-guard): a record holds few jobs
+  // allow(slow-guard): there may be hundreds of each, but just their ids are compared
   claim every waiter in @line {
     every job in @jobs { job.id != waiter.id }
   }
@@ -163,7 +163,7 @@ pub type Ledger {
   }
 
   // No two jobs have one id, and so one lock.
-  // allow(slow-guard): a record holds few jobs, and each change compares them all anyway
+  // allow(slow-guard): there may be hundreds of dead jobs, but just their ids are compared
   claim every later in 0..@jobs.size {
     every earlier in 0..later { @jobs[earlier].id != @jobs[later].id }
   }

@@ -147,7 +147,7 @@ test "a line of the largest jobs can be added up, on a disk that claims to be en
   expect book.admit(ask("/b", 1), endless, now) fails :held_back(2)
 }
 
-// A plain model of the line, from the ticket's words. Sizes are in steps of 50, so that ties are
+// A plain model of the line, as README.md describes it. Sizes are in steps of 50, so that ties are
 // common.
 type Few = Int where 0 <= it <= 5
 

@@ -2,16 +2,16 @@
 // the job whose folder had it first.
 import ./growth { Baseline, File, FileId, Origin, Tally, Verdict }
 
-// What a job's wrapper remembers of its last look at the folder. A file that's dated between
+// What a job's wrapper remembers of its previous look at the folder. A file that's dated between
 // `began` and `ended` may or may not have been there to see. `own_empty` are the job's new files
 // that had nothing to count yet.
-pub data LastLook { began: Moment, ended: Moment, own: Tally, own_empty: Set<FileId> = Set() }
+pub data PreviousLook { began: Moment, ended: Moment, own: Tally, own_empty: Set<FileId> = Set() }
 
-pub fn LastLook.none_since(started: Moment) -> LastLook {
-  LastLook { began: started, ended: started, own: Tally.new() }
+pub fn PreviousLook.none_since(started: Moment) -> PreviousLook {
+  PreviousLook { began: started, ended: started, own: Tally.new() }
 }
 
-fn LastLook.counted(self, file: File) -> Bool {
+fn PreviousLook.counted(self, file: File) -> Bool {
   (@own.has(file.id) or @own_empty.has(file.id))
     and not (file.created is some(created) and created > @ended)
 }
@@ -27,7 +27,7 @@ fn Linked.was_created_here(self) -> Bool {
 }
 
 // `baseline` is of a job that began at `started`.
-pub fn Linked.origin(self, baseline: Baseline, started: Moment, last: LastLook) -> Origin {
+pub fn Linked.origin(self, baseline: Baseline, started: Moment, previous: PreviousLook) -> Origin {
   // A file that was linked in never becomes the job's own, even once its other names are gone.
   claim if baseline.origin_of(@file) is some(settled) {
     (result is :here) == (settled is :here) and (settled is not :elsewhere or result is :elsewhere)
@@ -37,8 +37,8 @@ pub fn Linked.origin(self, baseline: Baseline, started: Moment, last: LastLook) 
   // the file and others elsewhere.
   claim if baseline.origin_of(@file) is none
       and baseline.files.get(@file.id.inode)?.was_alone != true
-      and not last.own.has(@file.id)
-      and not last.own_empty.has(@file.id)
+      and not previous.own.has(@file.id)
+      and not previous.own_empty.has(@file.id)
       and @names_here < @file.links
       and @named_by > (@file.created else @file.changed - 1ms) {
     result is not :here
@@ -62,9 +62,9 @@ pub fn Linked.origin(self, baseline: Baseline, started: Moment, last: LastLook) 
     none => {}
   }
 
-  if not @has_names_elsewhere() or @was_created_here() or last.counted(@file) { return :here }
+  if not @has_names_elsewhere() or @was_created_here() or previous.counted(@file) { return :here }
   if baseline.had_first(@file, started) { return :here }
-  if started < @file.existed_by() < last.began {
+  if started < @file.existed_by() < previous.began {
     :elsewhere
   } else {
     :unknown(@named_by, @file.links)
@@ -73,10 +73,15 @@ pub fn Linked.origin(self, baseline: Baseline, started: Moment, last: LastLook) 
 
 // Whether the file has just turned up, is newer than the job and wasn't seen to come from
 // elsewhere. If so, it's the job's, unless another running job has it too.
-pub fn Linked.is_unclaimed(self, baseline: Baseline, started: Moment, last: LastLook) -> Bool {
+pub fn Linked.is_unclaimed(
+  self,
+  baseline: Baseline,
+  started: Moment,
+  previous: PreviousLook,
+) -> Bool {
   baseline.origin_of(@file) is none
     and baseline.is_new(@file, started)
-    and @origin(baseline, started, last) is :unknown(..)
+    and @origin(baseline, started, previous) is :unknown(..)
 }
 
 // Returns none while the file has names elsewhere.

@@ -9,26 +9,26 @@ fn linked(created: Moment, named: Moment, names_here: Int = 1) -> Linked {
   Linked { file, written: 80, names_here, named_by: named }
 }
 
-fn last_look() -> LastLook {
-  LastLook { began: looked - 500ms, ended: looked, own: Tally.new() }
+fn previous_look() -> PreviousLook {
+  PreviousLook { began: looked - 500ms, ended: looked, own: Tally.new() }
 }
 
 fn origin(file: Linked, was_counted: Bool = false) -> Origin {
-  var last = last_look()
-  if was_counted { _ = last.own.count(id, 80) }
-  file.origin(Baseline {}, started, last)
+  var previous = previous_look()
+  if was_counted { _ = previous.own.count(id, 80) }
+  file.origin(Baseline {}, started, previous)
 }
 
-test "a file that the last look counted is the job's, unless its inode was used again" {
+test "a file that the previous look counted is the job's, unless its inode was used again" {
   expect origin(linked(looked - 1s, looked + 2s), was_counted: true) == :here
   expect origin(linked(looked + 1s, looked + 2s), was_counted: true) == :unknown(looked + 2s, 2)
 }
 
-test "a file that was somewhere else at the last look isn't the job's" {
+test "a file that was somewhere else at the previous look isn't the job's" {
   expect origin(linked(looked - 1s, looked + 2s)) == :elsewhere
 }
 
-test "a file that was made during the last look may only have been missed" {
+test "a file that was made during the previous look may only have been missed" {
   expect origin(linked(looked - 100ms, looked + 2s)) == :unknown(looked + 2s, 2)
 }
 
@@ -44,9 +44,9 @@ test "a verdict outlasts the file's other names, but not the file" {
   borrowed = linked(looked - 1s, looked + 2s)
   verdict = borrowed.verdict(:elsewhere, Baseline {}) else panic("it needs one")
   baseline = Baseline { verdicts: Map.of_pairs([(id.inode, verdict)]) }
-  last = last_look()
-  expect Linked { ..borrowed, names_here: 2 }.origin(baseline, started, last) == :elsewhere
-  expect linked(looked + 3s, looked + 4s, 2).origin(baseline, started, last) == :here
+  previous = previous_look()
+  expect Linked { ..borrowed, names_here: 2 }.origin(baseline, started, previous) == :elsewhere
+  expect linked(looked + 3s, looked + 4s, 2).origin(baseline, started, previous) == :here
 }
 
 test "a file of unknown origin is only awarded if several jobs have all its names" {

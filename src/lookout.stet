@@ -1,9 +1,9 @@
 // Tells a waiting job when a turn at the record is worth taking, since a turn keeps the record
 // locked while it measures every running job. Only that turn decides whether the job starts.
 //
-// Any job in the line can be its lookout, which measures the disk with the record unlocked, and
-// calls those that could start. The others don't measure until that look is stale, so a long line
-// scans no more than a short one. It's all said by locks, which work on a full disk too.
+// Any job in the line can be its lookout, which surveys the disk with the record unlocked, and
+// calls those that could start. The others make no survey until that one is stale, so a long line
+// scans no more than a short one. It's all said by signs, which work on a full disk too.
 import ./disks
 import ./ledger { Job, JobId, Ledger, Request, Survey, Volume }
 import ./measuring
@@ -12,10 +12,10 @@ import ./store { Store }
 
 const max_freshness = 1m
 
-// A look's calls stand for as long as its `locks` are open.
-type Look { stale_at: MonotonicTime, locks: List<signs.Held> }
+// The signs that a lookout holds after a survey: that it's fresh, and whom it calls.
+type Announcement { stale_at: MonotonicTime, held: List<signs.Held> }
 
-pub type Lookout { latest: Look? = none }
+pub type Lookout { latest: Announcement? = none }
 
 pub fn Lookout.new() -> Lookout { Lookout {} }
 
@@ -27,11 +27,11 @@ pub fn is_plainly_over(book: Ledger, request: Request) -> Bool {
   not refusal.may_pass()
 }
 
-// Takes a look first, if no job's is fresh.
+// Makes a survey first, if no job's is fresh.
 pub fn Lookout.is_called(edit self, records: Store, book: Ledger, request: Request) -> Bool {
   claim never uses Store.take_turn
 
-  if @latest is some(look) and look.stale_at <= Clock.monotonic() { @latest = none }
+  if @latest is some(own) and own.stale_at <= Clock.monotonic() { @latest = none }
   id = request.place?.id else return false
 
   // The oldest running job stands for the disk. With none, there's nothing to measure.
@@ -40,15 +40,15 @@ pub fn Lookout.is_called(edit self, records: Store, book: Ledger, request: Reque
   reader = signs.Reader(records.folder)
   if not reader.sees_fresh_survey(oldest) {
     @latest = none
-    @latest = look_for_line(records, running, request.volume, oldest)
+    @latest = survey_for_line(records, running, request.volume, oldest)
   }
 
   reader.sees(:due(id)) or (request.waits_forever and reader.sees(:crowded_out(id)))
 }
 
-fn look_for_line(records: Store, running: [Job], volume: Volume, oldest: JobId) -> Look {
+fn survey_for_line(records: Store, running: [Job], volume: Volume, oldest: JobId) -> Announcement {
   began = Clock.monotonic()
-  _while_looking = signs.hold_fresh_survey(records.folder, oldest, max_freshness)
+  _while_surveying = signs.hold_fresh_survey(records.folder, oldest, max_freshness)
   found = measuring.survey_jobs(records, running, volume, (_, _) => {}, measuring.in_full)
 
   book = records.peek()
@@ -62,11 +62,11 @@ fn look_for_line(records: Store, running: [Job], volume: Volume, oldest: JobId) 
     }
   }
 
-  // So a tenth of the time is spent looking.
+  // So a tenth of the time is spent on surveys.
   fresh_for = min((Clock.monotonic() - began) * 9, max_freshness)
-  Look {
+  Announcement {
     stale_at: Clock.monotonic() + fresh_for,
-    locks: [
+    held: [
       signs.hold_fresh_survey(records.folder, oldest, fresh_for),
       signs.hold_all(records.folder, calls),
     ],

@@ -5,7 +5,7 @@ import ./growth { Baseline, Changing, File, FileId, NamesMet, Tally, Verdict }
 import ./ledger { Job, Ledger, Request, Space, Survey, Volume }
 import ./leftovers
 import ./line
-import ./linking { LastLook, Linked, LinkedFiles }
+import ./linking { Linked, LinkedFiles, PreviousLook }
 import ./store { Store }
 
 // If there's a problem, `written` covers only what could be read. It leaves out the `unsure`
@@ -39,7 +39,7 @@ fn measure(
     written += tally.count(file.id, size)
   })
 
-  never_looked = LastLook.none_since(job.started)
+  never_looked = PreviousLook.none_since(job.started)
   for id, linked in linked_files.by_id {
     origin = linked.origin(baseline, job.started, never_looked)
     written += tally.count(id, linked.credit(origin, baseline))
@@ -50,7 +50,7 @@ fn measure(
 }
 
 // Measures a job for its own wrapper, which also keeps the baseline up to date.
-pub fn follow(records: Store, job: Job, edit last: LastLook) -> Measurement {
+pub fn follow(records: Store, job: Job, edit previous: PreviousLook) -> Measurement {
   began = Clock.now() - disks.file_clock_lag
   var baseline = records.baseline(job.id), own = Tally.new(), has_changed = false
   var written: Size = 0, linked_files = LinkedFiles.new(), own_empty = Set<FileId>()
@@ -67,7 +67,7 @@ pub fn follow(records: Store, job: Job, edit last: LastLook) -> Measurement {
 
   var unclaimed = Set<FileId>()
   for id, linked in linked_files.by_id {
-    if linked.is_unclaimed(baseline, job.started, last) { unclaimed.add(id) }
+    if linked.is_unclaimed(baseline, job.started, previous) { unclaimed.add(id) }
   }
 
   drop_other_jobs_files(records, job, edit unclaimed)
@@ -78,7 +78,7 @@ pub fn follow(records: Store, job: Job, edit last: LastLook) -> Measurement {
     origin = if unclaimed.has(id) {
       growth.Origin.here
     } else {
-      linked.origin(baseline, job.started, last)
+      linked.origin(baseline, job.started, previous)
     }
 
     if origin is :here and linked.written == 0 { own_empty.add(id) }
@@ -86,7 +86,7 @@ pub fn follow(records: Store, job: Job, edit last: LastLook) -> Measurement {
     if linked.verdict(origin, baseline) is some(verdict) { verdicts[id.inode] = verdict }
   }
 
-  last = LastLook { began, ended: Clock.now(), own, own_empty }
+  previous = PreviousLook { began, ended: Clock.now(), own, own_empty }
   if has_changed or verdicts != baseline.verdicts {
     baseline.verdicts = verdicts
 
@@ -133,14 +133,14 @@ pub fn survey(
   wanted: Size,
   run: Request? = none,
 ) -> Survey {
-  // The answer is just what its last look at that disk found.
+  // The answer is just what its last pass over that disk found.
   claim if succeeds and run?.up_to is none {
     last survey_jobs(_, _, surveyed, _, _) returned found
       and surveyed == volume
       and identical(found, result)
   }
 
-  // For a run that takes extra, it's what one look found, with some free space perhaps in doubt.
+  // For a run that takes extra, it's what one pass found, with some free space perhaps in doubt.
   claim if succeeds {
     any survey_jobs(_, _, surveyed, _, _) returned found {
       surveyed == volume
@@ -171,7 +171,7 @@ pub fn survey(
   extra = (run?.up_to else wanted) - wanted
   if spare < 0 or max(spare - extra, 0) >= changing.total() { return first }
 
-  // It's a close call, so look again, and count only what was there at the next reading.
+  // It's a close call, so make another pass, and count only what was there at the next reading.
   resumed = Clock.now() - disks.file_clock_lag
   second = survey_jobs(
     records,
@@ -185,7 +185,7 @@ pub fn survey(
 
   if spare < changing.total() { return second }
 
-  // Only the extra was in question, so the first look still decides whether the job starts.
+  // Only the extra was in question, so the first pass still decides whether the job starts.
   shortfall = book.available(volume.pool, first) - book.available(volume.pool, second)
   first.doubting(shortfall.clamp(0, changing.total()))
 }

@@ -27,10 +27,10 @@ type Step =
 
 type Steps = List<Step> where it.size <= 24
 
-type Running { ticket: Ticket, last: LastLook }
+type Running { ticket: Ticket, previous: PreviousLook }
 
 // For each file and place, `blocks` is what that place's writer has put in it under its name there.
-// This disk keeps no creation times, so `fresh` files are all that were written since the last
+// This disk keeps no creation times, so `fresh` files are all that were written since the previous
 // look, which found the names in `seen`. `owners` has the running job that a fresh file first
 // turned up in, if no other had it.
 type World {
@@ -56,8 +56,8 @@ fn World.new() -> World {
     request = Request { name: "export", folder, volume: disks.volume_of(folder), peak: 99 * block }
     var wait = waiting.Wait.new(0s)
     ticket = promises.admit(records, request, edit wait)
-    last = LastLook.none_since(ticket.job.started)
-    jobs[place] = Running { ticket, last }
+    previous = PreviousLook.none_since(ticket.job.started)
+    jobs[place] = Running { ticket, previous }
   }
 
   World { records, jobs }
@@ -135,7 +135,7 @@ fn World.look(edit self) {
 
   @fresh = Set()
   @seen = @names
-  for _, edit job in @jobs { _ = follow(@records, job.ticket.job, edit job.last) }
+  for _, edit job in @jobs { _ = follow(@records, job.ticket.job, edit job.previous) }
 }
 
 // For each running job, the blocks that it's measured to have written, and those that it has.

@@ -107,14 +107,14 @@ fn Change.make(self) {
   }
 }
 
-// Plays jobs that keep working while they're measured. Each change is made just before the look at
-// a file, or at the free space, that has its number.
-type BusyJobs { changes: List<(Int, Change)>, looks: Int = 0 }
+// Plays jobs that keep working while they're measured. Each change is made just before the
+// reading of a file, or of the free space, that has its number.
+type BusyJobs { changes: List<(Int, Change)>, readings: Int = 0 }
 
-fn BusyJobs.before_look(edit self) {
-  @looks += 1
-  for (look, change) in @changes {
-    if look == @looks {
+fn BusyJobs.before_reading(edit self) {
+  @readings += 1
+  for (reading, change) in @changes {
+    if reading == @readings {
       change.make() catch e { panic("{e}") }
     }
   }
@@ -122,12 +122,12 @@ fn BusyJobs.before_look(edit self) {
 
 BusyJobs is FileInfo {
   fn stat(edit self, at: system.At, follow: Bool) -> FileInfo.stat {
-    @before_look()
+    @before_reading()
     FileInfo.stat(at, follow)
   }
 
   fn disk_space(edit self, path: Path) -> FileInfo.disk_space {
-    @before_look()
+    @before_reading()
     FileInfo.disk_space(path)
   }
 
@@ -147,7 +147,7 @@ BusyJobs is FileInfo {
     are_new_files_private
 }
 
-const max_looks = 30
+const max_readings = 30
 
 // Jobs 1 and 2 are promised 10 blocks each, and job 1 has written 4. That leaves 10 available.
 fn start_two_jobs() -> List<Ticket> {
@@ -170,21 +170,21 @@ fn is_granted(as_new_job: Bool, blocks: Size, changes: [(Int, Change)]) -> Bool 
     false
   }
 
-  expect jobs.looks <= max_looks  // So a test that tries each look leaves none out.
+  expect jobs.readings <= max_readings  // So a test that tries each reading leaves none out.
   granted
 }
 
 test "a file that grows or is removed during a measurement doesn't make room" {
   _tickets = start_two_jobs()
   change = each(Change.grow("/a", "part"), :grow("/b", "part"), :remove("/a", "part"))
-  changes = [(each(1..=max_looks), change)]
+  changes = [(each(1..=max_readings), change)]
   expect not is_granted(each(true, false), 11, changes)
 }
 
 test "a file that grows or is removed during a measurement hides no more than its size" {
   _tickets = start_two_jobs()
   change = each(Change.grow("/a", "part"), :grow("/b", "part"), :remove("/a", "part"))
-  changes = [(each(1..=max_looks), change)]
+  changes = [(each(1..=max_readings), change)]
   expect is_granted(each(true, false), 6, changes)
 }
 
@@ -193,15 +193,15 @@ test "with nothing changing, all that's available is granted" {
   expect is_granted(each(true, false), 10, [])
 }
 
-// One look then counts blocks that were free at both of its readings of the free space.
+// One pass then counts blocks that were free at both of its readings of the free space.
 test "a file that grows and one that's removed during a measurement don't make room" {
   set_time_limit(120s)
   _tickets = start_two_jobs()
   (grown, removed) = each(("/a", "/a"), ("/b", "/a"), ("/b", "/b"))
-  grows_at = each(1..=max_looks)
+  grows_at = each(1..=max_readings)
   changes = [
     (grows_at, Change.grow(system.any_path(grown), "part")),
-    (each(grows_at..=max_looks), Change.remove(system.any_path(removed), "part")),
+    (each(grows_at..=max_readings), Change.remove(system.any_path(removed), "part")),
   ]
 
   expect not is_granted(each(true, false), 11, changes)
@@ -227,10 +227,10 @@ test "files that change during a measurement don't give away a waiting job's roo
   _tickets = start_two_jobs()
   var wait = Wait.new(1h)
   expect admit(Store.open(), request_for("/a", 10), edit wait) fails Refusal.folder_in_use(1)
-  grows_at = each(1..=max_looks)
+  grows_at = each(1..=max_readings)
   changes = [
     (grows_at, Change.grow("/b", "part")),
-    (each(grows_at..=max_looks), Change.remove("/a", "part")),
+    (each(grows_at..=max_readings), Change.remove("/a", "part")),
   ]
 
   expect not is_granted(true, 1, changes) and wait.place()?.id == 3
@@ -241,7 +241,7 @@ fn blocks_taken(least: Size, most: Size, changes: [(Int, Change)] = []) -> Int {
   request = Request { ..request_for("/c", least), up_to: most * block }
   var jobs = BusyJobs { changes }
   ticket = with FileInfo = edit jobs { admit_now(Store.open(), request) }
-  expect jobs.looks <= max_looks
+  expect jobs.readings <= max_readings
   ticket.job.peak / block
 }
 
@@ -249,33 +249,33 @@ test "files that change during a measurement don't add to a job's extra" {
   set_time_limit(120s)
   _tickets = start_two_jobs()
   (grown, removed) = each(("/a", "/a"), ("/b", "/a"), ("/b", "/b"))
-  grows_at = each(1..=max_looks)
+  grows_at = each(1..=max_readings)
   changes = [
     (grows_at, Change.grow(system.any_path(grown), "part")),
-    (each(grows_at..=max_looks), Change.remove(system.any_path(removed), "part")),
+    (each(grows_at..=max_readings), Change.remove(system.any_path(removed), "part")),
   ]
 
   expect blocks_taken(1, 100, changes) <= 10
 }
 
-// Job 1's file counts for nothing in a second look, if it only began to change after the first.
-test "a second look for the extra never stops a job, and costs no more than was changing" {
-  sim.set_max_delay(0ms)  // So job 2's file is still fresh after the looks have been counted.
+// Job 1's file counts for nothing in a second pass, if it only began to change after the first.
+test "a second pass for the extra never stops a job, and costs no more than was changing" {
+  sim.set_max_delay(0ms)  // So job 2's file is still fresh after the readings have been counted.
   _tickets = start_two_jobs()
   write("/a/part", 6)
   _ = tasks.sleep(1s)
   Change.grow("/b", "part").make()
   too_large = request_for("/c", 11)
-  var first_look = BusyJobs { changes: [] }
-  with FileInfo = edit first_look {
+  var first_pass = BusyJobs { changes: [] }
+  with FileInfo = edit first_pass {
     expect admit_now(Store.open(), too_large) fails Refusal.no_room(_)
   }
 
-  changes = [(first_look.looks + 1, Change.grow("/a", "part"))]
+  changes = [(first_pass.readings + 1, Change.grow("/a", "part"))]
   expect blocks_taken(each(1, 6), 100, changes) == 6
 }
 
-test "a job's extra is all that's available, and only takes a second look in a close call" {
+test "a job's extra is all that's available, and only takes a second pass in a close call" {
   _tickets = start_two_jobs()
   (is_changing, most, readings) = each((false, 100, 2), (true, 6, 2), (true, 7, 4), (true, 100, 4))
   if is_changing { Change.grow("/b", "part").make() }

@@ -5,7 +5,7 @@ import tasks
 import ./disks
 import ./ledger { Job, JobId }
 import ./leftovers
-import ./linking { LastLook }
+import ./linking { PreviousLook }
 import ./measuring
 import ./messages { say }
 import ./processes { Processes }
@@ -44,7 +44,7 @@ pub fn run(records: Store, ticket: Ticket, program: Str, arguments: [Text]) -> u
     var running = Processes.start(program, arguments, variables, ticket.lock.file)
     var (ended, seen) = tasks.race(() => running.wait(signals), () => watch(records, ticket.job))
 
-    // This look is only for an overrun, so it doesn't say what it couldn't measure.
+    // The last look is only for an overrun, so it doesn't say what it couldn't measure.
     _ = seen.look(records) catch _ { none }
     (ended, seen)
   }) catch not_started {
@@ -67,7 +67,7 @@ pub fn run(records: Store, ticket: Ticket, program: Str, arguments: [Text]) -> u
 // What a wrapper has seen of its job's files, and said about them.
 type Watch {
   job: Job,
-  last: LastLook,
+  previous: PreviousLook,
   written: Size = 0,
   outgrown_peaks: Set<Int> = Set(),
   problems: Set<Text> = Set(),
@@ -75,7 +75,7 @@ type Watch {
 
 // Measures the job's files until it's canceled.
 fn watch(records: Store, job: Job) -> Watch {
-  var watched = Watch { job, last: LastLook.none_since(job.started) }, worked = 0s
+  var watched = Watch { job, previous: PreviousLook.none_since(job.started) }, worked = 0s
   while tasks.sleep(waiting.pause_after(worked)) is :woke {
     began = Clock.monotonic()
     watched.check_growth(records) catch e { watched.report("can't be measured: {e}") }
@@ -90,7 +90,7 @@ fn Watch.look(edit self, records: Store) -> Text? {
   @written = 0
 
   // The next look goes by what this one found, so it isn't cut short when the job ends.
-  measured = tasks.uncanceled(forever, () => measuring.follow(records, @job, edit @last))
+  measured = tasks.uncanceled(forever, () => measuring.follow(records, @job, edit @previous))
   @written = measured.written
   measured.problem
 }
