@@ -6,9 +6,9 @@
 // scans no more than a short one. It's all said by signs, which work on a full disk too.
 import ./disks
 import ./ledger { Job, JobId, Ledger, Request, Survey, Volume }
-import ./measuring
 import ./signs { Sign }
 import ./store { Store }
+import ./surveying
 
 const max_freshness = 1m
 
@@ -49,7 +49,7 @@ pub fn Lookout.is_called(edit self, records: Store, book: Ledger, request: Reque
 fn survey_for_line(records: Store, running: [Job], volume: Volume, oldest: JobId) -> Announcement {
   began = Clock.monotonic()
   _while_surveying = signs.hold_fresh_survey(records.folder, oldest, max_freshness)
-  found = measuring.survey_jobs(records, running, volume, (_, _) => {}, measuring.in_full)
+  found = surveying.survey_jobs(records, running, volume, (_, _) => {}, surveying.in_full)
 
   book = records.peek()
   var calls = List<Sign>()

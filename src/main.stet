@@ -5,7 +5,6 @@ import settings
 import ./disks
 import ./keeper
 import ./ledger { JobId, Refusal, Request, Volume }
-import ./measuring
 import ./messages { say }
 import ./processes { NotStarted }
 import ./promises
@@ -13,6 +12,7 @@ import ./signs
 import ./sizes { Amount }
 import ./status
 import ./store { Busy, Damaged, Store }
+import ./surveying
 import ./waiting
 import ./wrapper
 
@@ -117,7 +117,7 @@ claim before disks.restore_folder(_, _) inside store.Store.change {
 
 claim before ledger.Ledger.admit(_, request, _, _, _) inside store.Store.change {
   disks.restore_folder(request.folder, request.volume) returned _
-    and after disks.restore_folder(_, _) returned true { measuring.survey returned _ }
+    and after disks.restore_folder(_, _) returned true { surveying.survey returned _ }
 }
 
 // A user's files are never changed or removed. Apart from making folders, taking locks and running

@@ -1,9 +1,12 @@
 // Compares what's measured with a plain list of who really wrote each file.
 import file_details
+import io
 import system { FakeDisk, FakeEnv }
 import tasks
 import ./ledger { Request }
+import ./leftovers
 import ./promises { Ticket }
+import ./surveying
 import ./waiting
 
 const block = 4096
@@ -140,7 +143,7 @@ fn World.look(edit self) {
 
 // For each running job, the blocks that it's measured to have written, and those that it has.
 fn World.measured_and_true(self) -> List<(Int, Int)> {
-  found = survey(@records, @records.read(), disks.volume_of("/"), 0)
+  found = surveying.survey(@records, @records.read(), disks.volume_of("/"), 0)
   @jobs.map((place, job) => (found.written_by(job.ticket.job.id) / block, @blocks_in(place)))
 }
 

@@ -5,9 +5,9 @@ import ./disks
 import ./growth { Baseline, NamesMet }
 import ./ledger { Job, JobId, Ledger, Refusal, Request, Survey }
 import ./line
-import ./measuring { survey }
 import ./signs
 import ./store { JobLock, Store }
+import ./surveying { survey }
 import ./waiting { HeldPlace, Wait }
 
 // An admitted job. Its promise lasts for as long as `lock` is open.

@@ -8,6 +8,7 @@ import ./measuring { Measurement }
 import ./messages { say }
 import ./sizes
 import ./store { Store }
+import ./surveying
 
 // `survey` covers all of `jobs`, including the dead ones.
 data DiskReport { volume: Volume, jobs: List<Job>, survey: Survey }
@@ -49,9 +50,9 @@ pub fn show(records: Store, folder: Path?, units: Units) {
   book = records.read()
   var reports = List<DiskReport>(), dead = List<(Job, Measurement)>()
   for volume in volumes_to_show(book, folder) {
-    var jobs = book.jobs.filter(job => measuring.current_volume(job)?.pool == volume.pool)
+    var jobs = book.jobs.filter(job => surveying.current_volume(job)?.pool == volume.pool)
     var cleared = Set<Int>()
-    survey = measuring.survey_jobs(records, jobs, volume, (job, measured) => {
+    survey = surveying.survey_jobs(records, jobs, volume, (job, measured) => {
       if measured.problem is some(problem) {
         say("job {job.id} can't be measured in full: {problem}")
       }
@@ -59,7 +60,7 @@ pub fn show(records: Store, folder: Path?, units: Units) {
       if job.state is :running { return }
       if measured.is_surely_empty() { cleared.add(job.id) }
       dead.push((job, measured))
-    }, measuring.in_full)
+    }, surveying.in_full)
 
     jobs.retain(job => not cleared.has(job.id))
     reports.push(DiskReport { volume, jobs, survey })
@@ -78,7 +79,7 @@ pub fn show(records: Store, folder: Path?, units: Units) {
 }
 
 fn volumes_to_show(book: Ledger, folder: Path?) -> List<Volume> {
-  in_use = if folder is none { measuring.volumes_in_use(book) } else { [] }
+  in_use = if folder is none { surveying.volumes_in_use(book) } else { [] }
   if in_use.is_empty() { [disks.volume_of(disks.real_path(folder else "."))] } else { in_use }
 }
 
