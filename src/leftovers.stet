@@ -4,6 +4,11 @@ import ./ledger { Job, Ledger }
 import ./measuring { Measurement }
 import ./store { Store }
 
+// What a dead job has left. Its baseline can be replaced by the `trimmed` one, if there is one.
+pub data Leftover { job: Job, measured: Measurement, trimmed: Baseline? }
+
+pub fn Leftover.is_gone(self) -> Bool { @measured.written == 0 and @measured.problem is none }
+
 // One scan of a folder. `files` are in order of age, and `places` has each inode's position there.
 type Listing { files: List<File>, places: Map<Int, Int>, problem: Text? }
 
@@ -62,7 +67,7 @@ fn Listing.left_by(self, job: Job, baseline: Baseline) -> Left {
 }
 
 // Files in `tally` are left out, and a file that several of the jobs have goes to the first.
-pub fn measure(records: Store, dead: [Job], edit tally: Tally) -> List<(Job, Measurement)> {
+pub fn measure(records: Store, dead: [Job], edit tally: Tally) -> List<Leftover> {
   var by_job = Map<Int, Left>()
   for _, jobs in dead.group_by(job => (copy job.folder, copy job.volume.mount_point)) {
     listing = Listing.of(records, jobs.min_by(job => job.started) else panic("no group is empty"))
@@ -77,31 +82,31 @@ pub fn measure(records: Store, dead: [Job], edit tally: Tally) -> List<(Job, Mea
     Left { files, problem, trimmed } = by_job.swap_remove(job.id) else panic("each was measured")
     var written: Size = 0
     for (id, size) in files { written += tally.count(id, size) }
-    (job, Measurement { written, problem, trimmed })
+    Leftover { job, measured: Measurement { written, problem }, trimmed }
   })
 }
 
 // Drops the dead jobs that have no files left, and what the others' baselines no longer need, so
 // that a job that's tried again and again doesn't fill the record.
-pub fn tidy(records: Store, measured: [(Job, Measurement)]) {
+pub fn tidy(records: Store, measured: [Leftover]) {
   records.change(
-    (edit book) => for (job, found) in measured {
-      if found.is_surely_empty() and book.has(job) { book.remove(job.id) }
+    (edit book) => for left in measured {
+      if left.is_gone() and book.has(left.job) { book.remove(left.job.id) }
     }
   )
 
   trim(records, measured)
 }
 
-fn trim(records: Store, measured: [(Job, Measurement)]) {
-  trimmed = measured.filter_map(((job, found)) => (job, try found.trimmed))
+fn trim(records: Store, measured: [Leftover]) {
+  trimmed = measured.filter_map(left => (left.job, try left.trimmed))
   if not trimmed.is_empty() { records.replace_baselines(trimmed) }
 }
 
 pub fn tidy_folder(records: Store, folder: Str) {
   var tally = Tally.new()
   measured = measure(records, dead_in(records.read(), folder), edit tally)
-  if measured.any(((_, found)) => found.is_surely_empty()) {
+  if measured.any(left => left.is_gone()) {
     tidy(records, measured)
   } else {
     trim(records, measured)

@@ -49,7 +49,7 @@ pub fn Lookout.is_called(edit self, records: Store, book: Ledger, request: Reque
 fn survey_for_line(records: Store, running: [Job], volume: Volume, oldest: JobId) -> Announcement {
   began = Clock.monotonic()
   _while_surveying = signs.hold_fresh_survey(records.folder, oldest, max_freshness)
-  found = surveying.survey_jobs(records, running, volume, (_, _) => {}, surveying.in_full)
+  found = surveying.survey_jobs(records, running, volume).survey
 
   book = records.peek()
   var calls = List<Sign>()

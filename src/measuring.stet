@@ -5,17 +5,8 @@ import ./ledger { Job }
 import ./linking { Linked, LinkedFiles, PreviousLook }
 import ./store { Store }
 
-// If there's a problem, `written` covers only what could be read. It leaves out the `unsure`
-// files, which the job may have written or may only have links to. A dead job's baseline can be
-// replaced by the `trimmed` one.
-pub data Measurement {
-  written: Size = 0,
-  unsure: List<Linked> = [],
-  problem: Text? = none,
-  trimmed: Baseline? = none,
-}
-
-pub fn Measurement.is_surely_empty(self) -> Bool { @written == 0 and @problem is none }
+// What a job has written. If there's a problem, that covers only what could be read.
+pub data Measurement { written: Size = 0, problem: Text? = none }
 
 // One scan of a running job's folder. The `linked` files can't be counted until their origin is
 // settled, so `written` leaves them out. `empty` are the job's files that had nothing to count.
@@ -44,13 +35,15 @@ fn Scan.of(
 // Measures a job for a survey, by the baseline as its wrapper left it. Files in `tally` are left
 // out, and this job's are added to it. `trusted` is given what was written of each file, and says
 // how much of that to count.
+//
+// It also returns the files that it left out because the job may only have links to them.
 pub fn measure(
   records: Store,
   job: Job,
   edit tally: Tally,
   trusted: fn(File, Size) -> Size,
-) -> Measurement {
-  var baseline = records.baseline(job.id) catch e { return Measurement { problem: "{e}" } }
+) -> (Measurement, List<Linked>) {
+  var baseline = records.baseline(job.id) catch e { return (Measurement { problem: "{e}" }, []) }
   scan = Scan.of(records, job, edit baseline, edit tally, (edit known, file) => {
     size = trusted(file, known.written(file, job.started))
     if size > 0 { size } else { none }
@@ -64,7 +57,7 @@ pub fn measure(
     if origin is :unknown(named_by, _) { unsure.push(Linked { ..linked, named_by }) }
   }
 
-  Measurement { written, unsure, problem: scan.problem }
+  (Measurement { written, problem: scan.problem }, unsure)
 }
 
 // Measures a job for its own wrapper, which also keeps the baseline up to date.

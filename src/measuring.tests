@@ -211,7 +211,7 @@ test "a job that dies has left what it wrote, and no other file that has a name 
     for place, running in world.jobs {
       var tally = Tally.new()
       dead = Job { ..running.ticket.job, state: :dead(Clock.now()) }
-      left = leftovers.measure(world.records, [dead], edit tally)[0].1.written / block
+      left = leftovers.measure(world.records, [dead], edit tally)[0].measured.written / block
       has_last_name = Place.all.any(file => file != place and world.places_of(file) == [place])
       expect if has_last_name {
         left > world.blocks_in(place)

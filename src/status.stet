@@ -2,9 +2,8 @@
 import io
 import unicode { Align }
 import ./disks
-import ./ledger { Job, Ledger, Survey, Volume }
-import ./leftovers
-import ./measuring { Measurement }
+import ./ledger { Job, JobId, Ledger, Survey, Volume }
+import ./leftovers { Leftover }
 import ./messages { say }
 import ./sizes
 import ./store { Store }
@@ -48,22 +47,19 @@ fn shares_of(book: Ledger, disk: DiskReport) -> Shares {
 // Prints the tables for the disk that `folder` is on, or else for each disk that has jobs.
 pub fn show(records: Store, folder: Path?, units: Units) {
   book = records.read()
-  var reports = List<DiskReport>(), dead = List<(Job, Measurement)>()
+  var reports = List<DiskReport>(), dead = List<Leftover>()
   for volume in volumes_to_show(book, folder) {
     var jobs = book.jobs.filter(job => surveying.current_volume(job)?.pool == volume.pool)
-    var cleared = Set<Int>()
-    survey = surveying.survey_jobs(records, jobs, volume, (job, measured) => {
-      if measured.problem is some(problem) {
-        say("job {job.id} can't be measured in full: {problem}")
-      }
+    found = surveying.survey_jobs(records, jobs, volume)
+    for (id, problem) in found.problems { say("job {id} can't be measured in full: {problem}") }
+    var gone = Set<JobId>()
+    for left in found.leftovers {
+      if left.is_gone() { gone.add(left.job.id) }
+    }
 
-      if job.state is :running { return }
-      if measured.is_surely_empty() { cleared.add(job.id) }
-      dead.push((job, measured))
-    }, surveying.in_full)
-
-    jobs.retain(job => not cleared.has(job.id))
-    reports.push(DiskReport { volume, jobs, survey })
+    jobs.retain(job => not gone.has(job.id))
+    dead.append(take found.leftovers)
+    reports.push(DiskReport { volume, jobs, survey: found.survey })
   }
 
   // This also saves when each death was noticed. The table matters most on a full disk, so it's

@@ -2,15 +2,12 @@
 import io
 import ./disks
 import ./growth { Changing, File, Tally }
-import ./ledger { Job, Ledger, Request, Space, Survey, Volume }
-import ./leftovers
+import ./ledger { Job, JobId, Ledger, Request, Space, Survey, Volume }
+import ./leftovers { Leftover }
 import ./line
 import ./linking { Linked }
-import ./measuring { Measurement }
+import ./measuring
 import ./store { Store }
-
-// For a caller that takes each file's figure as it is.
-pub fn in_full(_file: File, written: Size) -> Size { written }
 
 // Measures the free space on a disk, and each job that's running there, to decide whether `wanted`
 // more bytes fit, beside what a `run` has to leave for the line, and how much extra it can take.
@@ -24,34 +21,28 @@ pub fn survey(
 ) -> Survey {
   // The answer is just what its last pass over that disk found.
   claim if succeeds and run?.up_to is none {
-    last survey_jobs(_, _, surveyed, _, _) returned found
+    last survey_jobs(_, _, surveyed, _) returned found
       and surveyed == volume
-      and identical(found, result)
+      and identical(found.survey, result)
   }
 
   // For a run that takes extra, it's what one pass found, with some free space perhaps in doubt.
   claim if succeeds {
-    any survey_jobs(_, _, surveyed, _, _) returned found {
+    any survey_jobs(_, _, surveyed, _) returned found {
       surveyed == volume
-        and identical(found.written, result.written)
-        and result.space.free <= found.space.free
-        and result.space.free + result.doubt == found.space.free + found.doubt
+        and identical(found.survey.written, result.written)
+        and result.space.free <= found.survey.space.free
+        and result.space.free + result.doubt == found.survey.space.free + found.survey.doubt
     }
   }
 
   running = book.jobs.filter(job => job.state is :running and job.volume.pool == volume.pool)
   var changing = Changing.new()
   began = Clock.now() - disks.file_clock_lag
-  first = survey_jobs(
-    records,
-    running,
-    volume,
-    (_, _) => {},
-    (file, written) => {
-      if written > 0 and file.changed >= began { changing.add(file, written) }
-      written
-    },
-  )
+  Findings { survey: first, .. } = survey_jobs(records, running, volume, (file, written) => {
+    if written > 0 and file.changed >= began { changing.add(file, written) }
+    written
+  })
 
   // If one file grew and another was removed, this has counted blocks that were free at both
   // readings. It can't be out by more than the files that were changing.
@@ -62,15 +53,9 @@ pub fn survey(
 
   // It's a close call, so make another pass, and count only what was there at the next reading.
   resumed = Clock.now() - disks.file_clock_lag
-  second = survey_jobs(
-    records,
-    running,
-    volume,
-    (_, _) => {},
-    (file, written) => {
-      if file.changed < resumed { written } else { changing.confirm(file, written) }
-    },
-  )
+  Findings { survey: second, .. } = survey_jobs(records, running, volume, (file, written) => {
+    if file.changed < resumed { written } else { changing.confirm(file, written) }
+  })
 
   if spare < changing.total() { return second }
 
@@ -79,14 +64,19 @@ pub fn survey(
   first.doubting(shortfall.clamp(0, changing.total()))
 }
 
-// A file that several of the jobs have links to goes to the running one that had it first, if any.
+// What one pass over a disk found. `problems` say why jobs couldn't be measured in full.
+pub data Findings { survey: Survey, problems: List<(JobId, Text)>, leftovers: List<Leftover> }
+
+pub fn in_full(_file: File, written: Size) -> Size { written }
+
+// Makes one pass, over just these jobs. A file that several of them have links to goes to the
+// running one that had it first, if any. `trusted` is as for `measuring.measure`.
 pub fn survey_jobs(
   records: Store,
   jobs: [Job],
   volume: Volume,
-  on_measured: fn(Job, Measurement),
-  trusted: fn(File, Size) -> Size,
-) -> Survey {
+  trusted: fn(File, Size) -> Size = in_full,
+) -> Findings {
   // The free space is read before and after the jobs' files, and is no more than either reading.
   claim before measuring.scan_folder { disks.space(volume) returned _ }
   claim if succeeds {
@@ -94,22 +84,23 @@ pub fn survey_jobs(
   }
 
   claim if succeeds {
-    every disks.space(_) returned space { result.space.free <= space.free }
+    every disks.space(_) returned space { result.survey.space.free <= space.free }
   }
 
   first = disks.space(volume)
-  var written = Map<Int, Size>(), tally = Tally.new(), unsure = List<(Int, Linked)>()
+  var written = Map<Int, Size>(), problems = List<(JobId, Text)>()
+  var tally = Tally.new(), unsure = List<(Int, Linked)>()
   for job in jobs.filter(job => job.state is :running) {
-    measured = measuring.measure(records, job, edit tally, trusted)
+    (measured, left_out) = measuring.measure(records, job, edit tally, trusted)
     written[job.id] = measured.written
-    on_measured(job, measured)
-    for linked in measured.unsure { unsure.push((job.id, linked)) }
+    if measured.problem is some(problem) { problems.push((job.id, problem)) }
+    for linked in left_out { unsure.push((job.id, linked)) }
   }
 
-  dead = jobs.filter(job => job.state is :dead(_))
-  for (job, measured) in leftovers.measure(records, dead, edit tally) {
+  left = leftovers.measure(records, jobs.filter(job => job.state is :dead(_)), edit tally)
+  for Leftover { job, measured, .. } in left {
     written[job.id] = measured.written
-    on_measured(job, measured)
+    if measured.problem is some(problem) { problems.push((job.id, problem)) }
   }
 
   for (id, linked) in linking.award(unsure) {
@@ -119,11 +110,9 @@ pub fn survey_jobs(
   // The jobs don't stop meanwhile. Bytes that were counted as written were still free at first if
   // the file grew, and are free again now if it was removed, so only the lower figure is safe.
   last = disks.space(volume)
-  Survey {
-    space: Space { ..last, free: min(first.free, last.free) },
-    written,
-    doubt: (first.free - last.free).abs(),
-  }
+  space = Space { ..last, free: min(first.free, last.free) }
+  doubt = (first.free - last.free).abs()
+  Findings { survey: Survey { space, written, doubt }, problems, leftovers: left }
 }
 
 // A dead job may date from before a restart, which can renumber the disks. Returns none if its disk
