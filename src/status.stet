@@ -65,7 +65,10 @@ pub fn show(records: Store, folder: Path?, units: Units) {
   // This also saves when each death was noticed. The table matters most on a full disk, so it's
   // shown even if nothing can be saved.
   if book.jobs.any(job => job.state is :dead(_)) {
-    leftovers.tidy(records, dead) catch e {
+    {
+      leftovers.drop_jobs_with_no_files(records, dead)
+      leftovers.save_trimmed_baselines(records, dead)
+    } catch e {
       if e is store.Busy(busy) { fail busy }
       say("couldn't update the record: {e}")
     }

@@ -27,7 +27,7 @@ fn job_named(id: Str) -> JobId? { JobId.of(try id.to_int()) }
 
 // Returns the command's exit code.
 pub fn run(records: Store, ticket: Ticket, program: Str, arguments: [Text]) -> u8 {
-  leftovers.trim_after_killed_job(records, ticket.job.folder) catch e {
+  trim_after_killed_job(records, ticket.job.folder) catch e {
     say("couldn't update the record: {e}")
   }
 
@@ -55,13 +55,27 @@ pub fn run(records: Store, ticket: Ticket, program: Str, arguments: [Text]) -> u
   died = ending.exit_code != 0
   if record_end(records, ticket.job, died) is some(peak) { watched.warn_if_over(peak) }
   if died {
-    leftovers.tidy_folder(records, ticket.job.folder) catch e {
+    tidy_after_failure(records, ticket.job.folder) catch e {
       say("couldn't update the record: {e}")
     }
   }
 
   ending.pass_on_interrupt()
   ending.exit_code
+}
+
+// A wrapper that's killed can't trim its job's baseline, so the next one in its folder does.
+fn trim_after_killed_job(records: Store, folder: Str) {
+  book = records.peek()
+  if not leftovers.needs_trimming(records, book, folder) { return }
+  leftovers.save_trimmed_baselines(records, leftovers.measure_folder(records, book, folder))
+}
+
+// Does what status would for the jobs that died in this folder, in case nobody runs it.
+fn tidy_after_failure(records: Store, folder: Str) {
+  found = leftovers.measure_folder(records, records.read(), folder)
+  if found.any(left => left.is_gone()) { leftovers.drop_jobs_with_no_files(records, found) }
+  leftovers.save_trimmed_baselines(records, found)
 }
 
 // What a wrapper has seen of its job's files, and said about them.
