@@ -57,7 +57,6 @@ pub type Refusal =
   | no_room(available: Int)
   | folder_in_use(by: JobId)
   | held_back(by: JobId)
-  | passing_stuck_job
   | canceled
   | inside_own_job
   | no_room_beside_own_job
@@ -74,7 +73,6 @@ pub Refusal is Shown {
       :no_room(available) => "only {sizes.show(available)} is available"
       :folder_in_use(other) => "its folder overlaps that of job {other}"
       :held_back(other) => "job {other} is ahead of it in line"
-      :passing_stuck_job => "a job ahead of it may not be stuck"
       :canceled => "this job was canceled"
       :inside_own_job =>
         "its folder overlaps that of a job that's running it, so ask for more instead"
@@ -89,11 +87,7 @@ pub Refusal is Shown {
 }
 
 pub fn Refusal.may_pass(self) -> Bool {
-  self is :no_room(_)
-    | :no_room_beside_own_job
-    | :folder_in_use(_)
-    | :held_back(_)
-    | :passing_stuck_job
+  self is :no_room(_) | :no_room_beside_own_job | :folder_in_use(_) | :held_back(_)
 }
 
 pub fn Job.runs_on(self, pool: Str) -> Bool { @state is :running and @volume.pool == pool }

@@ -101,6 +101,9 @@ claim never uses FileControl.flock except [io.lock, io.File.lock]
 
 claim never uses Disk.lock except [signs.lock_bytes]
 
+// The ledger is only saved in a turn at the record.
+claim before store.Store.save(_, _) inside store.Store.change { store.Store.take_turn returned _ }
+
 // Each promise is decided in a turn at the record, on the ledger and a survey from that same turn.
 claim before ledger.Ledger.admit(book, request, survey, _, _) inside store.Store.change {
   promises.is_fresh(book, survey, request.volume.pool, request.peak, request)
@@ -182,11 +185,7 @@ fn run_job(records: Store, options: Run, program: Str, arguments: [Text]) -> u8 
     waits_forever: options.wait is none,
   }
 
-  ticket = waiting.keep_trying(
-    records,
-    options.wait else forever,
-    (patient, edit wait) => promises.admit(patient, request, edit wait),
-  )
+  ticket = waiting.until_admitted(records, request, options.wait else forever)
   wrapper.run(records.waiting_for(forever), ticket, program, arguments)
 }
 
@@ -213,11 +212,7 @@ fn ask_for_more(records: Store, extra: Size, options: More) {
   id = options.job
     else wrapper.innermost_job()
     else fail settings.invalid("DISKPROMISE_JOB", "it doesn't name a job, so --job is needed")
-  waiting.keep_trying(
-    records,
-    options.wait,
-    (patient, edit _wait) => promises.extend(patient, id, extra),
-  )
+  waiting.until_extended(records, id, extra, options.wait)
 }
 
 fn report(exit_code: u8, message: Str) -> u8 {

@@ -5,9 +5,8 @@ import system { FakeDisk, FakeEnv }
 import tasks
 import ./ledger { Request }
 import ./leftovers
-import ./promises { Ticket }
+import ./promises { Applicant, Ticket }
 import ./surveying
-import ./waiting
 
 const block = 4096
 
@@ -57,8 +56,8 @@ fn World.new() -> World {
     io.make_folders(system.any_path(folder))
     if place is :backup { continue }
     request = Request { name: "export", folder, volume: disks.volume_of(folder), peak: 99 * block }
-    var wait = waiting.Wait.new(0s)
-    ticket = promises.admit(records, request, edit wait)
+    var applicant = Applicant.new(request, 0s)
+    ticket = promises.admit(records, edit applicant)
     previous = PreviousLook.none_since(ticket.job.started)
     jobs[place] = Running { ticket, previous }
   }

@@ -1,19 +1,43 @@
 // Makes promises. Each is decided and saved in one turn at the record, on a survey from that turn.
-import io
 import tasks
 import ./disks
 import ./growth { Baseline, NamesMet }
 import ./ledger { Job, JobId, Ledger, Refusal, Request, Survey }
 import ./line
-import ./signs
+import ./patience { Patience }
+import ./queueing { Standing }
+import ./rechecking { Rechecks }
 import ./store { JobLock, Store }
 import ./surveying { survey }
-import ./waiting { HeldPlace, Wait }
 
 // An admitted job. Its promise lasts for as long as `lock` is open.
 pub type Ticket { pub readonly job: Job, pub readonly lock: JobLock }
 
-type Outcome = admitted(Ticket) | joined(HeldPlace, Refusal)
+// What a run carries from one turn at the record to the next.
+pub data Applicant { request: Request, patience: Patience, standing: Standing, rechecks: Rechecks }
+
+pub fn Applicant.new(request: Request, limit: Duration) -> Applicant {
+  Applicant {
+    request,
+    patience: Patience.new(limit),
+    standing: Standing.new(),
+    rechecks: Rechecks.new(),
+  }
+}
+
+pub fn Applicant.gives_up_on(self, refusal: Refusal) -> Bool {
+  @rechecks.is_confirmed(refusal) or @patience.gives_up_on(refusal)
+}
+
+// This is done in the turn that refuses it. So no later run can come between that and its joining,
+// and `cancel` can't succeed on a job that has given up.
+fn Applicant.join_or_leave_line(edit self, records: Store, edit book: Ledger, refusal: Refusal) {
+  if @gives_up_on(refusal) {
+    @standing.leave()
+  } else if @standing.place() is none and not rechecking.needs_confirming(refusal) {
+    @standing.join(records, edit book, @request)
+  }
+}
 
 // Whether the ledger and the survey are both from this turn at the record.
 pub spec fn is_fresh(book: Ledger, found: Survey, pool: Str, size: Int, run: Request?) -> Bool {
@@ -28,28 +52,17 @@ pub spec fn is_fresh(book: Ledger, found: Survey, pool: Str, size: Int, run: Req
       and asker == run)
 }
 
-// Fails with a `Refusal` if the job can't start now.
-pub fn admit(records: Store, request: Request, edit wait: Wait) -> Ticket {
-  placed = Request { ..request, place: wait.place() }
-  var refused: Refusal? = none
-  asker = if may_measure_others(records, placed) { records.giving_way() } else { records }
-  outcome = admit_or_join(asker, placed, edit wait, edit refused) catch io.Error(e) {
-    refusal = refused else fail e
-    wait.report_unsaved_place(e)
-    fail refusal
-  }
+// Takes one turn. It fails with a `Refusal` if the job can't start now, whether or not it will
+// wait, and with `SurveyAgain` if that can't be told yet.
+pub fn admit(records: Store, edit applicant: Applicant) -> Ticket {
+  request = Request { ..applicant.request, place: applicant.standing.place() }
+  patient = records.waiting_for(applicant.patience.time_left())
+  asker = if may_measure_others(records, request) { patient.giving_way() } else { patient }
+  ticket = admit_in_turn(asker, request, edit applicant)
 
-  match take outcome {
-    :admitted(ticket) => {
-      // Without this, the job's first files could look older than the job.
-      _ = tasks.sleep(disks.file_clock_lag)
-      ticket
-    }
-    :joined(held, refusal) => {
-      wait.keep(held)
-      fail refusal
-    }
-  }
+  // Without this, the job's first files could look older than the job.
+  _ = tasks.sleep(disks.file_clock_lag)
+  ticket
 }
 
 // If the record can't be read, the turn itself says why.
@@ -59,14 +72,7 @@ fn may_measure_others(records: Store, request: Request) -> Bool {
   running.any(job => job.volume.pool == request.volume.pool)
 }
 
-// A job that has to wait joins the line in the turn that refuses it, so no later run can come
-// between. `refused` says why, even if its place then can't be saved.
-fn admit_or_join(
-  records: Store,
-  request: Request,
-  edit wait: Wait,
-  edit refused: Refusal?,
-) -> Outcome {
+fn admit_in_turn(records: Store, request: Request, edit applicant: Applicant) -> Ticket {
   claim before Ledger.refusal_of(book, asked, found) {
     is_fresh(book, found, asked.volume.pool, asked.peak, asked)
   }
@@ -74,28 +80,18 @@ fn admit_or_join(
   records.change((edit book) => {
     var found = survey(records, book, request.volume, request.peak, request)
     if book.refusal_of(request, found) is some(refusal) {
-      refused = refusal
-
-      // It leaves in its turn too, so that `cancel` can't succeed on a job that has given up.
-      if wait.gives_up_on(refusal) {
-        wait.leave_line()
-        fail refusal
-      }
-
-      if request.place is not none or refusal is :no_room_beside_own_job { fail refusal }
-      place = book.join(request, Clock.now())
-      lock = signs.hold(records.folder, :alive(place.id))
-      return Outcome.joined(HeldPlace { place, request, lock }, refusal)
+      applicant.join_or_leave_line(records, edit book, refusal)
+      fail refusal
     }
 
     is_unsure = line.may_pass_wrongly(book, request, found)
-    if is_unsure and not wait.confirm_stuck_job(found.space.free) { fail Refusal.passing_stuck_job }
+    if is_unsure { applicant.rechecks.confirm_stuck_job(found.space.free) }
 
     // A folder takes room too, so the job has to fit once it's there.
     if disks.restore_folder(request.folder, request.volume) {
       found = survey(records, book, request.volume, request.peak, request)
       if not is_unsure and line.may_pass_wrongly(book, request, found) {
-        fail Refusal.passing_stuck_job
+        applicant.rechecks.doubt_stuck_job()
       }
     }
 
@@ -104,7 +100,7 @@ fn admit_or_join(
     overhead = if request.up_to is none { 0 } else { records.growth_on(request.volume, baseline) }
     job = book.admit(request, found, now, overhead)
     records.save_baseline(job.id, baseline)
-    Outcome.admitted(Ticket { job, lock: records.keep_alive(job.id) })
+    Ticket { job, lock: records.keep_alive(job.id) }
   })
 }
 

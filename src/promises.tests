@@ -14,8 +14,8 @@ fn request_for(folder: Str, blocks: Size) -> Request {
 }
 
 fn admit_now(records: Store, request: Request) -> Ticket {
-  var wait = Wait.new(0s)
-  admit(records, request, edit wait)
+  var applicant = Applicant.new(request, 0s)
+  admit(records, edit applicant)
 }
 
 fn start(folder: Str, blocks: Size) -> Ticket {
@@ -225,15 +225,15 @@ test "the folders are only scanned twice in a close call" {
 test "files that change during a measurement don't give away a waiting job's room" {
   set_time_limit(120s)
   _tickets = start_two_jobs()
-  var wait = Wait.new(1h)
-  expect admit(Store.open(), request_for("/a", 10), edit wait) fails Refusal.folder_in_use(1)
+  var waiter = Applicant.new(request_for("/a", 10), 1h)
+  expect admit(Store.open(), edit waiter) fails Refusal.folder_in_use(1)
   grows_at = each(1..=max_readings)
   changes = [
     (grows_at, Change.grow("/b", "part")),
     (each(grows_at..=max_readings), Change.remove("/a", "part")),
   ]
 
-  expect not is_granted(true, 1, changes) and wait.place()?.id == 3
+  expect not is_granted(true, 1, changes) and waiter.standing.place()?.id == 3
 }
 
 // Starts a job that takes what it can, and returns its peak in whole blocks.

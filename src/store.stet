@@ -134,8 +134,8 @@ pub fn Store.read(self) -> Ledger {
   @load()
 }
 
-// The only way to change the record. Nobody else can read or change it while `f` runs, and nothing
-// is saved if `f` fails.
+// The only way to change the record. Nobody else can read or change it while `f` runs. It's saved
+// if `f` succeeds.
 pub fn Store.change<T: Owned, E>(self, f: fn(edit Ledger) -> T fails E) -> T {
   _turn = @take_turn()
   before = @load()
@@ -149,7 +149,8 @@ pub fn Store.change<T: Owned, E>(self, f: fn(edit Ledger) -> T fails E) -> T {
   answer
 }
 
-fn Store.save(self, book: Ledger) {
+// Only call this inside `change`, to keep what `f` has done so far even if it then fails.
+pub fn Store.save(self, book: Ledger) {
   claim if succeeds {
     Store.write(self, RecordFile.ledger, json.encode(book)) returned _
   }

@@ -2,9 +2,15 @@
 import sockets { SignalQueue }
 import unix
 
-// If `work` takes a Ctrl-Z from the queue itself, it returns none, and so does this once the
+// If `work` takes a Ctrl-Z from the queue itself, it returns none, and is called again once the
 // program has been resumed. Only main's own task may call this.
-pub fn put_off_during<T: Owned, E>(work: fn(SignalQueue) -> T? fails E) -> T? {
+pub fn put_off_during<T: Owned, E>(work: fn(SignalQueue) -> T? fails E) -> T {
+  loop {
+    if take put_off_once(work) is some(answer) { return answer }
+  }
+}
+
+fn put_off_once<T: Owned, E>(work: fn(SignalQueue) -> T? fails E) -> T? {
   var was_asked = false
   answer = sockets.receive_signals([:tstp], signals => {
     done = work(signals) catch e {

@@ -8,11 +8,11 @@ import ./leftovers
 import ./linking { PreviousLook }
 import ./measuring
 import ./messages { say }
+import ./patience
 import ./processes { Processes }
 import ./promises { Ticket }
 import ./sizes
 import ./store { Store }
-import ./waiting
 
 // The job that this program was started from, if any.
 pub fn innermost_job() -> JobId? { job_named(try Env.get("DISKPROMISE_JOB")) }
@@ -90,7 +90,7 @@ type Watch {
 // Measures the job's files until it's canceled.
 fn watch(records: Store, job: Job) -> Watch {
   var watched = Watch { job, previous: PreviousLook.none_since(job.started) }, worked = 0s
-  while tasks.sleep(waiting.pause_after(worked)) is :woke {
+  while tasks.sleep(patience.pause_after(worked)) is :woke {
     began = Clock.monotonic()
     watched.check_growth(records) catch e { watched.report("can't be measured: {e}") }
     worked = Clock.monotonic() - began
