@@ -1,7 +1,4 @@
-// These tests run the real main on a simulated machine. The scripts in test/ cover what only a real
-// kernel shows.
 import exec { Script }
-import file_details
 import io
 import sim
 import system
@@ -10,67 +7,17 @@ import server/scenarios {
   CommandResult, HostProcess, becomes_true, check_all_or_nothing, check_concurrent, main_host,
   read_file, read_file_bytes, remove_file, run_command, start_command, wait, write_file,
 }
-
-const kib = 1024
+import ./scenes/machine {
+  append_kib, ask, end_job, exists, interrupt_each_file_operation, kib, link, lock_record,
+  make_folder, remove_folder, rename, set_room_kib, size_told, start_briefly, start_job, started,
+  three_jobs, try_size, with_record_busy, with_room_kib, with_tool, write_kib,
+}
+import ./scenes/tables { job_rows, job_table, line_shown, line_table, root_disk, table_in }
 
 with scenarios
 
-fn with_tool(scene: fn()) {
-  scenarios.run(main, autostart: false, settings: ["DISKPROMISE_DIR=/tmp/record"], scene)
-}
-
-// The disk has about 1000K free, and the margin is 100K. The command `export` takes a minute.
-fn set_up_small_disk() {
-  Exec.register("export", Script { steps: [:sleep(1m)] })
-  Exec.register("quick", Script {})
-  Exec.register("broken", Script { steps: [:sleep(10s)], code: 3 })
-  Exec.only_scripts = true
-  expect run_command("margin 100K") == CommandResult {}
-  main_host().edit_disk((edit disk) => disk.free_bytes = 1000 * kib)
-}
-
-fn with_small_disk(scene: fn()) {
-  with_tool(() => {
-    set_up_small_disk()
-    scene()
-  })
-}
-
-// Gives the wrapper time to be admitted, or to begin waiting.
-fn start_job(arguments: Str) -> HostProcess {
-  job = start_command("run {arguments}")
-  wait(1s)
-  job
-}
-
-// Plays the part of a job's command, and gives its wrapper time to notice.
-fn write_kib(path: Str, size: Size) {
-  write_file(path, List.filled(size * kib, u8(1)))
-  wait(1s)
-}
-
-// The rows of the table that has this column, with one space between cells.
-fn status_rows(column: Str, folder: Str) -> List<Text> {
-  shown = run_command("status {folder}")
-  expect shown.exit_code == 0 and shown.stderr == ""
-  rest = shown.stdout.cut_text(column).1 else return []
-  rest.cut_text("\n\n").0.lines()[1..].map(row => row.words().list().join(" "))
-}
-
-fn job_rows(folder: Str = "") -> List<Text> { status_rows("STATE", folder) }
-
-// Each waiting job's number, and why it waits.
-fn line_shown(folder: Str = "") -> Text {
-  status_rows("WAITED", folder)
-    .map(row => {
-      cells = row.words().list()
-      "{cells[0]} {cells[4]}"
-    })
-    .join(", ")
-}
-
 test "of three exports that start together, the one that doesn't fit waits" {
-  with_small_disk(() => {
+  with_room_kib(900, () => {
     jobs = ["a", "b", "c"].map(folder => start_command("run -o /{folder} -s 400K export"))
     wait(30s)
     expect Exec.calls.size == 2
@@ -81,7 +28,7 @@ test "of three exports that start together, the one that doesn't fit waits" {
 }
 
 test "a job that runs out of patience, or can never fit, isn't started" {
-  with_small_disk(() => {
+  with_room_kib(900, () => {
     _ = start_job("-o /a -s 800K export")
     expect run_command("run -o /b -s 200K --wait {each("0s", "5s")} quick").exit_code == 75
     expect run_command("run -o /b -s 64P quick") == CommandResult {
@@ -94,7 +41,7 @@ test "a job that runs out of patience, or can never fit, isn't started" {
 }
 
 test "a waiting job starts when the one in its way is killed" {
-  with_small_disk(() => {
+  with_room_kib(900, () => {
     first = start_job("-o /a -s 800K export")
     second = start_job(each("-o /b -s 800K quick", "-o /a/inside -s 1K quick"))
     expect second.exit_code() is none
@@ -104,7 +51,7 @@ test "a waiting job starts when the one in its way is killed" {
 }
 
 test "a job whose lock file is removed or replaced keeps its promise, until it dies" {
-  with_small_disk(() => {
+  with_room_kib(900, () => {
     job = start_job("-o /a -s 800K export")
     remove_file("/tmp/record/job-1.lock")
     if each(true, false) { write_file("/tmp/record/job-1.lock", "") }
@@ -117,7 +64,7 @@ test "a job whose lock file is removed or replaced keeps its promise, until it d
 }
 
 test "a ledger that's removed while a job runs isn't taken for an empty one" {
-  with_small_disk(() => {
+  with_room_kib(900, () => {
     job = start_job("-o /a -s 800K export")
     for name in ["ledger.json", "job-1.lock"] { remove_file("/tmp/record/{name}") }
     expect run_command("margin 0") == CommandResult {
@@ -133,9 +80,9 @@ test "a ledger that's removed while a job runs isn't taken for an empty one" {
 }
 
 test "a job from a record that was removed doesn't end the new job that has its id" {
-  with_small_disk(() => {
+  with_room_kib(900, () => {
     first = start_job("-o /a -s 100K broken")
-    main_host().run_function(() => io.remove_tree("/tmp/record"))
+    remove_folder("/tmp/record")
     expect run_command("margin 100K") == CommandResult {}
     _ = start_job("-o /b -s 100K export")
     expect first.wait_for_exit(30s) == 3
@@ -144,7 +91,7 @@ test "a job from a record that was removed doesn't end the new job that has its 
 }
 
 test "no promise outlasts a power cut" {
-  with_small_disk(() => {
+  with_room_kib(900, () => {
     _ = start_job("-o /a -s 800K export")
     main_host().power_loss()
     main_host().start()
@@ -153,7 +100,7 @@ test "no promise outlasts a power cut" {
 }
 
 test "the command gets its arguments, and gives its exit code" {
-  with_small_disk(() => {
+  with_room_kib(900, () => {
     expect run_command("run -o /a -s 800K broken -s --wait") == CommandResult { exit_code: 3 }
     expect Exec.calls == [["broken", "-s", "--wait"]]
     expect run_command("run -o /a -s 800K absent")
@@ -161,21 +108,15 @@ test "the command gets its arguments, and gives its exit code" {
   })
 }
 
-// The DISKPROMISE_SIZE of the command that started last.
-fn size_told() -> Int? {
-  variables = (try Exec.start_settings.last()).env
-  (try variables.first_where(variable => variable.name == "DISKPROMISE_SIZE")).value.to_int()
-}
-
 test "the command is told its peak in bytes" {
-  with_small_disk(() => {
+  with_room_kib(900, () => {
     (size, peak) = each(("0", 0), ("1.5K", 1536))
     expect run_command("run -o /a -s {size} quick") == CommandResult {} and size_told() == peak
   })
 }
 
 test "what a job is granted later is kept from others too" {
-  with_small_disk(() => {
+  with_room_kib(900, () => {
     _ = start_job("-o /a -s 100K export")
     expect run_command("more 900K --job 1").exit_code == 75
     expect run_command("more 700K --job 1") == CommandResult {}
@@ -184,7 +125,7 @@ test "what a job is granted later is kept from others too" {
 }
 
 test "a request for more can wait for another job to end" {
-  with_small_disk(() => {
+  with_room_kib(900, () => {
     _ = start_job("-o /a -s 100K export")
     _ = start_job("-o /b -s 700K broken")
     expect run_command("more 700K --job 1 --wait 30s").exit_code == 0
@@ -195,7 +136,7 @@ test "a request for more can wait for another job to end" {
 }
 
 test "a job is warned once each time that it outgrows its promise" {
-  with_small_disk(() => {
+  with_room_kib(900, () => {
     job = start_job("-o /a -s 100K export")
     write_kib("/a/part", 100)
     expect job.stderr() == ""
@@ -211,7 +152,7 @@ test "a job is warned once each time that it outgrows its promise" {
 }
 
 test "a killed job loses its promise, and its files are shown as left behind" {
-  with_small_disk(() => {
+  with_room_kib(900, () => {
     job = start_job("-o /a -s 400K export")
     write_kib("/a/part", 100)
     expect job_rows() == ["1 running 400.0 KiB 100.0 KiB 300.0 KiB export /a"]
@@ -223,7 +164,7 @@ test "a killed job loses its promise, and its files are shown as left behind" {
 }
 
 test "a second try's files aren't put down to the dead job" {
-  with_small_disk(() => {
+  with_room_kib(900, () => {
     first = start_job("-o /a -s 400K broken")
     write_kib("/a/first", 100)
     expect first.wait_for_exit(1m) == 3
@@ -237,11 +178,11 @@ test "a second try's files aren't put down to the dead job" {
 }
 
 test "a link to another job's file doesn't spend a promise, even once that job has gone" {
-  with_small_disk(() => {
+  with_room_kib(900, () => {
     _ = start_job("-o /p -s 100K export")
     writer = start_job("-o /q -s 100K broken")
     write_kib("/q/part", 80)
-    main_host().run_function(() => file_details.make_hard_link("/q/part", "/p/link"))
+    link("/q/part", "/p/link")
     unspent = "1 running 100.0 KiB 0 B 100.0 KiB export /p"
     for _ in 0..2 {
       expect job_rows() == [unspent, "2 running 100.0 KiB 80.0 KiB 20.0 KiB broken /q"]
@@ -256,12 +197,12 @@ test "a link to another job's file doesn't spend a promise, even once that job h
 }
 
 test "a running job's file isn't put down to a dead job that has a link to it" {
-  with_small_disk(() => {
+  with_room_kib(900, () => {
     first = start_job("-o /a -s 400K broken")
     _ = start_job("-o /b -s 400K export")
     write_kib("/a/own", 40)
     write_kib("/b/part", 100)
-    main_host().run_function(() => file_details.make_hard_link("/b/part", "/a/link"))
+    link("/b/part", "/a/link")
     expect first.wait_for_exit(1m) == 3
     expect job_rows() == [
       "1 dead 400.0 KiB 40.0 KiB 0 B broken /a",
@@ -271,19 +212,19 @@ test "a running job's file isn't put down to a dead job that has a link to it" {
 }
 
 test "a finished job's file isn't put down to a dead job that has a link to it" {
-  with_small_disk(() => {
+  with_room_kib(900, () => {
     writer = start_job("-o /b -s 400K export")
     _ = start_job("-o /a -s 400K broken")
     write_kib("/a/own", 40)
     write_kib("/b/part", 100)
-    main_host().run_function(() => file_details.make_hard_link("/b/part", "/a/link"))
+    link("/b/part", "/a/link")
     expect writer.wait_for_exit(2m) == 0
     expect job_rows() == ["2 dead 400.0 KiB 40.0 KiB 0 B broken /a"]
   })
 }
 
 test "status can be asked about one disk" {
-  with_small_disk(() => {
+  with_room_kib(900, () => {
     for folder in ["/a", "/tmp/b"] { _ = start_job("-o {folder} -s 800K export") }
     expect job_rows().size == 2
     expect job_rows("/tmp") == ["2 running 800.0 KiB 0 B 800.0 KiB export /tmp/b"]
@@ -291,7 +232,7 @@ test "status can be asked about one disk" {
 }
 
 test "only a dead job can be forgotten, and its files stay" {
-  with_small_disk(() => {
+  with_room_kib(900, () => {
     job = start_job("-o /a -s 400K broken")
     write_kib("/a/part", 100)
     expect run_command("forget 1").exit_code == 125
@@ -303,7 +244,7 @@ test "only a dead job can be forgotten, and its files stay" {
 }
 
 test "however a job ends, its files and those that it found are left as they were" {
-  with_small_disk(() => {
+  with_room_kib(900, () => {
     write_file("/a/found", "from before")
     job = start_job("-o /a -s 4K {each("export", "broken")}")
     write_file("/a/deep/part", "half done")
@@ -319,7 +260,7 @@ test "however a job ends, its files and those that it found are left as they wer
 }
 
 test "a dead job leaves the record once it has no files" {
-  with_small_disk(() => {
+  with_room_kib(900, () => {
     expect run_command("run -o /a -s 400K broken").exit_code == 3
     expect read_file("/tmp/record/job-1.lock") is none
 
@@ -334,14 +275,14 @@ test "a dead job leaves the record once it has no files" {
 }
 
 test "a job whose folder has the record in it isn't charged for the record's files" {
-  with_small_disk(() => {
+  with_room_kib(900, () => {
     expect run_command("run -o /tmp -s 0 broken") == CommandResult { exit_code: 3 }
     expect job_rows().is_empty()
   })
 }
 
 test "nothing that this program writes spends a job's promise" {
-  with_small_disk(() => {
+  with_room_kib(900, () => {
     _ = start_job("-o /a -s 100K export")
     _ = start_job("-o /tmp -s 100K export")
     _ = start_command(
@@ -360,15 +301,17 @@ test "nothing that this program writes spends a job's promise" {
 }
 
 test "on a full disk, a dead job still loses its promise and status still works" {
-  with_small_disk(() => {
+  with_room_kib(900, () => {
     job = start_job("-o /a -s 400K export")
     write_kib("/a/part", 100)
-    main_host().edit_disk((edit disk) => disk.free_bytes = 0)
+    set_room_kib(-100)  // Even the margin has gone.
     job.signal(:kill)
     wait(1s)
     shown = run_command("status --bytes")
     expect shown.exit_code == 0 and shown.stderr.contains("couldn't update the record")
-    expect shown.stdout.lines()[1].words().list()[2..] == ["102400", "0", "102400", "-102400"]
+    [disk] = table_in(shown.stdout, "DISK") else panic("there's one disk")
+    expect disk.show(["LEFT BY DEAD", "PROMISED", "MARGIN", "AVAILABLE"])
+      == "102400 0 102400 -102400"
   })
 }
 
@@ -394,7 +337,7 @@ test "a damaged record is reported, and never taken for an empty one" {
 }
 
 test "a record with one id twice, or with running jobs in one folder, counts as damaged" {
-  with_small_disk(() => {
+  with_room_kib(900, () => {
     for folder in ["/a", "/b"] { _ = start_job("-o {folder} -s 100K export") }
     saved = read_file("/tmp/record/ledger.json") else ""
     (right, wrong) = each((`"id":2`, `"id":1`), (`"/b"`, `"/a/b"`))
@@ -405,7 +348,7 @@ test "a record with one id twice, or with running jobs in one folder, counts as 
 }
 
 test "a record with no ids left counts as damaged" {
-  with_small_disk(() => {
+  with_room_kib(900, () => {
     write_file("/tmp/record/ledger.json", `{"margin":0,"jobs":[],"next_id":9223372036854775807}`)
     refused = run_command("run -o /a -s 1K quick")
     expect refused.exit_code == 125 and refused.stderr.contains("is damaged")
@@ -422,7 +365,7 @@ test "whatever fails, the record is the old one or the new one" {
 
 test "two jobs are never promised the same space, wherever one is paused" {
   set_time_limit(120s)
-  with_small_disk(() => {
+  with_room_kib(900, () => {
     Exec.register("endless", Script { steps: [:sleep(24h)] })
     jobs = simulate(() => {
       started =
@@ -451,7 +394,7 @@ const rivals: List<Text> = [
 ]
 
 fn with_two_small_jobs(scene: fn()) {
-  with_small_disk(() => {
+  with_room_kib(900, () => {
     for folder in ["/a", "/b"] { _ = start_job("-o {folder} -s 100K export") }
     scene()
   })
@@ -461,7 +404,7 @@ fn with_two_small_jobs(scene: fn()) {
 fn expect_one_winner(racers: [HostProcess]) {
   expect racers.count(racer => racer.exit_code() == 75) == racers.size - 1
   expect racers.count(racer => racer.exit_code() == 0) + Exec.calls.size - 2 == 1
-  expect run_command("status --bytes").stdout.lines()[1].words().get(3) == "{600 * kib}"
+  expect root_disk("--bytes").number("PROMISED") == 600 * kib
 }
 
 test "of jobs and requests for more that ask at once, exactly one gets the space" {
@@ -481,40 +424,19 @@ test "exactly one of two requests gets the space, wherever the first is paused" 
   set_time_limit(120s)
   with_two_small_jobs(() => {
     (first, second) = each((0, 1), (0, 2), (2, 0), (2, 3), (2, 2))
-    operation = each(1..=150)
-    (paused, other) =
-      sim.pause_at_file_operation(operation, 1m, () => start_rival(first), _ => start_rival(second))
+    (paused, other) = interrupt_each_file_operation(
+      () => start_briefly(rivals[first]),
+      () => start_briefly(rivals[second]),
+    )
 
-    if operation == 150 { expect other is none }  // So no operation was left out.
-    racers = [paused, other else start_rival(second)]
+    racers = [paused, other else start_briefly(rivals[second])]
     wait(5s)
     expect_one_winner(racers)
   })
 }
 
-fn start_rival(index: Int) -> HostProcess {
-  rival = start_command(rivals[index])
-  wait(100ms)
-  rival
-}
-
-// Starts `command` while the record is locked, and says whether it has ended at each of `times`.
-fn with_record_busy(command: Str, times: [Duration]) -> (HostProcess, List<Bool>) {
-  lock = main_host().run_function(() => io.lock("/tmp/record/"))
-  process = start_command(command)
-  var ended = List<Bool>(), passed = 0s
-  for time in times {
-    wait(time - passed)
-    passed = time
-    ended.push(process.exit_code() is not none)
-  }
-
-  _ = take lock
-  (process, ended)
-}
-
 test "a run gives up on a busy record once its wait and 30 seconds have passed" {
-  with_small_disk(() => {
+  with_room_kib(900, () => {
     (patience, limit) = each((1s, 30s), (45s, 45s))
     (job, ended) =
       with_record_busy("run -o /b -s 1K --wait {patience} quick", [limit - 1s, limit + 1s])
@@ -523,7 +445,7 @@ test "a run gives up on a busy record once its wait and 30 seconds have passed" 
 }
 
 test "each command that gives up on a busy record says so, and starts and changes nothing" {
-  with_small_disk(() => {
+  with_room_kib(900, () => {
     _ = start_job("-o /a -s 10K export")
     saved = read_file("/tmp/record/ledger.json")
     command = each(
@@ -543,7 +465,7 @@ test "each command that gives up on a busy record says so, and starts and change
 }
 
 test "a busy record is waited out by a started job, by a run with no limit, and briefly by any" {
-  with_small_disk(() => {
+  with_room_kib(900, () => {
     started = start_job("-o /a -s 10K broken")
     (option, held) = each(("--wait 0s", 3s), ("", 40s), ("", 5m))
     (job, ended) = with_record_busy("run -o /b -s 1K {option} quick", [held])
@@ -554,27 +476,16 @@ test "a busy record is waited out by a started job, by a run with no limit, and 
   })
 }
 
-// What a test writes itself doesn't change the simulated disk's free space.
-fn set_free_kib(size: Size) {
-  main_host().edit_disk((edit disk) => disk.free_bytes = size * kib)
-}
-
 test "a nested job waits exactly if the end of the jobs that it isn't inside could make room" {
   (outer, room) = each(("", 700), ("2", 600))
-  settings: List<Text> = [
-    "DISKPROMISE_DIR=/tmp/record",
-    "DISKPROMISE_JOB=3",
-    "DISKPROMISE_OUTER_JOBS={outer}",
-  ]
-  scenarios.run(main, autostart: false, settings: settings, () => {
-    set_up_small_disk()
+  with_room_kib(900, ["DISKPROMISE_JOB=3", "DISKPROMISE_OUTER_JOBS={outer}"], () => {
     other = start_job("-o /c -s 500K broken")
     _ = start_job("-o /d -s 100K {if outer == "" { "broken" } else { "export" }}")
     _ = start_job("-o /a -s 200K export")
     (by_other, by_outer) = (each(0, 400, 560), each(0, 100))
     write_kib("/c/part", by_other)
     write_kib("/a/part", by_outer)
-    set_free_kib(1000 - by_other - by_outer)
+    set_room_kib(900 - by_other - by_outer)
     size = each(room - 20, room + 20)
     inner = start_job("-o /b -s {size}K quick")
     if size > room {
@@ -584,49 +495,14 @@ test "a nested job waits exactly if the end of the jobs that it isn't inside cou
     } else {
       expect inner.exit_code() is none
       remove_file("/c/part")
-      set_free_kib(1000 - by_outer)
+      set_room_kib(900 - by_outer)
       expect other.wait_for_exit(20s) == 3 and inner.wait_for_exit(5s) == 0
     }
   })
 }
 
-// The tests of the line have 1000K available, so they use 4K for each MiB of 250. A job's command
-// has the name of its folder, and runs until it's told to end.
-fn with_line(scene: fn()) {
-  with_small_disk(() => {
-    for name in ["a", "b", "c", "d"] { Exec.register(name, Script { steps: [:sleep(24h)] }) }
-    set_available_kib(1000)
-    scene()
-  })
-}
-
-// It adds the margin, and a little for the record.
-fn set_available_kib(size: Size) { set_free_kib(size + 103) }
-
-fn ask(name: Str, size: Size, options: Str = "") -> HostProcess {
-  start_job("-o /{name} -s {size}K {options} {name}")
-}
-
-fn try_size(folder: Str, size: Size) -> CommandResult {
-  run_command("run -o {folder} -s {size}K --wait 0s quick")
-}
-
-fn end_job(job: HostProcess) {
-  job.signal(:term)
-  wait(1s)
-}
-
-fn started() -> Text {
-  Exec.calls.map(words => words[0]).filter(name => name != "quick").join(" ")
-}
-
-// Job 1 runs, job 2 waits for room, and job 3 would fit but for job 2.
-fn three_jobs(options_of_second: Str = "") -> (HostProcess, HostProcess, HostProcess) {
-  (ask("a", 400), ask("b", 800, options_of_second), ask("c", 320))
-}
-
 test "a large job holds back the small ones that come later, on its own disk" {
-  with_line(() => {
+  with_room_kib(1000, () => {
     (first, second, third) = three_jobs()
     expect job_rows().size == 1 and line_shown() == "2 room, 3 turn" and line_shown("/tmp") == ""
     expect third.stderr() == "diskpromise: waiting: job 2 is ahead of it in line\n"
@@ -645,7 +521,7 @@ test "a large job holds back the small ones that come later, on its own disk" {
 }
 
 test "a waiting job that gives up or is killed leaves the line, and isn't dead" {
-  with_line(() => {
+  with_room_kib(1000, () => {
     (_, second, _) = three_jobs("--wait 5s")
     write_kib("/b/stranger", 4)
     expect started() == "a"
@@ -655,12 +531,13 @@ test "a waiting job that gives up or is killed leaves the line, and isn't dead" 
     }
 
     wait(1s)
-    expect started() == "a c" and job_rows().map(row => row[..9]) == ["1 running", "3 running"]
+    expect started() == "a c"
+    expect job_table().map(row => row.show(["JOB", "STATE"])) == ["1 running", "3 running"]
   })
 }
 
 test "a running job passes the line, with more or with a run of its own" {
-  with_line(() => {
+  with_room_kib(1000, () => {
     _ = three_jobs()
     for command in ["more 80K", "run -o /d -s 120K quick"] {
       expect run_command("DISKPROMISE_JOB=1 {command}") == CommandResult {}
@@ -668,12 +545,12 @@ test "a running job passes the line, with more or with a run of its own" {
 
     expect run_command("DISKPROMISE_JOB=1 run -o /d -s 560K quick").exit_code == 75
     _ = start_job("-o /tmp/d -s 4K d")
-    expect started() == "a d" and job_rows("/tmp")[0].starts_with("5 ")
+    expect started() == "a d" and job_table("/tmp")[0].number("JOB") == 5
   })
 }
 
 test "a waiting job's folder is kept for it, and what's written there meanwhile isn't its own" {
-  with_line(() => {
+  with_room_kib(1000, () => {
     first = start_job("-o /a/x -s 200K export")
     _ = ask("a", 400)
     expect line_shown() == "2 folder"
@@ -688,7 +565,7 @@ test "a waiting job's folder is kept for it, and what's written there meanwhile 
 }
 
 test "a run whose place can't be saved waits as if last, and joins when it can" {
-  with_line(() => {
+  with_room_kib(1000, () => {
     (_, second) = (ask("a", 400), ask("b", 800))
     main_host().edit_disk((edit disk) => disk.fullness = :full)
     third = ask("c", 320)
@@ -703,7 +580,7 @@ test "a run whose place can't be saved waits as if last, and joins when it can" 
 }
 
 test "no place in line outlasts a power cut" {
-  with_line(() => {
+  with_room_kib(1000, () => {
     _ = three_jobs()
     main_host().power_loss()
     main_host().start()
@@ -712,10 +589,10 @@ test "no place in line outlasts a power cut" {
 }
 
 test "a job from a record that was removed doesn't take the place of the one that has its id" {
-  with_line(() => {
+  with_room_kib(1000, () => {
     (_, stale) = (ask("a", 400), ask("b", 800))
     stale.signal(:stop)
-    main_host().run_function(() => io.remove_tree("/tmp/record"))
+    remove_folder("/tmp/record")
     expect run_command("margin 100K") == CommandResult {}
     (first, _) = (ask("c", 400), ask("d", 800))
     stale.signal(:cont)
@@ -726,10 +603,10 @@ test "a job from a record that was removed doesn't take the place of the one tha
 }
 
 test "a job is stuck while a finished job's files are in its way, and is shown from any disk" {
-  with_line(() => {
+  with_room_kib(1000, () => {
     first = start_job("-o /tmp/a -s 600K export")
     write_kib("/tmp/a/part", 480)
-    set_available_kib(520)
+    set_room_kib(520)
     _ = start_job("-o /tmp/b -s 800K b")
     expect line_shown() == "2 room" and try_size("/tmp/c", 40).exit_code == 75
     expect first.wait_for_exit(1m) == 0
@@ -737,7 +614,7 @@ test "a job is stuck while a finished job's files are in its way, and is shown f
     third = start_job("-o /tmp/c -s 400K {each("", "--wait 0s")} c")
     expect job_rows() == ["3 running 400.0 KiB 0 B 400.0 KiB c /tmp/c"]
     remove_file("/tmp/a/part")
-    set_available_kib(1000)
+    set_room_kib(1000)
     expect line_shown() == "2 room" and try_size("/tmp/d", 40).exit_code == 75
     end_job(third)
     expect started() == "export c b"
@@ -745,7 +622,7 @@ test "a job is stuck while a finished job's files are in its way, and is shown f
 }
 
 test "a nested run that has to wait joins the line, and then starts ahead of it" {
-  with_line(() => {
+  with_room_kib(1000, () => {
     (_, other, _) = (ask("a", 400), ask("c", 400), ask("b", 800))
     _ = start_command("DISKPROMISE_JOB=1 run -o /d -s 400K d")
     wait(1s)
@@ -756,7 +633,7 @@ test "a nested run that has to wait joins the line, and then starts ahead of it"
 }
 
 test "only a waiting job can be canceled, and it can't be forgotten or given more" {
-  with_line(() => {
+  with_room_kib(1000, () => {
     (_, second, _) = three_jobs()
     saved = read_file("/tmp/record/ledger.json")
     for command in ["cancel 1", "cancel 9", "forget 2", "more 1K --job 2"] {
@@ -773,7 +650,7 @@ test "only a waiting job can be canceled, and it can't be forgotten or given mor
 }
 
 test "a job that's canceled while it's frozen never starts" {
-  with_line(() => {
+  with_room_kib(1000, () => {
     (first, second, third) = three_jobs()
     second.signal(:stop)
     expect run_command("cancel 2") == CommandResult {}
@@ -786,27 +663,19 @@ test "a job that's canceled while it's frozen never starts" {
 
 test "a job whose turn has come is either canceled or started, wherever one is paused" {
   set_time_limit(120s)
-  with_line(() => {
+  with_room_kib(1000, () => {
     job = ask("b", 1200)
-    set_available_kib(2000)
-    operation = each(1..=150)
-    (_, early) = sim.pause_at_file_operation(operation, 1m, () => wait(300ms), _ => start_cancel())
-    if operation == 150 { expect early is none }  // So no operation was left out.
-    cancel = early else start_cancel()
+    set_room_kib(2000)
+    (_, early) = interrupt_each_file_operation(() => wait(300ms), () => start_briefly("cancel 1"))
+    cancel = early else start_briefly("cancel 1")
     wait(2s)
     outcome = (cancel.exit_code(), job.exit_code(), started())
     expect outcome is (some(0), some(125), "") | (some(125), none, "b")
   })
 }
 
-fn start_cancel() -> HostProcess {
-  cancel = start_command("cancel 1")
-  wait(100ms)
-  cancel
-}
-
 test "a job that's frozen, but not by Ctrl-Z, still holds back later runs" {
-  with_line(() => {
+  with_room_kib(1000, () => {
     (first, second, _) = three_jobs()
     second.signal(:stop)
     end_job(first)
@@ -815,28 +684,28 @@ test "a job that's frozen, but not by Ctrl-Z, still holds back later runs" {
 }
 
 test "a job isn't passed as stuck while a removed file's blocks are being freed" {
-  with_line(() => {
+  with_room_kib(1000, () => {
     _ = ask("a", 400)
     write_kib("/a/part", 240)
-    set_available_kib(760)
+    set_room_kib(760)
     _ = ask("b", 800)
     remove_file("/a/part")
     (option, code) = each(("", none), ("--wait 0s", some(75)))
     late = start_command("run -o /c -s 320K {option} c")
     wait(200ms)
     for freed in 1..=each(0, 2) {
-      set_available_kib(760 + 10 * freed)
+      set_room_kib(760 + 10 * freed)
       wait(250ms)
     }
 
-    set_available_kib(1000)
+    set_room_kib(1000)
     wait(1s)
     expect started() == "a" and late.exit_code() == code and late.stderr().contains("job 2")
   })
 }
 
 test "a job that's resting after a slow turn soon notices that it can start, or is canceled" {
-  with_line(() => {
+  with_room_kib(1000, () => {
     (first, second, _) = three_jobs()
     _ = with_record_busy("margin", [8s])
     wait(2s)
@@ -850,7 +719,7 @@ test "a job that's resting after a slow turn soon notices that it can start, or 
 
 test "runs that ask at once each get a place, and start in the order that's shown" {
   set_time_limit(120s)
-  with_line(() => {
+  with_room_kib(1000, () => {
     first = ask("a", 800)
     sim.set_max_delay(100ms)
     jobs = simulate(only: [], () => {
@@ -861,7 +730,7 @@ test "runs that ask at once each get a place, and start in the order that's show
 
     wait(1s)
     expect line_shown() == "2 room, 3 room, 4 room"
-    order = status_rows("WAITED", "").map(row => copy row.last_bytes(2))
+    order = line_table().map(row => row.text("FOLDER"))
     end_job(first)
     for job in jobs { expect job.wait_for_exit(2s) == 0 }
     expect Exec.calls[1..].map(words => copy words[1]) == order
@@ -869,11 +738,11 @@ test "runs that ask at once each get a place, and start in the order that's show
 }
 
 test "a stuck job is passed within a second, even if the free space keeps changing" {
-  with_line(() => {
+  with_room_kib(1000, () => {
     _ = (ask("a", 400), ask("b", 1200))
     _ = start_command("run -o /c -s 320K --wait 0s c")
     for taken in 1..=10 {
-      set_available_kib(1000 - taken)
+      set_room_kib(1000 - taken)
       wait(100ms)
     }
 
@@ -881,16 +750,9 @@ test "a stuck job is passed within a second, even if the free space keeps changi
   })
 }
 
-// The tests of --up-to count every byte, so this adds only the margin.
-fn set_exactly_available_kib(size: Size) { set_free_kib(size + 100) }
-
-fn available_shown() -> Text {
-  run_command("status /").stdout.lines()[1].words().list().last_items(2).join(" ")
-}
-
 // The command that started last was told this size, and it's the peak of the job with this number.
 fn expect_gets_kib(id: Int, size: Size) {
-  peaks = status_rows("STATE", "--bytes").map(row => row.words().list()[..3].join(" "))
+  peaks = job_table("--bytes").map(row => row.show(["JOB", "STATE", "PEAK"]))
   expect size_told() == size * kib and peaks.has("{id} running {size * kib}")
 }
 
@@ -898,47 +760,47 @@ fn expect_gets_kib(id: Int, size: Size) {
 fn succeed_and_leave_kib(first: HostProcess, waiter: HostProcess, size: Size) {
   waiter.signal(:stop)
   expect first.wait_for_exit(1m) == 0
-  set_exactly_available_kib(size)
+  set_room_kib(size)
   waiter.signal(:cont)
   wait(1s)
 }
 
 test "a job that runs alone gets what's available, up to its most" {
-  with_line(() => {
+  with_room_kib(1000, () => {
     (option, size) =
       each(("--up-to 800K", 800), ("--up-to 64P", 1000), ("--up-to 200K", 200), ("", 200))
-    set_exactly_available_kib(1000)
+    set_room_kib(1000)
     _ = ask("a", 200, option)
     expect_gets_kib(1, size)
-    set_exactly_available_kib(1000)
-    expect available_shown() == sizes.show((1000 - size) * kib)
+    set_room_kib(1000)
+    expect root_disk().text("AVAILABLE") == sizes.show((1000 - size) * kib)
   })
 }
 
 test "a job's extra is kept from others, and only more raises its peak" {
-  with_line(() => {
+  with_room_kib(1000, () => {
     first = start_job("-o /a -s 400K export")
     write_kib("/a/part", 120)
-    set_exactly_available_kib(880)
+    set_room_kib(880)
     _ = ask("b", 200, "--up-to 800K")
     expect_gets_kib(2, 600)
     expect try_size("/c", 4).exit_code == 75 and first.wait_for_exit(1m) == 0
     wait(1s)
-    set_exactly_available_kib(880)
+    set_room_kib(880)
     expect_gets_kib(2, 600)
-    expect available_shown() == "280.0 KiB"
+    expect root_disk().text("AVAILABLE") == "280.0 KiB"
     expect run_command("DISKPROMISE_JOB=2 more 240K") == CommandResult {}
     expect job_rows() == ["2 running 840.0 KiB 0 B 840.0 KiB b /b"]
   })
 }
 
 test "a job waits for its size alone, and is warned when it outgrows what it got" {
-  with_line(() => {
+  with_room_kib(1000, () => {
     first = start_job("-o /a -s 880K export")
     expect run_command("run -o /b -s 200K --up-to 800K --wait 0s b").exit_code == 75
     second = ask("b", 200, "--up-to 800K")
-    expect line_shown() == "2 room" and status_rows("WAITED", "")[0].starts_with("2 200.0 KiB ")
-    set_available_kib(480)
+    expect line_shown() == "2 room" and line_table()[0].text("SIZE") == "200.0 KiB"
+    set_room_kib(480)
     write_kib("/a/part", 520)
     succeed_and_leave_kib(first, second, 480)
     expect_gets_kib(2, 480)
@@ -951,7 +813,7 @@ test "a job waits for its size alone, and is warned when it outgrows what it got
 }
 
 test "a waiting job holds back later runs by its size alone" {
-  with_line(() => {
+  with_room_kib(1000, () => {
     first = start_job("-o /a/x -s 200K export")
     second = ask("a", 400, "--up-to 4M")
     expect line_shown() == "2 folder"
@@ -962,22 +824,22 @@ test "a waiting job holds back later runs by its size alone" {
 }
 
 test "a later run's extra leaves the room that a waiting job needs" {
-  with_line(() => {
+  with_room_kib(1000, () => {
     first = start_job("-o /a/x -s 200K export")
     _ = ask("a", 400)
-    set_exactly_available_kib(1000)
+    set_room_kib(1000)
     _ = ask("b", 40, "--up-to 4M")
     expect_gets_kib(3, 400)
     write_kib("/a/x/part", 200)
     expect first.wait_for_exit(1m) == 0
-    set_exactly_available_kib(800)
+    set_room_kib(800)
     wait(1s)
     expect started() == "export b a"
   })
 }
 
 test "what the record saves for a later run with extra doesn't take a waiting job's room" {
-  with_line(() => {
+  with_room_kib(1000, () => {
     for number in 0..each(0, 500) { write_file("/tmp/b/{number}", "") }
     first = start_job("-o /tmp/a -s 800K a")
     second = start_job("-o /tmp/c -s 400K c")
@@ -992,10 +854,10 @@ test "what the record saves for a later run with extra doesn't take a waiting jo
 }
 
 test "a nested job gets what its outer job leaves, and is refused as for its size alone" {
-  with_line(() => {
+  with_room_kib(1000, () => {
     _ = ask("a", 400)
     expect_gets_kib(1, 400)
-    set_exactly_available_kib(1000)
+    set_room_kib(1000)
     inner = start_command("DISKPROMISE_JOB=1 run -o /b -s 40K --up-to 4M export")
     wait(1s)
     expect_gets_kib(2, 600)
@@ -1009,17 +871,17 @@ test "a nested job gets what its outer job leaves, and is refused as for its siz
 }
 
 test "a wrong --up-to makes no folder, and takes no job number" {
-  with_line(() => {
+  with_room_kib(1000, () => {
     options = each("-s 200K --up-to 196K", "-s 200K --up-to lots", "--up-to 800K")
     expect run_command("run -o /b {options} quick").exit_code == 2
-    expect not main_host().run_function(() => io.exists("/b"))
+    expect not exists("/b")
     _ = ask("a", 200)
     expect_gets_kib(1, 200)
   })
 }
 
 test "jobs that take extra at once are never promised the same space" {
-  with_line(() => {
+  with_room_kib(1000, () => {
     sim.set_max_delay(100ms)
     _ = simulate(only: [], () => {
       asking =
@@ -1028,19 +890,13 @@ test "jobs that take extra at once are never promised the same space" {
       asking
     })
 
-    peaks = status_rows("STATE", "--bytes").filter_map(row => row.words().list()[2].to_int())
+    peaks = job_table("--bytes").map(row => row.number("PEAK"))
     expect peaks.map(peak => peak / (4 * kib)) == [100, 100, 50]
   })
 }
 
-fn remove_folder(path: Path) { main_host().run_function(() => io.remove_tree(path)) }
-
-fn rename(from: Path, to: Path) { main_host().run_function(() => io.rename(from, to)) }
-
-fn exists(path: Path) -> Bool { main_host().run_function(() => io.exists(path)) }
-
 test "a waiting job runs though the one before it renames or removes its folder" {
-  with_line(() => {
+  with_room_kib(1000, () => {
     first = ask("a", 40)
     write_file("/a/f", "x")
     folder = each("/a", "/a/x/y")
@@ -1056,7 +912,7 @@ test "a waiting job runs though the one before it renames or removes its folder"
 }
 
 test "a waiting job exits with 125 if its folder can't be made again" {
-  with_line(() => {
+  with_room_kib(1000, () => {
     first = start_job("-o /a -s 40K export")
     second = start_job("-o {each("/a", "/a/x")} -s 40K b")
     remove_folder("/a")
@@ -1084,7 +940,7 @@ fn FolderStep.perform(self, number: Int) {
   match self {
     :remove(_) => remove_folder(folder)
     :rename(_) => if exists(folder) { rename(folder, "/done-{number}") }
-    :make(_) => main_host().run_function(() => io.make_folders(folder))
+    :make(_) => make_folder(folder)
   }
 }
 
@@ -1092,7 +948,7 @@ test "whatever becomes of a waiting job's folder, it's made only as that job sta
   steps: FolderSteps,
 ) {
   set_time_limit(120s)
-  with_line(() => {
+  with_room_kib(1000, () => {
     first = ask("a", 40)
     second = start_job("-o /a/x/y -s 40K --wait 5s b")
     var left = folders_there()
@@ -1120,21 +976,13 @@ test "whatever becomes of a waiting job's folder, it's made only as that job sta
 
 test "a run starts in its turn, wherever it has got to when its folder is published" {
   set_time_limit(120s)
-  with_line(() => {
+  with_room_kib(1000, () => {
     first = ask("a", 40)
-    operation = each(1..=150)
-    (second, published) = sim.pause_at_file_operation(
-      operation,
-      1m,
-      () => {
-        asking = start_command("run -o /a -s 40K b")
-        wait(100ms)
-        asking
-      },
-      _ => rename("/a", "/done"),
+    (second, _) = interrupt_each_file_operation(
+      () => start_briefly("run -o /a -s 40K b"),
+      () => rename("/a", "/done"),
     )
 
-    if operation == 150 { expect published is none }  // So no operation was left out.
     end_job(first)
     expect second.exit_code() is none and started() == "a b" and exists("/a")
   })
@@ -1149,7 +997,7 @@ type Askers = List<Asker> where it.size <= 5
 fn start_line(askers: [Asker]) -> List<HostProcess> {
   _ = ask("a", 400)
   write_kib("/a/part", 300)
-  set_available_kib(150)
+  set_room_kib(150)
   askers.map(asker => {
     job = start_command(
       "{if asker.is_nested { "DISKPROMISE_JOB=1 " } else { "" }}"
@@ -1163,7 +1011,7 @@ fn start_line(askers: [Asker]) -> List<HostProcess> {
 
 test "jobs that can't start leave the record alone, whatever they wait for" (askers: Askers) {
   set_time_limit(120s)
-  with_line(() => {
+  with_room_kib(1000, () => {
     jobs = start_line(askers)
     wait(1s)
     _ = with_record_busy("margin", [11s])
@@ -1173,22 +1021,21 @@ test "jobs that can't start leave the record alone, whatever they wait for" (ask
 
 test "every waiting job that may start does, once a measurement would show it" (askers: Askers) {
   set_time_limit(120s)
-  with_line(() => {
+  with_room_kib(1000, () => {
     jobs = start_line(askers)
     for at, asker in askers {
       if asker.is_frozen { jobs[at].signal(:stop) }
     }
 
-    set_available_kib(each(350, 850))
+    set_room_kib(each(350, 850))
     wait(3s)
-    available = run_command("status --bytes /").stdout.lines()[1].words().list()[5].to_int()
+    available = root_disk("--bytes").number("AVAILABLE")
     var ahead = List<Asker>()
-    for row in status_rows("WAITED", "--bytes") {
-      [id, _, _, why, ..] = row.words().list() else panic("a row is too short")
-      asker = askers[(id.to_int() else panic("it's a number")) - 2]
+    for row in line_table() {
+      (asker, why) = (askers[row.number("JOB") - 2], row.text("WHY"))
       needed = (ahead + [asker]).sum(other => other.hundreds * 100 * kib)
       is_held_back = not asker.is_nested
-        and (needed > (available else 0) or ahead.any(other => other.folder == asker.folder))
+        and (needed > available or ahead.any(other => other.folder == asker.folder))
       expect why != "turn" or is_held_back or asker.is_frozen
       if why != "stuck" { ahead.push(asker) }
     }
@@ -1196,10 +1043,10 @@ test "every waiting job that may start does, once a measurement would show it" (
 }
 
 test "a waiting job gives up on a busy record once its wait and 30 seconds have passed" {
-  with_line(() => {
+  with_room_kib(1000, () => {
     (patience, limit) = each((5s, 30s), (46s, 45s))
     (_, second) = (ask("a", 400), ask("b", 800, "--wait {patience}"))
-    _lock = main_host().run_function(() => io.lock("/tmp/record/"))
+    _lock = lock_record()
     wait(limit - 1s)
     expect second.exit_code() is none and second.wait_for_exit(2s) == 75
     expect second.stderr().lines().last() == "diskpromise: gave up: the record is busy"
@@ -1207,12 +1054,12 @@ test "a waiting job gives up on a busy record once its wait and 30 seconds have 
 }
 
 test "a nested job that's waiting is refused once it can't fit beside its outer job" {
-  with_line(() => {
+  with_room_kib(1000, () => {
     _ = (ask("a", 400), ask("c", 400), ask("b", 800))
     inner = start_command("DISKPROMISE_JOB=1 run -o /d -s 400K d")
     wait(2s)
     expect line_shown() == "3 room, 4 room"
-    set_available_kib(700)
+    set_room_kib(700)
     expect inner.wait_for_exit(2s) == 75
   })
 }
@@ -1221,8 +1068,8 @@ test "a nested job that's waiting is refused once it can't fit beside its outer 
 fn with_crowd_at_record(scene: fn() -> HostProcess) -> HostProcess {
   _ = (ask("a", 400), ask("b", 800))
   for number in 3..=5 { _ = start_job("-o /c{number} -s 4K c") }
-  lock = main_host().run_function(() => io.lock("/tmp/record/"))
-  set_available_kib(2000)
+  lock = lock_record()
+  set_room_kib(2000)
   for number in 6..=7 { _ = start_job("-o /c{number} -s 4K c") }
   command = scene()
   _ = take lock
@@ -1230,7 +1077,7 @@ fn with_crowd_at_record(scene: fn() -> HostProcess) -> HostProcess {
 }
 
 test "runs that will measure a disk let any other command have the record first" {
-  with_line(() => {
+  with_room_kib(1000, () => {
     arguments =
       each("status", "cancel 2", "cancel 5", "more 1600K --job 1", "run -o /tmp/d -s 4K d")
     command = with_crowd_at_record(() => {
@@ -1241,7 +1088,7 @@ test "runs that will measure a disk let any other command have the record first"
 
     wait(1s)
     match arguments.cut(' ').0 {
-      "run" => expect job_rows("/tmp")[0].starts_with("6 running")
+      "run" => expect job_table("/tmp")[0].show(["JOB", "STATE"]) == "6 running"
       "status" => expect command.stdout().count("running") == 1
       else => expect command.exit_code() == 0
     }
@@ -1249,7 +1096,7 @@ test "runs that will measure a disk let any other command have the record first"
 }
 
 test "a command that's frozen as it waits for the record doesn't stop the line" {
-  with_line(() => {
+  with_room_kib(1000, () => {
     _ = with_crowd_at_record(() => {
       command = start_command("status")
       wait(1s)
@@ -1262,28 +1109,20 @@ test "a command that's frozen as it waits for the record doesn't stop the line" 
 }
 
 test "what a job adds to an older file counts, though a backup has linked the file" {
-  with_line(() => {
+  with_room_kib(1000, () => {
     for name in ["db", "log"] { write_kib("/a/{name}", 4) }
     job = ask("a", 400)
-    main_host().run_function(() => {
-      io.make_folders("/backup")
-      for name in ["db", "log"] { file_details.make_hard_link("/a/{name}", "/backup/{name}") }
-    })
-
+    make_folder("/backup")
+    for name in ["db", "log"] { link("/a/{name}", "/backup/{name}") }
     wait(1s)
     append_kib("/a/db", 320)
-    set_exactly_available_kib(680)
+    set_room_kib(680)
     expect job_rows() == ["1 running 400.0 KiB 320.0 KiB 80.0 KiB a /a"]
-    expect available_shown() == "600.0 KiB"
+    expect root_disk().text("AVAILABLE") == "600.0 KiB"
     expect try_size("/b", 560).exit_code == 0 and try_size("/b", 640).exit_code == 75
     append_kib("/a/db", 320)
     expect job.stderr() == "diskpromise: job 1 has outgrown its promise of 400.0 KiB\n"
   })
-}
-
-fn append_kib(path: Path, size: Size) {
-  main_host().run_function(() => io.open_to_write(path).add(List.filled(size * kib, u8(1))))
-  wait(1s)
 }
 
 // The job's one file is given a size, a second passes, and then the job may ask for more.
@@ -1304,7 +1143,7 @@ test "a job is warned once for each peak that it's over, at a look or as it ends
   steps: GrowthSteps,
 ) {
   set_time_limit(120s)
-  with_line(() => {
+  with_room_kib(1000, () => {
     code = each(0, 3, 143)
     Exec.register("brief", Script { steps: [:sleep(6s)], code })
     ends_after = Clock.monotonic() + 6s
@@ -1330,7 +1169,7 @@ test "a job is warned once for each peak that it's over, at a look or as it ends
 }
 
 test "each peak gets its own warning, even if two look alike" {
-  with_line(() => {
+  with_room_kib(1000, () => {
     job = start_job("-o /a -s {400 * kib - 1} a")
     write_kib("/a/part", 400)
     expect run_command("more 0 --job 1") == CommandResult {}
@@ -1340,7 +1179,7 @@ test "each peak gets its own warning, even if two look alike" {
 }
 
 test "a job that has filled the disk is warned, though the record can't be saved" {
-  with_line(() => {
+  with_room_kib(1000, () => {
     write_kib("/a/old", 8)
     job = ask("a", 40)
     write_file("/a/old", "")  // The wrapper will try to save that this has shrunk.
@@ -1358,7 +1197,7 @@ fn baseline_bytes(id: Int) -> Int {
 }
 
 test "the record keeps nothing of the files that a dead job never wrote" {
-  with_line(() => {
+  with_room_kib(1000, () => {
     for number in 0..50 { write_file("/a/{number}", "old") }
     job = ask("a", 40)
     write_kib("/a/log", 4)
@@ -1437,7 +1276,7 @@ test "dead jobs are listed with what they wrote, for one scan of each folder and
   tries: Tries,
 ) {
   set_time_limit(120s)
-  with_line(() => {
+  with_room_kib(1000, () => {
     nightly = Try { is_in_subfolder: false, edits: [:grow(each(0, 2))], ending: :failure }
     history = [nightly] + tries + [Try { ..nightly, edits: [:grow(1)], ending: :kill }]
     writers = play_tries(history)
@@ -1452,12 +1291,7 @@ test "dead jobs are listed with what they wrote, for one scan of each folder and
     // The first status may leave less in the record for the second.
     for _ in 0..2 {
       examined = FileInfo.stat.calls.size
-      shown = status_rows("STATE", "--bytes").map(row => {
-        cells = row.words().list()
-        "{cells[0]} {cells[3]}"
-      })
-
-      expect shown == expected
+      expect job_table("--bytes").map(row => row.show(["JOB", "WRITTEN"])) == expected
       folders = if tries.any(attempt => attempt.is_in_subfolder) { 2 } else { 1 }
       expect FileInfo.stat.calls.size - examined < (folders + 1) * bystanders + 5 * history.size
       for id in 1..=history.size { expect baseline_bytes(id) < 150 }
