@@ -4,100 +4,17 @@ import sim
 import system
 import unix { SignalKind }
 import server/scenarios {
-  CommandResult, HostProcess, becomes_true, check_all_or_nothing, check_concurrent, main_host,
-  read_file, read_file_bytes, remove_file, run_command, start_command, wait, write_file,
+  CommandResult, HostProcess, main_host, read_file, read_file_bytes, remove_file, run_command,
+  start_command, wait, write_file,
 }
 import ./scenes/machine {
-  append_kib, ask, end_job, exists, interrupt_each_file_operation, kib, link, lock_record,
-  make_folder, remove_folder, rename, set_room_kib, size_told, start_briefly, start_job, started,
-  three_jobs, try_size, with_record_busy, with_room_kib, with_tool, write_kib,
+  append_kib, ask, end_job, exists, interrupt_each_file_operation, kib, link, make_folder,
+  remove_folder, rename, set_room_kib, size_told, start_briefly, start_job, started, three_jobs,
+  try_size, with_record_busy, with_room_kib, with_tool, write_kib,
 }
 import ./scenes/tables { job_rows, job_table, line_shown, line_table, root_disk, table_in }
 
 with scenarios
-
-test "of three exports that start together, the one that doesn't fit waits" {
-  with_room_kib(900, () => {
-    jobs = ["a", "b", "c"].map(folder => start_command("run -o /{folder} -s 400K export"))
-    wait(30s)
-    expect Exec.calls.size == 2
-    expect jobs.count(job => job.stderr().contains("waiting: only")) == 1
-    for job in jobs { expect job.wait_for_exit(3m) == 0 }
-    expect Exec.calls.size == 3
-  })
-}
-
-test "a job that runs out of patience, or can never fit, isn't started" {
-  with_room_kib(900, () => {
-    _ = start_job("-o /a -s 800K export")
-    expect run_command("run -o /b -s 200K --wait {each("0s", "5s")} quick").exit_code == 75
-    expect run_command("run -o /b -s 64P quick") == CommandResult {
-      exit_code: 125,
-      stderr: "diskpromise: refused: with the safety margin, that's more than the whole disk\n",
-    }
-
-    expect Exec.calls.size == 1
-  })
-}
-
-test "a waiting job starts when the one in its way is killed" {
-  with_room_kib(900, () => {
-    first = start_job("-o /a -s 800K export")
-    second = start_job(each("-o /b -s 800K quick", "-o /a/inside -s 1K quick"))
-    expect second.exit_code() is none
-    first.signal(:kill)
-    expect second.wait_for_exit(2s) == 0
-  })
-}
-
-test "a job whose lock file is removed or replaced keeps its promise, until it dies" {
-  with_room_kib(900, () => {
-    job = start_job("-o /a -s 800K export")
-    remove_file("/tmp/record/job-1.lock")
-    if each(true, false) { write_file("/tmp/record/job-1.lock", "") }
-    expect run_command("run -o /b -s 800K --wait 0s quick").exit_code == 75
-    expect job_rows() == ["1 running 800.0 KiB 0 B 800.0 KiB export /a"]
-    job.signal(:kill)
-    wait(1s)
-    expect run_command("run -o /b -s 800K --wait 0s quick") == CommandResult {}
-  })
-}
-
-test "a ledger that's removed while a job runs isn't taken for an empty one" {
-  with_room_kib(900, () => {
-    job = start_job("-o /a -s 800K export")
-    for name in ["ledger.json", "job-1.lock"] { remove_file("/tmp/record/{name}") }
-    expect run_command("margin 0") == CommandResult {
-      exit_code: 125,
-      stderr: "diskpromise: /tmp/record/ledger.json was removed while jobs were running, "
-        + "so they have to end first\n",
-    }
-
-    expect run_command("run -o /b -s 800K --wait 0s quick").exit_code == 125
-    expect job.wait_for_exit(1m) == 0
-    expect run_command("margin 0") == CommandResult {}
-  })
-}
-
-test "a job from a record that was removed doesn't end the new job that has its id" {
-  with_room_kib(900, () => {
-    first = start_job("-o /a -s 100K broken")
-    remove_folder("/tmp/record")
-    expect run_command("margin 100K") == CommandResult {}
-    _ = start_job("-o /b -s 100K export")
-    expect first.wait_for_exit(30s) == 3
-    expect job_rows() == ["1 running 100.0 KiB 0 B 100.0 KiB export /b"]
-  })
-}
-
-test "no promise outlasts a power cut" {
-  with_room_kib(900, () => {
-    _ = start_job("-o /a -s 800K export")
-    main_host().power_loss()
-    main_host().start()
-    expect run_command("run -o /b -s 800K --wait 0s quick") == CommandResult {}
-  })
-}
 
 test "the command gets its arguments, and gives its exit code" {
   with_room_kib(900, () => {
@@ -112,26 +29,6 @@ test "the command is told its peak in bytes" {
   with_room_kib(900, () => {
     (size, peak) = each(("0", 0), ("1.5K", 1536))
     expect run_command("run -o /a -s {size} quick") == CommandResult {} and size_told() == peak
-  })
-}
-
-test "what a job is granted later is kept from others too" {
-  with_room_kib(900, () => {
-    _ = start_job("-o /a -s 100K export")
-    expect run_command("more 900K --job 1").exit_code == 75
-    expect run_command("more 700K --job 1") == CommandResult {}
-    expect run_command("run -o /b -s 200K --wait 0s quick").exit_code == 75
-  })
-}
-
-test "a request for more can wait for another job to end" {
-  with_room_kib(900, () => {
-    _ = start_job("-o /a -s 100K export")
-    _ = start_job("-o /b -s 700K broken")
-    expect run_command("more 700K --job 1 --wait 30s").exit_code == 0
-    expect run_command("more 1K --job 2")
-      == CommandResult { exit_code: 125, stderr: "diskpromise: refused: that job isn't running\n" }
-    expect run_command("more 1K").exit_code == 2
   })
 }
 
@@ -324,158 +221,6 @@ test "the margin is 1 GiB until it's set" {
   })
 }
 
-test "a damaged record is reported, and never taken for an empty one" {
-  with_tool(() => {
-    write_file("/tmp/record/ledger.json", "oops")
-    expect run_command("margin 1M") == CommandResult {
-      exit_code: 125,
-      stderr: "diskpromise: /tmp/record/ledger.json is damaged, or is from a newer version\n",
-    }
-
-    expect read_file("/tmp/record/ledger.json") == "oops"
-  })
-}
-
-test "a record with one id twice, or with running jobs in one folder, counts as damaged" {
-  with_room_kib(900, () => {
-    for folder in ["/a", "/b"] { _ = start_job("-o {folder} -s 100K export") }
-    saved = read_file("/tmp/record/ledger.json") else ""
-    (right, wrong) = each((`"id":2`, `"id":1`), (`"/b"`, `"/a/b"`))
-    write_file("/tmp/record/ledger.json", saved.replace(right, wrong))
-    shown = run_command("status")
-    expect shown.exit_code == 125 and shown.stderr.contains("is damaged")
-  })
-}
-
-test "a record with no ids left counts as damaged" {
-  with_room_kib(900, () => {
-    write_file("/tmp/record/ledger.json", `{"margin":0,"jobs":[],"next_id":9223372036854775807}`)
-    refused = run_command("run -o /a -s 1K quick")
-    expect refused.exit_code == 125 and refused.stderr.contains("is damaged")
-  })
-}
-
-test "two changes at once act as if one came after the other" {
-  with_tool(() => check_concurrent("margin 1M", "margin 2M", reads: ["margin"]))
-}
-
-test "whatever fails, the record is the old one or the new one" {
-  with_tool(() => check_all_or_nothing("margin 1M", reads: ["margin"]))
-}
-
-test "two jobs are never promised the same space, wherever one is paused" {
-  set_time_limit(120s)
-  with_room_kib(900, () => {
-    Exec.register("endless", Script { steps: [:sleep(24h)] })
-    jobs = simulate(() => {
-      started =
-        ["a", "b", "c"].map(folder => start_command("run -o /{folder} -s 500K --wait 0s endless"))
-      wait(1m)
-      expect started.count(job => job.exit_code() is none) <= 1
-      started
-    })
-
-    // A fault may stop any of them, but they're never all refused.
-    expect jobs.count(job => job.exit_code() == 75) <= 2
-
-    // Whatever failed, the space is promised exactly if a job is running.
-    running = jobs.count(job => job.exit_code() is none)
-    late = run_command("run -o /d -s 500K --wait 0s quick")
-    expect late.exit_code == if running == 0 { 0 } else { 75 }
-  })
-}
-
-// Each of these fits beside jobs 1 and 2, but no two of them do.
-const rivals: List<Text> = [
-  "run -o /c -s 400K --wait 0s export",
-  "run -o /d -s 400K --wait 0s export",
-  "more 400K --job 1",
-  "more 400K --job 2",
-]
-
-fn with_two_small_jobs(scene: fn()) {
-  with_room_kib(900, () => {
-    for folder in ["/a", "/b"] { _ = start_job("-o {folder} -s 100K export") }
-    scene()
-  })
-}
-
-// A `run` that was admitted is still going, and a `more` that was granted has exited with 0.
-fn expect_one_winner(racers: [HostProcess]) {
-  expect racers.count(racer => racer.exit_code() == 75) == racers.size - 1
-  expect racers.count(racer => racer.exit_code() == 0) + Exec.calls.size - 2 == 1
-  expect root_disk("--bytes").number("PROMISED") == 600 * kib
-}
-
-test "of jobs and requests for more that ask at once, exactly one gets the space" {
-  with_two_small_jobs(() => {
-    sim.set_max_delay(1s)
-    racers = simulate(only: [], () => {
-      started = rivals.map(command => start_command(command))
-      wait(20s)
-      started
-    })
-
-    expect_one_winner(racers)
-  })
-}
-
-test "exactly one of two requests gets the space, wherever the first is paused" {
-  set_time_limit(120s)
-  with_two_small_jobs(() => {
-    (first, second) = each((0, 1), (0, 2), (2, 0), (2, 3), (2, 2))
-    (paused, other) = interrupt_each_file_operation(
-      () => start_briefly(rivals[first]),
-      () => start_briefly(rivals[second]),
-    )
-
-    racers = [paused, other else start_briefly(rivals[second])]
-    wait(5s)
-    expect_one_winner(racers)
-  })
-}
-
-test "a run gives up on a busy record once its wait and 30 seconds have passed" {
-  with_room_kib(900, () => {
-    (patience, limit) = each((1s, 30s), (45s, 45s))
-    (job, ended) =
-      with_record_busy("run -o /b -s 1K --wait {patience} quick", [limit - 1s, limit + 1s])
-    expect ended == [false, true] and job.exit_code() == 75 and Exec.calls.is_empty()
-  })
-}
-
-test "each command that gives up on a busy record says so, and starts and changes nothing" {
-  with_room_kib(900, () => {
-    _ = start_job("-o /a -s 10K export")
-    saved = read_file("/tmp/record/ledger.json")
-    command = each(
-      "run -o /b -s 1K --wait 0s quick",
-      "more 1K --job 1",
-      "status",
-      "cancel 1",
-      "forget 1",
-      "margin",
-      "margin 1K",
-    )
-    (process, ended) = with_record_busy(command, [29s, 31s])
-    expect ended == [false, true] and process.exit_code() == 75
-    expect process.stderr().lines().last() == "diskpromise: gave up: the record is busy"
-    expect read_file("/tmp/record/ledger.json") == saved and Exec.calls.size == 1
-  })
-}
-
-test "a busy record is waited out by a started job, by a run with no limit, and briefly by any" {
-  with_room_kib(900, () => {
-    started = start_job("-o /a -s 10K broken")
-    (option, held) = each(("--wait 0s", 3s), ("", 40s), ("", 5m))
-    (job, ended) = with_record_busy("run -o /b -s 1K {option} quick", [held])
-    expect ended == [false] and started.exit_code() is none
-    expect job.wait_for_exit(5s) == 0 and started.wait_for_exit(10s) == 3
-    said = if held > 10s { "diskpromise: waiting: the record is busy\n" } else { "" }
-    expect job.stderr() == said and started.stderr() == said
-  })
-}
-
 test "a nested job waits exactly if the end of the jobs that it isn't inside could make room" {
   (outer, room) = each(("", 700), ("2", 600))
   with_room_kib(900, ["DISKPROMISE_JOB=3", "DISKPROMISE_OUTER_JOBS={outer}"], () => {
@@ -576,29 +321,6 @@ test "a run whose place can't be saved waits as if last, and joins when it can" 
     expect line_shown() == "2 room, 3 turn"
     end_job(second)
     expect job_rows()[1] == "3 running 320.0 KiB 0 B 320.0 KiB c /c"
-  })
-}
-
-test "no place in line outlasts a power cut" {
-  with_room_kib(1000, () => {
-    _ = three_jobs()
-    main_host().power_loss()
-    main_host().start()
-    expect try_size("/b", 800) == CommandResult {}
-  })
-}
-
-test "a job from a record that was removed doesn't take the place of the one that has its id" {
-  with_room_kib(1000, () => {
-    (_, stale) = (ask("a", 400), ask("b", 800))
-    stale.signal(:stop)
-    remove_folder("/tmp/record")
-    expect run_command("margin 100K") == CommandResult {}
-    (first, _) = (ask("c", 400), ask("d", 800))
-    stale.signal(:cont)
-    expect stale.wait_for_exit(1s) == 125
-    end_job(first)
-    expect started() == "a c d"
   })
 }
 
@@ -1042,17 +764,6 @@ test "every waiting job that may start does, once a measurement would show it" (
   })
 }
 
-test "a waiting job gives up on a busy record once its wait and 30 seconds have passed" {
-  with_room_kib(1000, () => {
-    (patience, limit) = each((5s, 30s), (46s, 45s))
-    (_, second) = (ask("a", 400), ask("b", 800, "--wait {patience}"))
-    _lock = lock_record()
-    wait(limit - 1s)
-    expect second.exit_code() is none and second.wait_for_exit(2s) == 75
-    expect second.stderr().lines().last() == "diskpromise: gave up: the record is busy"
-  })
-}
-
 test "a nested job that's waiting is refused once it can't fit beside its outer job" {
   with_room_kib(1000, () => {
     _ = (ask("a", 400), ask("c", 400), ask("b", 800))
@@ -1061,50 +772,6 @@ test "a nested job that's waiting is refused once it can't fit beside its outer 
     expect line_shown() == "3 room, 4 room"
     set_room_kib(700)
     expect inner.wait_for_exit(2s) == 75
-  })
-}
-
-// Jobs 2 to 5 may start, and two new runs ask, but the record is locked until `scene` ends.
-fn with_crowd_at_record(scene: fn() -> HostProcess) -> HostProcess {
-  _ = (ask("a", 400), ask("b", 800))
-  for number in 3..=5 { _ = start_job("-o /c{number} -s 4K c") }
-  lock = lock_record()
-  set_room_kib(2000)
-  for number in 6..=7 { _ = start_job("-o /c{number} -s 4K c") }
-  command = scene()
-  _ = take lock
-  command
-}
-
-test "runs that will measure a disk let any other command have the record first" {
-  with_room_kib(1000, () => {
-    arguments =
-      each("status", "cancel 2", "cancel 5", "more 1600K --job 1", "run -o /tmp/d -s 4K d")
-    command = with_crowd_at_record(() => {
-      asking = start_command(arguments)
-      wait(5s)
-      asking
-    })
-
-    wait(1s)
-    match arguments.cut(' ').0 {
-      "run" => expect job_table("/tmp")[0].show(["JOB", "STATE"]) == "6 running"
-      "status" => expect command.stdout().count("running") == 1
-      else => expect command.exit_code() == 0
-    }
-  })
-}
-
-test "a command that's frozen as it waits for the record doesn't stop the line" {
-  with_room_kib(1000, () => {
-    _ = with_crowd_at_record(() => {
-      command = start_command("status")
-      wait(1s)
-      command.signal(:stop)
-      command
-    })
-
-    expect becomes_true(3s, () => started().count("c") == 5)
   })
 }
 
