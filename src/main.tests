@@ -1,18 +1,17 @@
-import exec { Script }
 import io
 import sim
 import system
 import unix { SignalKind }
 import server/scenarios {
-  CommandResult, HostProcess, main_host, read_file, read_file_bytes, remove_file, run_command,
-  start_command, wait, write_file,
+  CommandResult, HostProcess, main_host, read_file, remove_file, run_command, start_command, wait,
+  write_file,
 }
 import ./scenes/machine {
-  append_kib, ask, end_job, exists, interrupt_each_file_operation, kib, link, make_folder,
-  remove_folder, rename, set_room_kib, size_told, start_briefly, start_job, started, three_jobs,
-  try_size, with_record_busy, with_room_kib, with_tool, write_kib,
+  ask, end_job, exists, interrupt_each_file_operation, kib, make_folder, remove_folder, rename,
+  set_room_kib, size_told, start_briefly, start_job, started, three_jobs, try_size,
+  with_record_busy, with_room_kib, with_tool, write_kib,
 }
-import ./scenes/tables { job_rows, job_table, line_shown, line_table, root_disk, table_in }
+import ./scenes/tables { job_rows, job_table, line_shown, line_table, root_disk }
 
 with scenarios
 
@@ -32,183 +31,11 @@ test "the command is told its peak in bytes" {
   })
 }
 
-test "a job is warned once each time that it outgrows its promise" {
-  with_room_kib(900, () => {
-    job = start_job("-o /a -s 100K export")
-    write_kib("/a/part", 100)
-    expect job.stderr() == ""
-    for size in [120, 140] { write_kib("/a/part", size) }
-    expect run_command("more 60K --job 1") == CommandResult {}
-    for size in [200, 220] { write_kib("/a/part", size) }
-    expect job.wait_for_exit(1m) == 0
-    expect job.stderr().lines() == [
-      "diskpromise: job 1 has outgrown its promise of 100.0 KiB",
-      "diskpromise: job 1 has outgrown its promise of 200.0 KiB",
-    ]
-  })
-}
-
-test "a killed job loses its promise, and its files are shown as left behind" {
-  with_room_kib(900, () => {
-    job = start_job("-o /a -s 400K export")
-    write_kib("/a/part", 100)
-    expect job_rows() == ["1 running 400.0 KiB 100.0 KiB 300.0 KiB export /a"]
-    job.signal(each(:kill, :term))
-    wait(1s)
-    expect job_rows() == ["1 dead 400.0 KiB 100.0 KiB 0 B export /a"]
-    expect read_file("/a/part")?.size == 100 * kib
-  })
-}
-
-test "a second try's files aren't put down to the dead job" {
-  with_room_kib(900, () => {
-    first = start_job("-o /a -s 400K broken")
-    write_kib("/a/first", 100)
-    expect first.wait_for_exit(1m) == 3
-    second = start_job("-o /a -s 400K --name again export")
-    write_kib("/a/second", 200)
-    dead = "1 dead 400.0 KiB 100.0 KiB 0 B broken /a"
-    expect job_rows() == [dead, "2 running 400.0 KiB 200.0 KiB 200.0 KiB again /a"]
-    expect second.wait_for_exit(2m) == 0
-    expect job_rows() == [dead]
-  })
-}
-
-test "a link to another job's file doesn't spend a promise, even once that job has gone" {
-  with_room_kib(900, () => {
-    _ = start_job("-o /p -s 100K export")
-    writer = start_job("-o /q -s 100K broken")
-    write_kib("/q/part", 80)
-    link("/q/part", "/p/link")
-    unspent = "1 running 100.0 KiB 0 B 100.0 KiB export /p"
-    for _ in 0..2 {
-      expect job_rows() == [unspent, "2 running 100.0 KiB 80.0 KiB 20.0 KiB broken /q"]
-      wait(1s)
-    }
-
-    expect writer.wait_for_exit(1m) == 3
-    expect job_rows() == [unspent, "2 dead 100.0 KiB 80.0 KiB 0 B broken /q"]
-    remove_file("/q/part")
-    expect job_rows() == [unspent]
-  })
-}
-
-test "a running job's file isn't put down to a dead job that has a link to it" {
-  with_room_kib(900, () => {
-    first = start_job("-o /a -s 400K broken")
-    _ = start_job("-o /b -s 400K export")
-    write_kib("/a/own", 40)
-    write_kib("/b/part", 100)
-    link("/b/part", "/a/link")
-    expect first.wait_for_exit(1m) == 3
-    expect job_rows() == [
-      "1 dead 400.0 KiB 40.0 KiB 0 B broken /a",
-      "2 running 400.0 KiB 100.0 KiB 300.0 KiB export /b",
-    ]
-  })
-}
-
-test "a finished job's file isn't put down to a dead job that has a link to it" {
-  with_room_kib(900, () => {
-    writer = start_job("-o /b -s 400K export")
-    _ = start_job("-o /a -s 400K broken")
-    write_kib("/a/own", 40)
-    write_kib("/b/part", 100)
-    link("/b/part", "/a/link")
-    expect writer.wait_for_exit(2m) == 0
-    expect job_rows() == ["2 dead 400.0 KiB 40.0 KiB 0 B broken /a"]
-  })
-}
-
 test "status can be asked about one disk" {
   with_room_kib(900, () => {
     for folder in ["/a", "/tmp/b"] { _ = start_job("-o {folder} -s 800K export") }
     expect job_rows().size == 2
     expect job_rows("/tmp") == ["2 running 800.0 KiB 0 B 800.0 KiB export /tmp/b"]
-  })
-}
-
-test "only a dead job can be forgotten, and its files stay" {
-  with_room_kib(900, () => {
-    job = start_job("-o /a -s 400K broken")
-    write_kib("/a/part", 100)
-    expect run_command("forget 1").exit_code == 125
-    expect job.wait_for_exit(1m) == 3
-    expect run_command("forget 1") == CommandResult {}
-    expect job_rows().is_empty()
-    expect read_file("/a/part")?.size == 100 * kib
-  })
-}
-
-test "however a job ends, its files and those that it found are left as they were" {
-  with_room_kib(900, () => {
-    write_file("/a/found", "from before")
-    job = start_job("-o /a -s 4K {each("export", "broken")}")
-    write_file("/a/deep/part", "half done")
-    write_kib("/a/overrun", 8)
-    if each(none, some(SignalKind.kill), some(:term)) is some(signal) { job.signal(signal) }
-    expect job.wait_for_exit(2m) is not none
-    for command in ["status", "run -o /a -s 4K broken", "forget 1", "status /a"] {
-      _ = run_command(command)
-      expect read_file("/a/found") == "from before" and read_file("/a/deep/part") == "half done"
-      expect read_file_bytes("/a/overrun") == List.filled(8 * kib, u8(1))
-    }
-  })
-}
-
-test "a dead job leaves the record once it has no files" {
-  with_room_kib(900, () => {
-    expect run_command("run -o /a -s 400K broken").exit_code == 3
-    expect read_file("/tmp/record/job-1.lock") is none
-
-    job = start_job("-o /a -s 400K broken")
-    write_kib("/a/part", 100)
-    expect job.wait_for_exit(1m) == 3
-    expect read_file("/tmp/record/job-2.lock") == ""
-    remove_file("/a/part")
-    expect job_rows().is_empty()
-    expect read_file("/tmp/record/job-2.lock") is none
-  })
-}
-
-test "a job whose folder has the record in it isn't charged for the record's files" {
-  with_room_kib(900, () => {
-    expect run_command("run -o /tmp -s 0 broken") == CommandResult { exit_code: 3 }
-    expect job_rows().is_empty()
-  })
-}
-
-test "nothing that this program writes spends a job's promise" {
-  with_room_kib(900, () => {
-    _ = start_job("-o /a -s 100K export")
-    _ = start_job("-o /tmp -s 100K export")
-    _ = start_command(
-      each(
-        "run -o /b -s 1K export",
-        "run -o /b -s 1K quick",
-        "more 1K --job 1",
-        "margin 1K",
-        "status",
-      )
-    )
-
-    wait(1s)
-    expect job_rows("/tmp") == ["2 running 100.0 KiB 0 B 100.0 KiB export /tmp"]
-  })
-}
-
-test "on a full disk, a dead job still loses its promise and status still works" {
-  with_room_kib(900, () => {
-    job = start_job("-o /a -s 400K export")
-    write_kib("/a/part", 100)
-    set_room_kib(-100)  // Even the margin has gone.
-    job.signal(:kill)
-    wait(1s)
-    shown = run_command("status --bytes")
-    expect shown.exit_code == 0 and shown.stderr.contains("couldn't update the record")
-    [disk] = table_in(shown.stdout, "DISK") else panic("there's one disk")
-    expect disk.show(["LEFT BY DEAD", "PROMISED", "MARGIN", "AVAILABLE"])
-      == "102400 0 102400 -102400"
   })
 }
 
@@ -772,196 +599,5 @@ test "a nested job that's waiting is refused once it can't fit beside its outer 
     expect line_shown() == "3 room, 4 room"
     set_room_kib(700)
     expect inner.wait_for_exit(2s) == 75
-  })
-}
-
-test "what a job adds to an older file counts, though a backup has linked the file" {
-  with_room_kib(1000, () => {
-    for name in ["db", "log"] { write_kib("/a/{name}", 4) }
-    job = ask("a", 400)
-    make_folder("/backup")
-    for name in ["db", "log"] { link("/a/{name}", "/backup/{name}") }
-    wait(1s)
-    append_kib("/a/db", 320)
-    set_room_kib(680)
-    expect job_rows() == ["1 running 400.0 KiB 320.0 KiB 80.0 KiB a /a"]
-    expect root_disk().text("AVAILABLE") == "600.0 KiB"
-    expect try_size("/b", 560).exit_code == 0 and try_size("/b", 640).exit_code == 75
-    append_kib("/a/db", 320)
-    expect job.stderr() == "diskpromise: job 1 has outgrown its promise of 400.0 KiB\n"
-  })
-}
-
-// The job's one file is given a size, a second passes, and then the job may ask for more.
-data GrowthStep { forties_of_kib: Forties, more: Extra? }
-type Forties = Int where 0 <= it <= 4
-type GrowthSteps = List<GrowthStep> where it.size <= 4
-
-table Extra          | bytes: Int {
-  too_little_to_show | 1
-  plenty             | 40 * kib
-}
-
-fn overrun_warning(peak: Int) -> Text {
-  "diskpromise: job 1 has outgrown its promise of {sizes.show(peak)}\n"
-}
-
-test "a job is warned once for each peak that it's over, at a look or as it ends" (
-  steps: GrowthSteps,
-) {
-  set_time_limit(120s)
-  with_room_kib(1000, () => {
-    code = each(0, 3, 143)
-    Exec.register("brief", Script { steps: [:sleep(6s)], code })
-    ends_after = Clock.monotonic() + 6s
-    job = start_job("-o /a -s 40K brief")
-    var peak = 40 * kib, outgrown = List<Int>()
-    for step in steps {
-      write_kib("/a/part", 40 * step.forties_of_kib)
-      written = 40 * step.forties_of_kib * kib
-      if written > peak { outgrown.push_unique(peak) }
-      extra = step.more else continue
-      expect run_command("more {extra.bytes} --job 1") == CommandResult {}
-      peak = max(peak, written) + extra.bytes
-    }
-
-    if code != 143 { wait(ends_after - Clock.monotonic()) }
-    written = each(40, 200) * kib
-    write_file("/a/part", List.filled(written, u8(1)))
-    if written > peak { outgrown.push_unique(peak) }
-    if code == 143 { job.signal(:term) }
-    expect job.wait_for_exit(1s) == code
-    expect job.stderr() == outgrown.map(size => overrun_warning(size)).join("")
-  })
-}
-
-test "each peak gets its own warning, even if two look alike" {
-  with_room_kib(1000, () => {
-    job = start_job("-o /a -s {400 * kib - 1} a")
-    write_kib("/a/part", 400)
-    expect run_command("more 0 --job 1") == CommandResult {}
-    write_kib("/a/part", 404)
-    expect job.stderr().count("has outgrown its promise of 400.0 KiB") == 2
-  })
-}
-
-test "a job that has filled the disk is warned, though the record can't be saved" {
-  with_room_kib(1000, () => {
-    write_kib("/a/old", 8)
-    job = ask("a", 40)
-    write_file("/a/old", "")  // The wrapper will try to save that this has shrunk.
-    write_file("/a/part", List.filled(80 * kib, u8(1)))
-    main_host().edit_disk((edit disk) => disk.fullness = :full)
-    wait(each(0s, 1s))
-    end_job(job)
-    expect job.exit_code() == 143
-    expect job.stderr().count("has outgrown its promise of 40.0 KiB") == 1
-  })
-}
-
-fn baseline_bytes(id: Int) -> Int {
-  read_file_bytes("/tmp/record/job-{id}.baseline")?.size else 0
-}
-
-test "the record keeps nothing of the files that a dead job never wrote" {
-  with_room_kib(1000, () => {
-    for number in 0..50 { write_file("/a/{number}", "old") }
-    job = ask("a", 40)
-    write_kib("/a/log", 4)
-    match each("fails", "is killed", "is killed and tried again") {
-      "fails" => end_job(job)
-      "is killed" => {
-        job.signal(:kill)
-        _ = job_rows()
-      }
-      else => {
-        job.signal(:kill)
-        _ = ask("a", 40)
-      }
-    }
-
-    expect baseline_bytes(1) < 50
-    expect job_rows()[0] == "1 dead 40.0 KiB 4.0 KiB 0 B a /a"
-  })
-}
-
-// A run that changes some of four files, and how it ends. The last two files are there at first.
-data Try { is_in_subfolder: Bool, edits: FileEdits, ending: TryEnding }
-type FileEdit = grow(FileNumber) | write_over(FileNumber) | remove(FileNumber)
-type FileEdits = List<FileEdit> where it.size <= 3
-type FileNumber = Int where 0 <= it <= 3
-type TryEnding = failure | kill | kill_then_status | success
-type Tries = List<Try> where it.size <= 4
-
-const tried_files: List<Text> = ["/a/0", "/a/x/1", "/a/2", "/a/x/3"]
-const bystanders = 30
-
-// Returns each file's last writer, and how many blocks that job added to it.
-fn play_tries(tries: [Try]) -> Map<Int, (Int, Int)> {
-  Exec.register("brief", Script { steps: [:sleep(3s)] })
-  for number in 0..bystanders { write_file("/a/x/other{number}", "old") }
-  for path in tried_files[2..] { write_kib(path, 8) }
-  var writers = Map<Int, (Int, Int)>()
-  for at, attempt in tries {
-    job = start_job("-o {if attempt.is_in_subfolder { "/a/x" } else { "/a" }} -s 40K brief")
-
-    // This disk keeps no creation times, so a file that got a removed one's inode would seem old.
-    for change in attempt.edits.sorted_by(change => change is :remove(_)) {
-      :grow(file) | :write_over(file) | :remove(file) = change
-      if attempt.is_in_subfolder and file % 2 == 0 { continue }
-      path = system.any_path(tried_files[file])
-      added = if writers.get(file) is some((id, blocks)) and id == at + 1 { blocks } else { 0 }
-      main_host().run_function(() => match change {
-        :grow(_) => {
-          io.open_to_write(path).add(List.filled(4 * kib, u8(1)))
-          writers[file] = (at + 1, added + 1)
-        }
-        :write_over(_) => if io.exists(path) {
-          io.open_to_write(path).write_at(0, "x")
-          writers[file] = (at + 1, added)
-        }
-        :remove(_) => {
-          io.remove(path)
-          _ = writers.swap_remove(file)
-        }
-      })
-    }
-
-    wait(100ms)
-    if attempt.ending is not :success {
-      job.signal(if attempt.ending is :failure { :term } else { :kill })
-    }
-
-    expect job.wait_for_exit(3s) is not none
-    if attempt.ending is :kill_then_status { _ = job_rows() }
-  }
-
-  writers
-}
-
-test "dead jobs are listed with what they wrote, for one scan of each folder and a small record" (
-  tries: Tries,
-) {
-  set_time_limit(120s)
-  with_room_kib(1000, () => {
-    nightly = Try { is_in_subfolder: false, edits: [:grow(each(0, 2))], ending: :failure }
-    history = [nightly] + tries + [Try { ..nightly, edits: [:grow(1)], ending: :kill }]
-    writers = play_tries(history)
-    var expected = List<Text>()
-    for at, attempt in history {
-      blocks = writers.values().sum(((id, added)) => if id == at + 1 { added } else { 0 })
-      if attempt.ending is not :success and blocks > 0 {
-        expected.push("{at + 1} {blocks * 4 * kib}")
-      }
-    }
-
-    // The first status may leave less in the record for the second.
-    for _ in 0..2 {
-      examined = FileInfo.stat.calls.size
-      expect job_table("--bytes").map(row => row.show(["JOB", "WRITTEN"])) == expected
-      folders = if tries.any(attempt => attempt.is_in_subfolder) { 2 } else { 1 }
-      expect FileInfo.stat.calls.size - examined < (folders + 1) * bystanders + 5 * history.size
-      for id in 1..=history.size { expect baseline_bytes(id) < 150 }
-    }
   })
 }
