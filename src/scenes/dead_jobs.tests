@@ -6,8 +6,11 @@ import unix { SignalKind }
 import server/scenarios {
   CommandResult, main_host, read_file, read_file_bytes, remove_file, run_command, wait, write_file,
 }
-import ./machine { ask, end_job, kib, link, set_room_kib, start_job, with_room_kib, write_kib }
-import ./tables { job_rows, job_table, table_in }
+import ./machine {
+  append_kib, ask, end_job, kib, link, rename, set_room_kib, start_job, try_size, with_room_kib,
+  write_kib,
+}
+import ./tables { job_rows, job_table, root_disk, table_in }
 
 with scenarios
 
@@ -119,6 +122,52 @@ test "a finished job's file isn't put down to a dead job that has a link to it" 
     link("/b/part", "/a/link")
     expect writer.wait_for_exit(2m) == 0
     expect job_rows() == ["2 dead 400.0 KiB 40.0 KiB 0 B broken /a"]
+  })
+}
+
+test "a dead job gets back an older file that it grew, if that's moved out and back" {
+  with_room_kib(1000, () => {
+    write_kib("/a/db", 20)
+    job = ask("a", 400)
+    append_kib("/a/db", 40)
+    write_kib("/a/log", 4)
+    end_job(job)
+    expect job_rows() == ["1 dead 400.0 KiB 44.0 KiB 0 B a /a"]
+    rename("/a/db", "/db")
+    expect job_rows() == ["1 dead 400.0 KiB 4.0 KiB 0 B a /a"]
+    rename("/db", "/a/db")
+    expect job_rows() == ["1 dead 400.0 KiB 44.0 KiB 0 B a /a"]
+  })
+}
+
+test "a second try that adds to a dead job's file takes it off that job" {
+  with_room_kib(1000, () => {
+    for size in [400, 4] {
+      job = ask("a", 400)
+      append_kib("/a/f", size)
+      end_job(job)
+    }
+
+    expect job_rows() == ["2 dead 400.0 KiB 4.0 KiB 0 B a /a"]
+    expect root_disk().text("LEFT BY DEAD") == "4.0 KiB"
+  })
+}
+
+test "a dead job whose baseline is damaged only loses its own figure" {
+  with_room_kib(1000, () => {
+    for id in [1, 2] {
+      job = ask("a", 40)
+      write_kib("/a/{id}", 4 * id)
+      end_job(job)
+    }
+
+    write_file("/tmp/record/job-1.baseline", "?\n")
+    shown = run_command("status")
+    expect shown.exit_code == 0 and shown.stderr.contains("job 1 can't be measured in full")
+    expect table_in(shown.stdout, "STATE").map(row => row.show(["JOB", "WRITTEN"]))
+      == ["1 0 B", "2 8.0 KiB"]
+    expect try_size("/a", 40).exit_code == 0 and run_command("forget 1") == CommandResult {}
+    expect job_rows() == ["2 dead 40.0 KiB 8.0 KiB 0 B a /a"]
   })
 }
 
