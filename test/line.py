@@ -1,30 +1,15 @@
 #!/usr/bin/env python3
-"""The line, with real signals and files. Other programs share the disk, so sizes are in units of
-1/250 of what's available."""
+"""The line, with real signals and files. The disk has 250 units available."""
 import os
-import shutil
 import signal
-import subprocess
 import time
 
-PROGRAM = os.environ["PROGRAM"]
-UNIT = shutil.disk_usage(".").free // 250
-signal.alarm(240)
-jobs = []
-
-
-def start(folder, units, script="read _; true"):
-    """The default command runs until its input is closed."""
-    job = subprocess.Popen(
-        [PROGRAM, "run", "-o", folder, "-s", str(units * UNIT), "sh", "-c", script],
-        stdin=subprocess.PIPE, stderr=subprocess.PIPE, preexec_fn=os.setpgrp)
-    jobs.append(job)
-    return job
+from helpers import UNIT, case, command, run_cases, start_job, suspend
 
 
 def shown():
     """Each job's number, with its state or why it waits."""
-    rows = subprocess.check_output([PROGRAM, "status", "--bytes"], text=True).splitlines()
+    rows = command("status", "--bytes").splitlines()
     cells = [row.split() for row in rows if row[:1].isdigit()]
     return ", ".join(f"{row[0]} {row[3] if row[1].isdigit() else row[1]}" for row in cells)
 
@@ -37,25 +22,21 @@ def expect_shown(expected):
 
 
 def three_jobs():
-    first = start("a", 100)
+    first = start_job("a", 100 * UNIT)
     expect_shown("1 running")
-    second = start("b", 200, "echo $DISKPROMISE_JOB > ran; read _; true")
+    second = start_job("b", 200 * UNIT, "echo $DISKPROMISE_JOB > ran; read _; true")
     expect_shown("1 running, 2 room")
-    third = start("c", 80)
+    third = start_job("c", 80 * UNIT)
     expect_shown("1 running, 2 room, 3 turn")
     return first, second, third
 
 
-def suspend(job):
-    job.send_signal(signal.SIGTSTP)
-    assert os.WIFSTOPPED(os.waitpid(job.pid, os.WUNTRACED)[1])
-
-
+@case
 def a_suspended_job_keeps_its_place():
     first, second, third = three_jobs()
     suspend(second)
     expect_shown("1 running, 3 running, 2 suspended")
-    start("d", 200)
+    start_job("d", 200 * UNIT)
     expect_shown("1 running, 3 running, 2 suspended, 4 room")
     for _ in range(10):
         second.send_signal(signal.SIGCONT)
@@ -71,16 +52,18 @@ def a_suspended_job_keeps_its_place():
     assert open("ran").read() == "2\n"
 
 
+@case
 def a_killed_job_leaves():
     _, second, _ = three_jobs()
     second.kill()
     expect_shown("1 running, 3 running")
 
 
+@case
 def a_suspended_job_can_be_canceled():
     first, second, third = three_jobs()
     suspend(second)
-    subprocess.run([PROGRAM, "cancel", "2"], check=True)
+    command("cancel", "2")
     first.communicate()
     third.communicate()
     second.send_signal(signal.SIGCONT)
@@ -88,12 +71,13 @@ def a_suspended_job_can_be_canceled():
     assert shown() == "" and not os.path.exists("ran")
 
 
+@case
 def jobs_start_in_order():
-    first = start("a", 200)
+    first = start_job("a", 200 * UNIT)
     expected = "1 running"
     expect_shown(expected)
     for number in range(2, 12):
-        start(f"job{number}", 200, "echo $DISKPROMISE_JOB >> log")
+        start_job(f"job{number}", 200 * UNIT, "echo $DISKPROMISE_JOB >> log")
         expected += f", {number} room"
         expect_shown(expected)
     first.stdin.close()
@@ -101,32 +85,16 @@ def jobs_start_in_order():
     assert [int(number) for number in open("log")] == list(range(2, 12))
 
 
+@case
 def a_crowd_forms_one_line():
-    first = start("a", 200)
+    first = start_job("a", 200 * UNIT)
     expect_shown("1 running")
     for number in range(100):
-        start(f"job{number}", 200)
+        start_job(f"job{number}", 200 * UNIT)
     rest = ", ".join(f"{number} room" for number in range(3, 102))
     expect_shown(f"1 running, 2 room, {rest}")
     first.stdin.close()
     expect_shown(f"2 running, {rest}")
 
 
-for case in [
-    a_suspended_job_keeps_its_place,
-    a_killed_job_leaves,
-    a_suspended_job_can_be_canceled,
-    jobs_start_in_order,
-    a_crowd_forms_one_line,
-]:
-    os.mkdir(case.__name__)
-    os.chdir(case.__name__)
-    os.environ["DISKPROMISE_DIR"] = "record"
-    subprocess.run([PROGRAM, "margin", "0"], check=True)
-    try:
-        case()
-    finally:
-        for job in jobs:
-            job.kill()
-            job.wait()
-    os.chdir("..")
+run_cases(seconds=240)
