@@ -23,6 +23,7 @@ fn Listing.of(records: Store, earliest: Job) -> Listing {
   var files = List<File>(), places = Map<Int, Int>()
   problem = measuring.scan_folder(records, earliest, file => files.push(file))
   files.sort_by(file => file.existed_by())
+  places.reserve(files.size)
   for at, file in files { places[file.id.inode] = at }
   Listing { files, places, problem }
 }
