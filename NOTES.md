@@ -57,4 +57,4 @@ README.md explains the words that are used here, such as wrapper, look and surve
 
 ### Dead jobs
 - A dead job is listed until its files are gone or it's forgotten. A file that's written after its death was noticed isn't its own, and nor is one that its wrapper saw come from elsewhere, while that has another name.
-- A dead job's list of older files only keeps those that it wrote. The rest are dropped as it fails, or if its wrapper was killed, by `status` or before the next command starts in its folder. So an older file that it grew is its own again after being moved out and back, unless it was out at that moment.
+- A dead job's baseline only keeps the older files that it wrote. The rest are dropped as it fails, or if its wrapper was killed, by `status` or before the next command starts in its folder. So an older file that it grew is its own again after being moved out and back, unless it was out at that moment.
