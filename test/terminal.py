@@ -134,7 +134,8 @@ def a_job_can_ask_for_a_password():
 @case
 def a_job_can_prompt_whichever_of_its_streams_are_redirected():
     prompt = "echo ready > /dev/tty; read x < /dev/tty; exit $x"
-    for streams in itertools.product(["", "< /dev/null"], ["", "> log", "> >(cat)"], ["", "2> err"]):
+    redirections = [["", "< /dev/null"], ["", "> log", "> >(cat)"], ["", "2> err"]]
+    for streams in itertools.product(*redirections):
         # Descriptor 9 keeps the terminal open, as a login shell would.
         pid, terminal = start_on_terminal(prompt, "exec 9<&0 " + " ".join(streams))
         os.write(terminal, b"42\n")
@@ -177,7 +178,7 @@ def a_command_may_carry_on_from_a_signal_wherever_its_streams_go():
         pid, _ = start_on_terminal(CARRIES_ON, beforehand)
         os.killpg(pid, signal.Signals[f"SIG{name}"])
         assert exit_code(pid) == 0
-        assert os.path.exists("job/packed"), f"a writer was cut short after SIG{name} ({beforehand})"
+        assert os.path.exists("job/packed"), f"SIG{name} cut a writer short ({beforehand})"
         os.remove("job/packed")
 
 
@@ -189,7 +190,8 @@ def exit_code_130_is_not_taken_for_sigint():
 
 @case
 def a_process_that_has_left_the_terminal_ends_with_the_wrapper():
-    pid, _ = start_on_terminal("setsid sh -c 'echo $$ > survivor; echo ready; exec sleep 60' & wait")
+    script = "setsid sh -c 'echo $$ > survivor; echo ready; exec sleep 60' & wait"
+    pid, _ = start_on_terminal(script)
     os.kill(pid, signal.SIGKILL)
     assert exit_code(pid) == -signal.SIGKILL
     assert try_another_job("30s") == 0
